@@ -1,0 +1,86 @@
+// The guests' luggage, and how a case is turned. Lengths are in centimeters.
+
+pub type Length = Int where 1 <= it <= 200
+pub type Kilograms = Int where 1 <= it <= 100
+pub type Turns = Int where 0 <= it <= 3
+
+// Each piece is measured as it stands upright. Its weight sits `across` from its left side and `up`
+// from its bottom.
+pub table Piece | title: Str | width: Length | height: Length | kg: Kilograms | across: Length
+    | up: Length | contents: Str {
+  steamer_trunk | "Steamer trunk"     | 90  | 50  | 38 | 28 | 17 | "Encyclopedias, all at one end."
+  wardrobe      | "Wardrobe trunk"    | 50  | 90  | 30 | 30 | 64 | "Fur coats, hung from the top."
+  sea_chest     | "Sea chest"         | 70  | 40  | 32 | 52 | 13 | "The Admiral won't travel without his anchor."
+  cabin_trunk   | "Cabin trunk"       | 75  | 35  | 18 | 46 | 22 | "Silk underneath, and shoes on top."
+  tan_suitcase  | "Tan suitcase"      | 60  | 40  | 14 | 20 | 26 | "Packed in a great hurry."
+  red_suitcase  | "Red suitcase"      | 55  | 35  | 11 | 38 | 14 | "A typewriter and one shirt."
+  valise        | "Valise"            | 45  | 30  | 8  | 15 | 12 | "Love letters, by the pound."
+  rose_hatbox   | "Rose hatbox"       | 40  | 30  | 3  | 20 | 18 | "Mostly ostrich feathers."
+  mint_hatbox   | "Mint hatbox"       | 35  | 25  | 4  | 23 | 11 | "A bonnet with a bowl of wax fruit."
+  top_hat_box   | "Top hat box"       | 25  | 45  | 5  | 12 | 31 | "One top hat, with the rabbit still in it."
+  black_hatbox  | "Black hatbox"      | 35  | 30  | 26 | 11 | 11 | "That isn't a hat. That's a cannonball."
+  champagne     | "Champagne crate"   | 50  | 35  | 22 | 32 | 13 | "Somebody has drunk one side."
+  clock         | "Grandfather clock" | 30  | 110 | 24 | 15 | 84 | "All the brass is behind its face."
+  trombone      | "Trombone case"     | 100 | 20  | 9  | 26 | 10 | "The bell end is the heavy end."
+  hamper        | "Picnic hamper"     | 55  | 30  | 10 | 18 | 13 | "A whole ham, and some very light meringues."
+  strongbox     | "Strongbox"         | 30  | 25  | 45 | 18 | 10 | "The Duchess's everyday jewels."
+  parrot        | "Parrot cage"       | 35  | 50  | 6  | 21 | 30 | "He has opinions about your stacking."
+}
+
+claim every piece: Piece { piece.across < piece.width and piece.up < piece.height }
+
+// A piece, turned some way. To draw it, mirror it if `is_flipped` and then turn it clockwise. The
+// measurements are of the case as it lies now.
+pub type Case {
+  pub readonly piece: Piece,
+  pub readonly turns: Turns,
+  pub readonly is_flipped: Bool,
+  pub readonly width: Length,
+  pub readonly height: Length,
+  pub readonly kg: Kilograms,
+  pub readonly across: Length,
+  pub readonly up: Length,
+}
+  // However a case is turned, its weight is inside it.
+  claim @across < @width and @up < @height
+
+pub fn Case.new(piece: Piece) -> Case {
+  Case {
+    piece,
+    turns: 0,
+    is_flipped: false,
+    width: piece.width,
+    height: piece.height,
+    kg: piece.kg,
+    across: piece.across,
+    up: piece.up,
+  }
+}
+
+pub fn Case.posed(piece: Piece, turns: Turns, is_flipped: Bool) -> Case {
+  var case = if is_flipped { Case(piece).flipped() } else { Case(piece) }
+  for _ in 0..turns { case = case.turned() }
+  case
+}
+
+// Gives the case a quarter turn clockwise, so that its bottom becomes its left side.
+pub fn Case.turned(self) -> Case {
+  Case {
+    ..self,
+    turns: (@turns + 1) % 4,
+    width: @height,
+    height: @width,
+    across: @up,
+    up: @width - @across,
+  }
+}
+
+// Swings the case round, so that its left and right ends change places.
+pub fn Case.flipped(self) -> Case {
+  Case { ..self, turns: (4 - @turns) % 4, is_flipped: not @is_flipped, across: @width - @across }
+}
+
+pub proof fn turning_comes_full_circle(case: Case) {
+  claim case.turned().turned().turned().turned() == case
+  claim case.flipped().flipped() == case
+}
