@@ -1,0 +1,13 @@
+test "a ramp steepens, holds and eases off" {
+  paces = slopes([Ramp { name: "Up", slope: -3 }])
+  expect paces.filter(slope => slope != 0) == [-1, -2] + List.filled(16, -3) + [-2, -1]
+}
+
+test "any route starts and ends level, changes gently, and is as steep as it says" (
+  ramps: List<Ramp>,
+) {
+  paces = slopes(ramps)
+  expect paces.first() == 0 and paces.last() == 0
+  for at in 1..paces.size { expect (paces[at] - paces[at - 1]).abs() <= 1 }
+  expect paces.min() == -steepest(ramps, :back) and paces.max() == steepest(ramps, :front)
+}
