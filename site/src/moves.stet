@@ -1,0 +1,104 @@
+// The player's ways of rearranging a pile. Each finds the nearest place where the cases can really
+// rest, and returns the new pile, or none if there's no such place.
+import ./luggage { Case, Piece }
+import ./pile { Pile, Placed, deck_length, overhang }
+
+const grid = 5
+
+// Where a case's bottom left corner is.
+pub data Spot { x: Int, y: Int }
+pub type Direction = left | right | up | down
+
+// Cases that move as one. The first is the base, and each spot is measured from the base's.
+data Armful { cases: List<(Case, Spot)> }
+
+fn Armful.of_one(case: Case) -> Armful { Armful { cases: [(case, Spot { x: 0, y: 0 })] } }
+
+fn Armful.of_group(group: [Placed], base: Placed) -> Armful {
+  Armful { cases: group.map(it => (it.case, Spot { x: it.x - base.x, y: it.y - base.y })) }
+}
+
+fn Armful.put_on(self, pile: Pile, spot: Spot) -> Pile? {
+  var stacked = copy pile
+  for (case, offset) in @cases {
+    if not stacked.put(case, spot.x + offset.x, spot.y + offset.y) { return none }
+  }
+
+  stacked
+}
+
+// Tries the spots that are allowed, starting with the one that's closest to `wanted`.
+fn Armful.put_near(self, pile: Pile, wanted: Spot, is_allowed: fn(Spot) -> Bool) -> Pile? {
+  var spots = spots_on(pile).filter(spot => is_allowed(spot))
+  spots.sort_by(spot => (spot.x - wanted.x).pow(2) + (spot.y - wanted.y).pow(2))
+  for spot in spots {
+    if @put_on(pile, spot) is some(stacked) { return stacked }
+  }
+
+  none
+}
+
+fn spots_on(pile: Pile) -> List<Spot> {
+  var heights = Set.of(pile.cases.map(case => case.top())), spots = List<Spot>()
+  heights.add(0)
+  for y in heights {
+    for x in -overhang..deck_length + overhang by grid { spots.push(Spot { x, y }) }
+  }
+
+  spots
+}
+
+pub fn without(pile: Pile, piece: Piece) -> Pile {
+  var rest = copy pile
+  _ = rest.take_group(piece)
+  rest
+}
+
+// Puts a piece on top of the pile, toward the middle. It's laid on its side if it won't fit
+// upright.
+pub fn load(pile: Pile, piece: Piece) -> Pile? {
+  top = pile.cases.map(case => case.top()).max() else 0
+  for case in [Case(piece), Case(piece).turned()] {
+    middle = Spot { x: (deck_length - case.width) / 2, y: top }
+    if carry(pile, case, middle) is some(stacked) { return stacked }
+  }
+
+  none
+}
+
+// Brings a case as near to `wanted` as it can go. If it's aboard already, what it carries goes too.
+pub fn carry(pile: Pile, case: Case, wanted: Spot) -> Pile? {
+  armful = match pile.find(case.piece) {
+    some(base) => Armful.of_group(pile.group_of(case.piece), base)
+    none => Armful.of_one(case)
+  }
+
+  armful.put_near(without(pile, case.piece), wanted, _ => true)
+}
+
+// Moves a piece and what it carries to the next spot in that direction.
+pub fn nudge(pile: Pile, piece: Piece, direction: Direction) -> Pile? {
+  base = try pile.find(piece)
+  armful = Armful.of_group(pile.group_of(piece), base)
+  armful.put_near(without(pile, piece), Spot { x: base.x, y: base.y }, spot => match direction {
+    :left => spot.x < base.x
+    :right => spot.x > base.x
+    :up => spot.y > base.y
+    :down => spot.y < base.y
+  })
+}
+
+// Swaps a case for the same piece in another pose, and restacks what it carried on top of it.
+pub fn repose(pile: Pile, case: Case) -> Pile? {
+  before = try pile.find(case.piece)
+  middle = Spot { x: before.x + (before.case.width - case.width) / 2, y: before.y }
+  var stacked = try carry(without(pile, case.piece), case, middle)
+  for rider in pile.group_of(case.piece)[1..] {
+    support = try rider.beneath.last()
+    (was, now) = (try pile.find(support), try stacked.find(support))
+    shift = (2 * (now.x - was.x) + now.case.width - was.case.width) / 2
+    stacked = try carry(stacked, rider.case, Spot { x: rider.x + shift, y: now.top() })
+  }
+
+  stacked
+}

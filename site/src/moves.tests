@@ -1,0 +1,68 @@
+import ./helpers { Drop, dropped, pile_of }
+
+fn places(pile: Pile?) -> List<(Piece, Int, Int)> {
+  (pile else return []).cases.map(case => (case.piece(), case.x, case.y))
+}
+
+test "loading builds a tower in the middle of the deck" {
+  expect places(load(Pile(), :sea_chest)) == [(:sea_chest, 15, 0)]
+  expect places(load(pile_of([(:sea_chest, 15, 0)]), :champagne))[1] == (:champagne, 25, 40)
+}
+
+test "a case that can't stand anywhere is loaded on its side" {
+  loaded = load(pile_of([(:steamer_trunk, 5, 0), (:sea_chest, 15, 50), (:trombone, 0, 90)]), :clock)
+  expect places(loaded)[3] == (:clock, -5, 110)
+}
+
+test "a carried case snaps to the nearest place that it can rest" {
+  pile = pile_of([(:sea_chest, 0, 0)])
+  expect places(carry(pile, Case(:valise), Spot { x: 12, y: 70 }))[1] == (:valise, 10, 40)
+  expect places(carry(pile, Case(:valise), Spot { x: 58, y: 5 }))[1] == (:valise, 70, 0)
+}
+
+test "a case takes what it carries along" {
+  pile = pile_of([(:sea_chest, 0, 0), (:valise, 10, 40)])
+  expect places(nudge(pile, :sea_chest, :right)) == [(:sea_chest, 5, 0), (:valise, 15, 40)]
+}
+
+test "nudging climbs onto a neighbor, comes down again, and stops at the end" {
+  pile = pile_of([(:sea_chest, 0, 0), (:valise, 70, 0)])
+  expect places(nudge(pile, :valise, :left))[1] == (:valise, 65, 40)
+  expect places(nudge(pile, :valise, :up))[1] == (:valise, 65, 40)
+  expect nudge(pile, :valise, :down) is none
+  expect nudge(pile_of([(:valise, 80, 0)]), :valise, :right) is none
+}
+
+test "a case turns about its middle, and lifts what it carries" {
+  pile = pile_of([(:sea_chest, 15, 0), (:valise, 30, 40), (:parrot, 35, 70)])
+  turned = repose(pile, Case(:sea_chest).turned())
+  expect places(turned) == [(:sea_chest, 30, 0), (:valise, 30, 70), (:parrot, 35, 100)]
+}
+
+test "a turn is refused if there's no room for what the case carries" {
+  pile = pile_of([(:wardrobe, 25, 0), (:sea_chest, 15, 90), (:steamer_trunk, 5, 130)])
+  expect repose(pile, Case(:sea_chest).turned()) is none
+}
+
+fn manifest(pile: Pile) -> List<Int> { pile.cases.map(case => Int(case.piece())).sorted() }
+
+test "no move loses a case or adds one" (drops: List<Drop>, direction: Direction, x: i8, y: u8) {
+  pile = dropped(drops)
+  for placed in pile.cases {
+    for moved in [
+      nudge(pile, placed.piece(), direction),
+      carry(pile, placed.case, Spot { x, y }),
+      repose(pile, placed.case.turned()),
+    ] {
+      if moved is some(after) { expect manifest(after) == manifest(pile) }
+    }
+  }
+}
+
+test "flipping a case moves nothing" (drops: List<Drop>) {
+  pile = dropped(drops)
+  for placed in pile.cases {
+    after = places(repose(pile, placed.case.flipped()))
+    expect after.size == pile.cases.size and places(pile).all(place => after.has(place))
+  }
+}
