@@ -3,5 +3,41 @@
 @palette { color: #a3272f; gray: warm; }
 
 :root {
+  --font-heading: "Iowan Old Style", "Palatino Linotype", Palatino, Georgia, "Liberation Serif", serif;
   --brass: #e2b657;
+  --night: #23151a;
+  --cream: #f8edd4;
 }
+
+.hotel {
+  display: grid;
+  grid-template: auto minmax(0, 1fr) / minmax(0, 1fr);
+  height: 100dvh;
+  min-height: 36rem;
+}
+
+.hotel > header {
+  display: flex;
+  flex-wrap: wrap;
+  align-items: center;
+  gap: 0.25rem 1.5rem;
+  padding: 0.5rem 1rem;
+  border-bottom: 2px solid var(--brass);
+  background: var(--night);
+  color: var(--cream);
+}
+
+h1 {
+  margin: 0;
+  color: var(--brass);
+  font-size: 1.5rem;
+  font-weight: 400;
+  font-style: italic;
+}
+
+.hotel > main {
+  display: grid;
+  grid-template: "stage panel" minmax(0, 1fr) "tray panel" auto / minmax(0, 1fr) 23rem;
+}
+
+.stage { grid-area: stage; position: relative; min-height: 0; }

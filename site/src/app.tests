@@ -1,9 +1,16 @@
 import test_tabs { css, open_tab }
 
-test "a case's mark is drawn where its weight sits" with test_tabs {
+with test_tabs
+
+test "each case is drawn where it rests, with a mark where its weight sits" {
   tab = open_tab("/")
 
-  // The trunk is 90 by 50, and its weight is 28 across and 17 up.
-  mark = tab.attribute(css("[aria-label='Steamer trunk'] .weight-mark"), "transform") else ""
+  // The trunk is 90 by 50, and rests at 20, 70 on a deck that's 100 long and 24 high.
+  expect tab.attribute(css("[data-piece=steamer_trunk]"), "transform") == "translate(15 -119)"
+  mark = tab.attribute(css("[data-piece=steamer_trunk] .weight-mark"), "transform") else ""
   expect mark.starts_with("translate(-17 8)")
+}
+
+test "each ramp has a sign" {
+  expect open_tab("/").texts(css(".sign text")) == ["Front step", "14%", "Palm Court ramp", "30%"]
 }

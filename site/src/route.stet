@@ -2,11 +2,9 @@
 import ./balance
 import ./physics { Side }
 
-pub const pace_length = 8.0
-
-const paces_before = 24
+const paces_before = 14
 const paces_on_ramp = 16
-const paces_between = 10
+const paces_between = 14
 const paces_after = 22
 
 pub type Slope = Int where -100 <= it <= 100
@@ -32,4 +30,14 @@ pub fn slopes(ramps: [Ramp]) -> List<Int> {
 // The furthest that the route leans a pile to this side.
 pub fn steepest(ramps: [Ramp], side: Side) -> Int {
   max(0, ramps.map(ramp => balance.lean_to(side, ramp.slope)).max() else 0)
+}
+
+// The pace at which each ramp leaves the level.
+pub fn ramp_starts(paces: [Int]) -> List<Int> {
+  var starts = List<Int>()
+  for at in 1..paces.size {
+    if paces[at - 1] == 0 and paces[at] != 0 { starts.push(at - 1) }
+  }
+
+  starts
 }

@@ -1,0 +1,7 @@
+#scene {
+  display: block;
+  width: 100%;
+  height: 100%;
+  background: #16454a;
+  user-select: none;
+}
