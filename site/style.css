@@ -41,3 +41,4 @@ h1 {
 }
 
 .stage { grid-area: stage; position: relative; min-height: 0; }
+.history { position: absolute; top: 0.75rem; left: 1rem; display: flex; gap: 0.25rem; }

@@ -1,12 +1,26 @@
+import widgets/toasts
+import widgets/tooltips
+import ./commands { Button }
 import ./scene
+import ./tray
 
 view Page() {
-  <div class="hotel">
-    <header>
+  <div class="hotel" on.keydown={commands.press(event)}>
+    <header class="dark">
       <h1>"The Runaway Luggage Cart"</h1>
     </header>
     <main>
-      <div class="stage"><scene.Scene/></div>
+      <div class="stage dark">
+        <scene.Scene/>
+        <div class="history">
+          <Button command={:undo}/>
+          <Button command={:redo}/>
+          <Button command={:clear}/>
+        </div>
+      </div>
+      <tray.Tray/>
     </main>
+    <toasts.ToastList/>
+    <tooltips.Tooltips/>
   </div>
 }

@@ -1,8 +1,7 @@
 // The big picture: the lobby, the cart and its load.
 import ./cart
 import ./case_art
-import ./jobs
-import ./layout
+import ./loading
 import ./lobby
 import ./pile { Placed }
 
@@ -18,10 +17,10 @@ pub view Scene() {
     role="img"
     aria-label="The cart in the lobby"
   >
-    <lobby.Lobby ramps={jobs.all[0].ramps}/>
+    <lobby.Lobby ramps={loading.job.ramps}/>
     <cart.Cart rolled={0.0}/>
     <cart.Porter rolled={0.0} tilt={0.0} is_alarmed={false}/>
-    for placed in layout.stack(jobs.all[0].start).cases key placed.piece() {
+    for placed in loading.stacked.cases key placed.piece() {
       <Aboard placed={placed}/>
     }
   </svg>
@@ -29,8 +28,24 @@ pub view Scene() {
 
 view Aboard(placed: Placed) {
   live middle = cart.middle_of(placed)
+  live (width, height) = (F64(placed.case.width), F64(placed.case.height))
 
-  <g class="aboard" data-piece={placed.piece().name} transform="translate({@middle.x} {@middle.y})">
+  <g
+    class="aboard"
+    data-piece={placed.piece().name}
+    transform="translate({@middle.x} {@middle.y})"
+    on.pointerdown={loading.select(placed.piece())}
+  >
     <case_art.Marked case={placed.case}/>
+    if loading.selected == placed {
+      <rect
+        class="selection"
+        x={1.2 - @width / 2.0}
+        y={1.2 - @height / 2.0}
+        width={@width - 2.4}
+        height={@height - 2.4}
+        rx="1"
+      />
+    }
   </g>
 }

@@ -1,0 +1,78 @@
+// What the player can do with a button or a key. Both come from this one table.
+import icons { Icon }
+import widgets/shortcuts
+import ./loading
+
+pub table Command | label: Str       | keys: shortcuts.Keys {
+  turn            | "Turn"           | "r"
+  flip            | "Flip"           | "f"
+  left            | "Move left"      | "left"
+  right           | "Move right"     | "right"
+  up              | "Move up"        | "up"
+  down            | "Move down"      | "down"
+  unload          | "Take off"       | "backspace"
+  undo            | "Undo"           | "mod+z"
+  redo            | "Redo"           | "mod+shift+z"
+  clear           | "Clear the cart" | ""
+}
+
+fn is_available(command: Command) -> Bool {
+  match command {
+    :undo => loading.can_undo
+    :redo => loading.can_redo
+    :clear => not loading.stacked.cases.is_empty()
+    else => loading.selected is not none
+  }
+}
+
+fn run(command: Command) {
+  match command {
+    :turn => loading.turn()
+    :flip => loading.flip()
+    :left => loading.nudge(:left)
+    :right => loading.nudge(:right)
+    :up => loading.nudge(:up)
+    :down => loading.nudge(:down)
+    :unload => loading.unload()
+    :undo => loading.step_back()
+    :redo => loading.step_forward()
+    :clear => loading.clear()
+  }
+}
+
+pub fn shortcut(command: Command) -> shortcuts.Command<Command> {
+  shortcuts.Command { id: command, label: command.label, keys: command.keys }
+}
+
+var listener = shortcuts.Listener()
+
+pub fn press(event: KeyEvent) {
+  available = Command.all.filter(command => is_available(command)).map(command => shortcut(command))
+  if @listener.press(event, available) is some(command) { run(command) }
+}
+
+pub view Button(command: Command, has_text: Bool = false) {
+  live icon = match command {
+    :turn => icons.rotate_cw
+    :flip => icons.arrow_left_right
+    :left => icons.chevron_left
+    :right => icons.chevron_right
+    :up => icons.chevron_up
+    :down => icons.chevron_down
+    :unload => icons.package_minus
+    :undo => icons.undo_2
+    :redo => icons.redo_2
+    :clear => icons.eraser
+  }
+
+  <button
+    class.icon={not has_text}
+    aria-label={command.label}
+    data-tip={command.label}
+    disabled={not is_available(command)}
+    on.click={run(command)}
+  >
+    <Icon name={@icon}/>
+    if has_text { {command.label} }
+  </button>
+}

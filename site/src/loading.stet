@@ -1,0 +1,73 @@
+// The job that's open, and the pile that the player is building for it.
+import extra/undo
+import widgets/toasts
+import ./jobs
+import ./layout
+import ./luggage { Piece }
+import ./moves { Direction }
+import ./pile { Pile }
+
+pub live job = jobs.all[0]
+
+pub var stacked = layout.stack(jobs.all[0].start)
+var chosen: Piece? = none
+var history = undo.History<Pile>.new()
+
+// The case that the tools work on. Only one that's aboard can be selected.
+pub live selected = if @chosen is some(piece) { @stacked.find(piece) } else { none }
+pub live can_undo = @history.can_undo()
+pub live can_redo = @history.can_redo()
+
+// Every change to the pile comes through here, as one step that can be undone.
+pub fn restack(next: Pile) {
+  if next == @stacked { return }
+  @history.record(copy @stacked)
+  @stacked = next
+}
+
+pub fn step_back() { @history.undo(edit @stacked) }
+
+pub fn step_forward() { @history.redo(edit @stacked) }
+
+pub fn select(piece: Piece?) { @chosen = piece }
+
+// Selects a piece, and first loads it if it's still waiting.
+pub fn pick(piece: Piece) {
+  if not @stacked.has(piece) {
+    restack(moves.load(@stacked, piece) else return refuse_for_room(piece))
+  }
+
+  select(piece)
+}
+
+pub fn refuse_for_room(piece: Piece) {
+  toasts.show(
+    "There's no room for the {piece.title.lower_ascii()}. Try stacking the others differently."
+  )
+}
+
+pub fn turn() {
+  case = @selected?.case else return
+  if moves.repose(@stacked, case.turned()) is some(next) { return restack(next) }
+
+  // A half turn always fits, and without it this case would be stuck one way up.
+  restack(moves.repose(@stacked, case.turned().turned()) else return)
+  toasts.show("There's no room for a quarter turn, so that was a half turn.")
+}
+
+pub fn flip() {
+  case = @selected?.case else return
+  restack(moves.repose(@stacked, case.flipped()) else return)
+}
+
+pub fn nudge(direction: Direction) {
+  placed = @selected else return
+  restack(moves.nudge(@stacked, placed.piece(), direction) else return)
+}
+
+pub fn unload() {
+  placed = @selected else return
+  restack(moves.without(@stacked, placed.piece()))
+}
+
+pub fn clear() { restack(Pile()) }

@@ -1,0 +1,58 @@
+import test_tabs { css, open_tab }
+import ./page_helpers { aboard, middle }
+
+with test_tabs
+
+test "a waiting case is loaded on top, and a second click only selects it" {
+  tab = open_tab("/")
+  tab.click("Load Mint hatbox")
+  expect aboard(tab) == 4 and middle(tab, "mint_hatbox") == "-2.5 -156.5"
+  expect tab.texts(css(".tag strong")) == ["Mint hatbox, 4 kg"]
+  tab.click("Select Mint hatbox")
+  tab.click("Undo")
+  expect aboard(tab) == 3 and tab.is_disabled("Undo")
+}
+
+test "the tools wait for a selection, and stop when it leaves the cart" {
+  tab = open_tab("/")
+  expect tab.is_disabled("Turn")
+  tab.click(css("[data-piece=rose_hatbox]"))
+  expect not tab.is_disabled("Turn")
+  tab.click("Take off")
+  expect aboard(tab) == 1 and tab.is_disabled("Turn") and tab.is_visible("Load Steamer trunk")
+}
+
+test "turning and flipping move the picture and its mark together" {
+  tab = open_tab("/")
+  tab.click("Select Steamer trunk")
+  tab.click("Turn")
+  (mark, picture) =
+    (css("[data-piece=steamer_trunk] .weight-mark"), css("[data-piece=steamer_trunk] .picture"))
+  expect (tab.attribute(mark, "transform") else "").starts_with("translate(-8 -17)")
+  expect (tab.attribute(picture, "transform") else "").starts_with("rotate(90) scale(1 1)")
+  tab.press("f")
+  expect (tab.attribute(mark, "transform") else "").starts_with("translate(8 -17)")
+  expect (tab.attribute(picture, "transform") else "").starts_with("rotate(270) scale(-1 1)")
+}
+
+test "the arrow keys move a case with what it carries, and each step can be undone" {
+  tab = open_tab("/")
+  tab.click("Select Rose hatbox")
+  tab.press("right")
+  expect middle(tab, "rose_hatbox") == "-10 -79" and middle(tab, "steamer_trunk") == "20 -119"
+  tab.press("left")
+  tab.press("left")
+  expect middle(tab, "rose_hatbox") == "-20 -79" and middle(tab, "tan_suitcase") == "-10 -44"
+  tab.press("ctrl+z")
+  expect middle(tab, "rose_hatbox") == "-15 -79"
+  tab.click("Redo")
+  expect middle(tab, "rose_hatbox") == "-20 -79"
+}
+
+test "clearing the cart can be undone" {
+  tab = open_tab("/")
+  tab.click("Clear the cart")
+  expect aboard(tab) == 0 and tab.is_disabled("Clear the cart")
+  tab.click("Undo")
+  expect aboard(tab) == 3
+}

@@ -1,0 +1,48 @@
+.tray {
+  grid-area: tray;
+  display: grid;
+  grid-template-columns: minmax(0, 1fr);
+  gap: 0.5rem;
+  padding: 0.5rem 1rem 0.625rem;
+  background: var(--night);
+  color: var(--cream);
+}
+
+.tools {
+  display: flex;
+  flex-wrap: wrap;
+  align-items: center;
+  justify-content: space-between;
+  gap: 0.25rem 1rem;
+}
+
+.tag { display: grid; flex: 1 1 15rem; margin: 0; line-height: 1.25; }
+.tag span { color: #cdbba5; font-size: 0.85rem; }
+.buttons { display: flex; gap: 0.25rem; }
+
+.shelf { display: grid; grid-template-columns: repeat(auto-fill, minmax(5.4rem, 1fr)); gap: 0.375rem; }
+
+.tile {
+  position: relative;
+  display: grid;
+  justify-items: center;
+  align-content: start;
+  gap: 0.125rem;
+  padding: 0.3rem 0.125rem;
+  border: 1px solid #ffffff1f;
+  border-radius: 0.5rem;
+  background: #47303a;
+  color: var(--cream);
+  font-size: 0.7rem;
+  line-height: 1.2;
+  text-align: center;
+  cursor: grab;
+}
+
+.tile:hover { border-color: var(--brass); }
+.tile[aria-pressed="true"] { border-color: #fff; }
+.tile > svg:first-child { width: 100%; height: 3.2rem; }
+.tile :global(text) { display: none; }
+.tile.loaded { background: none; color: #b9a693; cursor: pointer; }
+.tile.loaded > svg:first-child { opacity: 0.3; }
+.tile > :global(svg:last-child) { position: absolute; top: 0.25rem; right: 0.25rem; color: #8fd9ab; }

@@ -1,0 +1,55 @@
+// The job's luggage, and the tools for the case that's selected.
+import icons { Icon }
+import ./case_art
+import ./commands { Button }
+import ./loading
+import ./luggage { Case, Piece }
+
+pub view Tray() {
+  <section class="tray dark" aria-label="Luggage">
+    <div class="tools">
+      <p class="tag">
+        if loading.selected is some(placed) {
+          <strong>"{placed.piece().title}, {placed.case.kg} kg"</strong>
+          <span>{placed.piece().contents}</span>
+        } else {
+          <strong>"Drag a case onto the cart"</strong>
+          <span>"Pick one that's aboard to turn or move it."</span>
+        }
+      </p>
+      <div class="buttons">
+        <Button command={:turn} has_text/>
+        <Button command={:flip} has_text/>
+        <Button command={:left}/>
+        <Button command={:right}/>
+        <Button command={:up}/>
+        <Button command={:down}/>
+        <Button command={:unload}/>
+      </div>
+    </div>
+    <div class="shelf">
+      for piece in loading.job.luggage { <Tile piece={piece}/> }
+    </div>
+  </section>
+}
+
+view Tile(piece: Piece) {
+  live is_aboard = loading.stacked.has(piece)
+
+  // Large cases are shrunk to fit, but small ones aren't blown up to match them.
+  live (width, height) = (F64(max(piece.width, 70)) + 6.0, F64(max(piece.height, 46)))
+
+  <button
+    class="plain tile"
+    class.loaded={@is_aboard}
+    aria-label="{if @is_aboard { "Select" } else { "Load" }} {piece.title}"
+    aria-pressed={loading.selected?.case.piece == piece}
+    on.click={loading.pick(piece)}
+  >
+    <svg viewBox="{-@width / 2.0} {-@height / 2.0} {@width} {@height}" aria-hidden="true">
+      <case_art.Marked case={Case(piece)}/>
+    </svg>
+    <span>{piece.title}</span>
+    if @is_aboard { <Icon name={icons.check}/> }
+  </button>
+}
