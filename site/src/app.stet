@@ -1,6 +1,7 @@
 import widgets/toasts
 import widgets/tooltips
 import ./commands { Button }
+import ./hand
 import ./scene
 import ./tray
 
@@ -20,6 +21,7 @@ view Page() {
       </div>
       <tray.Tray/>
     </main>
+    <hand.InHand/>
     <toasts.ToastList/>
     <tooltips.Tooltips/>
   </div>

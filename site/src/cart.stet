@@ -1,5 +1,7 @@
 // The cart and its porter. The origin is on the floor, under the middle of the deck.
 import ./floor { Point }
+import ./luggage { Case }
+import ./moves { Spot }
 import ./pile { Placed, deck_length, headroom }
 
 const deck_height = 24.0
@@ -12,6 +14,13 @@ pub fn point(x: F64, y: F64) -> Point { Point { x: x - half_deck, y: -deck_heigh
 
 pub fn middle_of(placed: Placed) -> Point {
   point(F64(placed.x) + F64(placed.case.width) / 2.0, F64(placed.y) + F64(placed.case.height) / 2.0)
+}
+
+// The reverse of `middle_of`.
+pub fn spot_of(case: Case, middle: Point) -> Spot {
+  x = middle.x + half_deck - F64(case.width) / 2.0
+  y = -deck_height - middle.y - F64(case.height) / 2.0
+  Spot { x: x.round().to_int_clamped(-1000, 1000), y: y.round().to_int_clamped(-1000, 1000) }
 }
 
 // `rolled` is how far it has come, in centimeters. The top of the arch marks the headroom.

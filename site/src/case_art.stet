@@ -49,7 +49,7 @@ pub view Picture(case: Case) {
       :suitcase => <Suitcase w={@w} h={@h}/>
       :hatbox => <Hatbox w={@w} h={@h}/>
       :crate => <Crate w={@w} h={@h}/>
-      :hamper => <Hamper w={@w} h={@h}/>
+      :hamper => <Hamper w={@w}/>
       :safe => <Safe w={@w} h={@h}/>
       :clock => <Clock/>
       :cage => <Cage/>
@@ -112,7 +112,7 @@ view Crate(w: F64, h: F64) {
   <path class="stencil" d="M 13 8 h 3 v 6 q 3 2 3 6 v 9 h -9 v -9 q 0 -4 3 -6 Z"/>
 }
 
-view Hamper(w: F64, h: F64) {
+view Hamper(w: F64) {
   for row in 0..6 {
     <path class="wicker" d="M {1 + row % 2 * 4} {9.5 + 3.6 * F64(row)} H {w - 1.0}"/>
   }

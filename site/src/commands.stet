@@ -1,6 +1,7 @@
 // What the player can do with a button or a key. Both come from this one table.
 import icons { Icon }
 import widgets/shortcuts
+import ./hand
 import ./loading
 
 pub table Command | label: Str       | keys: shortcuts.Keys {
@@ -11,12 +12,14 @@ pub table Command | label: Str       | keys: shortcuts.Keys {
   up              | "Move up"        | "up"
   down            | "Move down"      | "down"
   unload          | "Take off"       | "backspace"
+  let_go          | "Let go"         | "escape"
   undo            | "Undo"           | "mod+z"
   redo            | "Redo"           | "mod+shift+z"
   clear           | "Clear the cart" | ""
 }
 
 fn is_available(command: Command) -> Bool {
+  if hand.is_holding { return command is :turn | :flip | :let_go }
   match command {
     :undo => loading.can_undo
     :redo => loading.can_redo
@@ -27,13 +30,14 @@ fn is_available(command: Command) -> Bool {
 
 fn run(command: Command) {
   match command {
-    :turn => loading.turn()
-    :flip => loading.flip()
+    :turn => if hand.is_holding { hand.turn() } else { loading.turn() }
+    :flip => if hand.is_holding { hand.flip() } else { loading.flip() }
     :left => loading.nudge(:left)
     :right => loading.nudge(:right)
     :up => loading.nudge(:up)
     :down => loading.nudge(:down)
     :unload => loading.unload()
+    :let_go => if hand.is_holding { hand.let_go() } else { loading.select(none) }
     :undo => loading.step_back()
     :redo => loading.step_forward()
     :clear => loading.clear()
@@ -60,6 +64,7 @@ pub view Button(command: Command, has_text: Bool = false) {
     :up => icons.chevron_up
     :down => icons.chevron_down
     :unload => icons.package_minus
+    :let_go => icons.x
     :undo => icons.undo_2
     :redo => icons.redo_2
     :clear => icons.eraser

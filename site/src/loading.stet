@@ -10,7 +10,7 @@ import ./pile { Pile }
 pub live job = jobs.all[0]
 
 pub var stacked = layout.stack(jobs.all[0].start)
-var chosen: Piece? = none
+pub var chosen: Piece? = none
 var history = undo.History<Pile>.new()
 
 // The case that the tools work on. Only one that's aboard can be selected.

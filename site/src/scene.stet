@@ -1,18 +1,17 @@
 // The big picture: the lobby, the cart and its load.
 import ./cart
 import ./case_art
+import ./frame
+import ./hand
 import ./loading
 import ./lobby
 import ./pile { Placed }
 
-// The picture is far wider than any window, and is cropped at the sides to fit.
-const view_top = -242.0
-const view_height = 270.0
-
 pub view Scene() {
   <svg
     id="scene"
-    viewBox="-900 {view_top} 1800 {view_height}"
+    viewBox={frame.view_box}
+    on.touchmove={if hand.is_pressed { event.prevent_default() }}
     preserveAspectRatio="xMidYMid slice"
     role="img"
     aria-label="The cart in the lobby"
@@ -20,7 +19,7 @@ pub view Scene() {
     <lobby.Lobby ramps={loading.job.ramps}/>
     <cart.Cart rolled={0.0}/>
     <cart.Porter rolled={0.0} tilt={0.0} is_alarmed={false}/>
-    for placed in loading.stacked.cases key placed.piece() {
+    for placed in hand.shown.cases key placed.piece() {
       <Aboard placed={placed}/>
     }
   </svg>
@@ -34,10 +33,13 @@ view Aboard(placed: Placed) {
     class="aboard"
     data-piece={placed.piece().name}
     transform="translate({@middle.x} {@middle.y})"
-    on.pointerdown={loading.select(placed.piece())}
+    on.pointerdown={
+      loading.select(placed.piece())
+      hand.press(event, placed.case, middle: @middle)
+    }
   >
     <case_art.Marked case={placed.case}/>
-    if loading.selected == placed {
+    if loading.chosen == placed.piece() {
       <rect
         class="selection"
         x={1.2 - @width / 2.0}

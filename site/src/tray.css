@@ -37,6 +37,8 @@
   line-height: 1.2;
   text-align: center;
   cursor: grab;
+  touch-action: none;
+  user-select: none;
 }
 
 .tile:hover { border-color: var(--brass); }

@@ -2,6 +2,7 @@
 import icons { Icon }
 import ./case_art
 import ./commands { Button }
+import ./hand
 import ./loading
 import ./luggage { Case, Piece }
 
@@ -44,7 +45,8 @@ view Tile(piece: Piece) {
     class.loaded={@is_aboard}
     aria-label="{if @is_aboard { "Select" } else { "Load" }} {piece.title}"
     aria-pressed={loading.selected?.case.piece == piece}
-    on.click={loading.pick(piece)}
+    on.pointerdown={hand.press(event, loading.stacked.find(piece)?.case else Case(piece))}
+    on.click={if not hand.ends_drag(event) { loading.pick(piece) }}
   >
     <svg viewBox="{-@width / 2.0} {-@height / 2.0} {@width} {@height}" aria-hidden="true">
       <case_art.Marked case={Case(piece)}/>

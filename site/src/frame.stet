@@ -1,0 +1,16 @@
+// What the picture shows, and how a place in the window maps into it.
+import page
+import ./floor { Point }
+
+// The picture is far wider than any window, and is cropped at the sides to fit. So its scale goes
+// by its height alone, and x = 0 is always in the middle.
+pub const top = -242.0
+pub const height = 270.0
+pub const view_box = "-900 {top} 1800 {height}"
+
+pub fn pixels_per_centimeter(scene: page.Rect) -> F64 { scene.height / height }
+
+pub fn from_window(scene: page.Rect, x: F64, y: F64) -> Point {
+  scale = pixels_per_centimeter(scene)
+  Point { x: (x - scene.x - scene.width / 2.0) / scale, y: (y - scene.y) / scale + top }
+}

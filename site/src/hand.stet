@@ -1,0 +1,109 @@
+// Dragging a case. The pile isn't changed until the drop, so an interrupted drag has nothing to
+// undo.
+import page
+import extra/sortable/dragging
+import ./cart
+import ./case_art
+import ./floor { Point }
+import ./frame
+import ./loading
+import ./luggage { Case }
+import ./moves
+import ./pile { Pile }
+
+// A case that's let go further than this from the middle of the cart goes back to the shelf.
+const reach = 105.0
+
+// `grip` is how far the pointer is from the case's middle. `among` is the pile that the drag began
+// with, as it is after any turns on the way.
+data Held { case: Case, grip: Point, among: Pile }
+
+var held: Held? = none
+var has_dragged = false
+var scene = page.Rect { x: 0.0, y: 0.0, width: 1.0, height: 1.0 }
+
+live drag = dragging.drag<Held>(
+  on.lift: lift(value),
+  on.follow: measure(),
+  on.drop: drop(),
+  on.cancel: @held = none,
+)
+
+live pointer = frame.from_window(@scene, @drag.pointer.x, @drag.pointer.y)
+live is_over_cart = @pointer.x.abs() < reach and frame.top < @pointer.y < frame.top + frame.height
+live wanted = @held.map(it => cart.spot_of(it.case, @pointer.minus(it.grip)))
+
+// The pile that letting go would leave. It's none if there's no room for the case.
+live landing: Pile? = match (@held, @wanted) {
+  (some(it), some(spot)) if @is_over_cart => moves.carry(it.among, it.case, spot)
+  (some(it), _) => moves.without(it.among, it.case.piece)
+  else => none
+}
+
+// The picture and the forecast both show this, so they follow the drag.
+pub live shown: Pile = @landing else loading.stacked
+pub live is_holding = @held is not none
+pub live is_pressed = @drag.is_pressed
+
+// `middle` is where the case is in the picture, if it's being taken from there.
+pub fn press(event: PointerEvent, case: Case, middle: Point? = none) {
+  if @drag.is_pressed { return }
+  @has_dragged = false
+  var grip = Point { x: 0.0, y: 0.0 }
+  if middle is some(center) {
+    measure()
+    grip = frame.from_window(@scene, event.client_x, event.client_y).minus(center)
+  }
+
+  @drag.begin(Held { case, grip, among: loading.stacked }, event.handle, on_handle: true)
+}
+
+// The browser also sends a click when a drag ends on the button that it began on.
+pub fn ends_drag(click: PointerEvent) -> Bool { @has_dragged and click.click_count > 0 }
+
+fn measure() { @scene = page.rect("#scene") else return }
+
+fn lift(it: Held) {
+  measure()
+  @has_dragged = true
+  @held = Held { ..it, among: loading.stacked }
+  loading.select(it.case.piece)
+}
+
+fn drop() {
+  it = @held else return
+  if @landing is some(next) {
+    loading.restack(next)
+  } else {
+    loading.refuse_for_room(it.case.piece)
+  }
+
+  @held = none
+}
+
+pub fn let_go() {
+  @drag.stop()
+  @held = none
+}
+
+pub fn turn() { hold_as((@held else return).case.turned()) }
+
+pub fn flip() { hold_as((@held else return).case.flipped()) }
+
+fn hold_as(case: Case) {
+  it = @held else return
+  among = if it.among.has(case.piece) { moves.repose(it.among, case) else return } else { it.among }
+  @held = Held { case, grip: Point { x: 0.0, y: 0.0 }, among }
+}
+
+// The case follows the pointer for as long as it has no place on the cart.
+pub view InHand() {
+  if @held is some(it) and not @shown.has(it.case.piece) {
+    scale = frame.pixels_per_centimeter(@scene)
+    <svg class="in-hand" aria-hidden="true">
+      <g transform="translate({@drag.pointer.x} {@drag.pointer.y}) scale({scale}) translate({-it.grip.x} {-it.grip.y})">
+        <case_art.Marked case={it.case}/>
+      </g>
+    </svg>
+  }
+}

@@ -1,0 +1,92 @@
+import test_tabs { BrowserTab, css, open_blank_tab, open_tab }
+import ./page_helpers { aboard, middle }
+
+with test_tabs
+
+// The point is in centimeters, as the picture's own coordinates are.
+fn point_at(tab: BrowserTab, x: F64, y: F64) { tab.point_at(css("#scene"), x, y) }
+
+fn hold_mint_hatbox(tab: BrowserTab) {
+  tab.hover("Load Mint hatbox")
+  tab.pointer_down()
+  point_at(tab, 160.0, -100.0)
+}
+
+test "a case dragged from the shelf follows the pointer, and then snaps to the deck" {
+  tab = open_tab("/")
+  hold_mint_hatbox(tab)
+  expect tab.count(css(".in-hand")) == 1 and aboard(tab) == 3
+  point_at(tab, 43.0, -45.0)
+  expect tab.count(css(".in-hand")) == 0 and middle(tab, "mint_hatbox") == "42.5 -36.5"
+  tab.pointer_up()
+  expect middle(tab, "mint_hatbox") == "42.5 -36.5"
+  tab.click("Undo")
+  expect aboard(tab) == 3 and tab.is_disabled("Undo")
+}
+
+test "a case that's let go away from the cart stays on the shelf" {
+  tab = open_tab("/")
+  hold_mint_hatbox(tab)
+  tab.pointer_up()
+  expect aboard(tab) == 3 and tab.is_disabled("Undo") and tab.count(css(".in-hand")) == 0
+  hold_mint_hatbox(tab)
+  tab.hover("Load Mint hatbox")
+  tab.pointer_up()
+  expect aboard(tab) == 3
+}
+
+test "a case can be turned on the way, but nothing else interrupts a drag" {
+  tab = open_tab("/")
+  hold_mint_hatbox(tab)
+  point_at(tab, 43.0, -45.0)
+  tab.press("r")
+  tab.press("backspace")
+  tab.pointer_up()
+  expect middle(tab, "mint_hatbox") == "42.5 -41.5"
+}
+
+test "a case is held where it was grabbed, and brings what it carries" {
+  tab = open_tab("/")
+  point_at(tab, -35.0, -30.0)
+  tab.pointer_down()
+  point_at(tab, -25.0, -30.0)
+  tab.pointer_up()
+  expect middle(tab, "tan_suitcase") == "0 -44" and middle(tab, "steamer_trunk") == "25 -119"
+}
+
+test "dragging a case off takes its load off too, and Escape puts both back" {
+  tab = open_tab("/")
+  point_at(tab, -15.0, -79.0)
+  tab.pointer_down()
+  point_at(tab, 160.0, -79.0)
+  expect aboard(tab) == 1
+  tab.press("escape")
+  tab.pointer_up()
+  expect aboard(tab) == 3 and tab.is_disabled("Undo")
+
+  point_at(tab, -15.0, -79.0)
+  tab.pointer_down()
+  point_at(tab, 160.0, -79.0)
+  tab.pointer_up()
+  expect aboard(tab) == 1 and tab.is_visible("Load Steamer trunk")
+}
+
+test "a finger drags a case off and on again, and an interrupted touch changes nothing" {
+  tab = open_blank_tab()
+  tab.add_touch_screen()
+  tab.visit("/")
+  picture = css("#scene")
+  tab.finger_down(picture, 15.0, -119.0)
+  tab.finger_move(picture, 150.0, -119.0)
+  expect aboard(tab) == 2
+  tab.cancel_touch()
+  expect middle(tab, "steamer_trunk") == "15 -119"
+
+  tab.finger_down(picture, 15.0, -119.0)
+  tab.finger_move(picture, 150.0, -119.0)
+  tab.finger_move(picture, 0.0, -119.0)
+  tab.finger_up()
+  expect middle(tab, "steamer_trunk") == "0 -119"
+  tab.tap("Load Mint hatbox")
+  expect aboard(tab) == 4
+}
