@@ -81,6 +81,16 @@ pub fn weakest(pile: Pile, side: Side) -> Footing? {
 // The weakest group on each side, and the steepest slopes that they let the pile take.
 pub data Limits { back: Footing, front: Footing, uphill: Int, downhill: Int }
 
+pub fn Limits.weakest(self, side: Side) -> read Footing {
+  if side == :back { @back } else { @front }
+}
+
+pub fn Limits.safe_lean(self, side: Side) -> Int {
+  if side == :back { @uphill } else { @downhill }
+}
+
+pub fn Limits.stands_level(self) -> Bool { @uphill >= 0 and @downhill >= 0 }
+
 pub fn limits(pile: Pile) -> Limits? {
   claim (result is none) == pile.cases.is_empty()
   claim if result is some(found) {

@@ -1,0 +1,50 @@
+.panel {
+  --good: light-dark(#1d7048, #7fd6a4);
+  --bad: light-dark(#b3261e, #ff9a8f);
+  grid-area: panel;
+  display: grid;
+  grid-template-rows: minmax(0, 1fr) auto;
+  min-height: 0;
+  border-left: 2px solid var(--brass);
+  background: light-dark(#fbf3e1, #2b1d22);
+}
+
+.sheet { display: grid; align-content: start; gap: 0.875rem; padding: 1rem; overflow-y: auto; }
+h2 { margin: 0; font-size: 1.6rem; line-height: 1.15; }
+h3 { margin: 0; font: 600 0.72rem var(--font-sans); letter-spacing: 0.06em; text-transform: uppercase; }
+p { margin: 0; }
+hgroup p { font-size: 0.9rem; }
+
+.limits { display: grid; grid-template-columns: 1fr 1fr; gap: 0.5rem; }
+.limit { padding: 0.5rem 0.75rem; border-radius: 0.5rem; background: color-mix(in srgb, currentColor 10%, transparent); }
+.limit.enough { color: var(--good); }
+.limit.short { color: var(--bad); }
+.figure { display: flex; align-items: center; justify-content: space-between; font-size: 1.75rem; font-weight: 700; line-height: 1.2; }
+.figure :global(svg) { width: 1.25rem; height: 1.25rem; }
+.needed { color: var(--foreground); font-size: 0.8rem; }
+
+.groups { display: grid; gap: 0.25rem; margin: 0; padding: 0; border: 0; }
+.groups .muted { font-size: 0.78rem; }
+.axis { display: flex; justify-content: space-between; padding-left: 8.75rem; color: var(--muted-foreground); font-size: 0.72rem; }
+ul { margin: 0 -0.25rem; padding: 0; list-style: none; }
+
+li {
+  display: grid;
+  grid-template-columns: 8.5rem 1.9rem minmax(0, 1fr) 1.9rem;
+  align-items: center;
+  margin: 0;
+  padding: 0 0.25rem;
+  border-radius: 0.25rem;
+  font-size: 0.8rem;
+}
+
+li:hover, li.chosen { background: color-mix(in srgb, currentColor 9%, transparent); }
+.name { white-space: nowrap; }
+li svg { width: 100%; height: 1.4rem; }
+.bar { fill: light-dark(#63b189, #3f8f66); }
+li.short .bar { fill: #de6a5c; }
+.level, .route { stroke: currentColor; vector-effect: non-scaling-stroke; }
+.level { opacity: 0.25; }
+.route { stroke-dasharray: 3 2.6; }
+.lean { position: relative; border-radius: 0.25rem; font-variant-numeric: tabular-nums; text-align: center; }
+.lean.weakest { background: var(--warn); color: #23151a; font-weight: 700; }

@@ -1,0 +1,108 @@
+// The panel beside the picture: the job, and what the pile can take.
+import icons { Icon }
+import ./balance { Limits }
+import ./forecast { Group }
+import ./hand
+import ./loading
+import ./physics { Side }
+import ./route
+import ./score
+import ./words
+
+// The chart runs from this slope uphill to this slope downhill, and longer bars are cut off.
+const chart_reach = 80
+
+live limits = balance.limits(hand.shown)
+
+pub view Panel() {
+  <aside class="panel">
+    <div class="sheet">
+      <hgroup>
+        <h2>{loading.job.title}</h2>
+        <p>{loading.job.story}</p>
+      </hgroup>
+      <div class="limits">
+        for side in Side.all { <SafeSlope side={side}/> }
+      </div>
+      <Groups/>
+    </div>
+  </aside>
+}
+
+view SafeSlope(side: Side) {
+  live needed = route.steepest(loading.job.ramps, side)
+  live safe = @limits.map(it => it.safe_lean(side))
+  live is_standing = @limits.map(it => it.stands_level()) else true
+  live is_short = not @is_standing or (@safe else @needed) < @needed
+
+  <div
+    class="limit"
+    id="safe-{side.name}"
+    class.short={@is_short}
+    class.enough={@safe is not none and not @is_short}
+  >
+    <h3>"Safe {words.hill(side)}"</h3>
+    <p class="figure">
+      if @safe is some(percent) {
+        if @is_standing { "{percent}%" } else { "None" }
+        <Icon name={if @is_short { icons.triangle_alert } else { icons.check }}/>
+      } else {
+        "–"
+      }
+    </p>
+    <p class="needed">
+      if @needed == 0 { "None on this route" } else { "The route needs {@needed}%" }
+    </p>
+  </div>
+}
+
+view Groups() {
+  <section class="groups">
+    <h3>"Each case, with all that it carries"</h3>
+    if hand.shown.cases.is_empty() {
+      <p class="muted">"Load a case, and a bar will show how far it can lean each way."</p>
+    } else {
+      <p class="axis" aria-hidden="true"><span>"← uphill"</span><span>"downhill →"</span></p>
+      <ul>
+        for group in forecast.groups(hand.shown) { <Row group={group}/> }
+      </ul>
+      <p class="muted">
+        "The shortest bar on each side sets the safe slope. Every bar has to cover the route, which is between the dashed lines."
+      </p>
+    }
+  </section>
+}
+
+// How far across the chart a slope is, in percent of its width.
+fn across(slope: Int) -> F64 {
+  50.0 + 50.0 * F64(slope.clamp(-chart_reach, chart_reach)) / F64(chart_reach)
+}
+
+view Row(group: Group) {
+  live own = group.limits
+  live (from, to) = (across(-@own.uphill), across(@own.downhill))
+  live route_from = across(-route.steepest(loading.job.ramps, :back))
+  live route_to = across(route.steepest(loading.job.ramps, :front))
+
+  <li class.chosen={loading.chosen == group.base} class.short={score.spare(@own, loading.job) < 0}>
+    <span class="name">
+      {group.base.title} if group.size > 1 { <small>" +{group.size - 1}"</small> }
+    </span>
+    <Figure own={@own} side={:back}/>
+    <svg viewBox="0 0 100 20" preserveAspectRatio="none" aria-hidden="true">
+      <rect class="bar" x={@from} y="5" width={@to - @from} height="10"/>
+      <path class="level" d="M 50 0 V 20"/>
+      <path class="route" d="M {@route_from} 0 V 20 M {@route_to} 0 V 20"/>
+    </svg>
+    <Figure own={@own} side={:front}/>
+  </li>
+}
+
+view Figure(own: Limits, side: Side) {
+  live weakest = @limits.map(it => it.weakest(side).base)
+
+  <span class="lean {side.name}" class.weakest={@weakest == own.back.base}>
+    <span class="sr-only">"{words.hill(side)} "</span>
+    if own.stands_level() { "{own.safe_lean(side)}" } else { "–" }
+  </span>
+}

@@ -1,0 +1,43 @@
+import test_tabs { css, open_tab }
+
+with test_tabs
+
+// In the first job's pile, the trunk's weight is at 48, 87, the hatbox's at 35, 58 and the
+// suitcase's at 30, 26. The hatbox and trunk weigh 41 kg, at x = 47.05 and 44.9 above a foot that
+// runs from 15 to 55. All three weigh 55 kg, at x = 42.7 and 69.9 above a foot that runs from 10
+// to 70.
+test "the panel gives each group's limits, and the weakest on each side sets the safe slope" {
+  tab = open_tab("/")
+  expect tab.texts(css(".groups .name")) == ["Steamer trunk", "Rose hatbox +1", "Tan suitcase +2"]
+  expect tab.texts(css(".lean.back")) == ["uphill 164", "uphill 71", "uphill 46"]
+  expect tab.texts(css(".lean.front")) == ["downhill 41", "downhill 17", "downhill 39"]
+  expect tab.texts(css(".weakest")) == ["downhill 17", "uphill 46"]
+  expect tab.texts(css(".enough p")) == ["46%", "The route needs 14%"]
+  expect tab.texts(css(".limit.short p")) == ["17%", "The route needs 30%"]
+  expect tab.texts(css(".caption")) == [
+    "The rose hatbox and the case on it will tip forward on the Palm Court ramp, at 18% downhill.",
+  ]
+}
+
+test "a bar runs from its uphill limit to its downhill one" {
+  tab = open_tab("/")
+  expect tab.texts(css("li.short .name")) == ["Rose hatbox +1"]
+  expect tab.attribute(css("li.short .bar"), "x") == "5.625"
+  expect tab.attribute(css("li.short .bar"), "width") == "55"
+  expect tab.attribute(css("li.short .route"), "d") == "M 41.25 0 V 20 M 68.75 0 V 20"
+}
+
+test "a pile that can't stand on the level has no safe slope" {
+  tab = open_tab("/")
+  tab.click("Select Steamer trunk")
+  tab.click("Flip")
+  expect tab.texts(css(".figure")) == ["None", "None"]
+  expect tab.texts(css(".caption"))
+    == ["The steamer trunk will tip forward before the cart even moves."]
+}
+
+test "an empty cart has nothing to measure" {
+  tab = open_tab("/")
+  tab.click("Clear the cart")
+  expect tab.texts(css(".figure")) == ["–", "–"] and tab.count(css(".groups li")) == 0
+}

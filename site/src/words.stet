@@ -1,0 +1,50 @@
+// The sentences in which the page explains a pile.
+import ./balance { Footing }
+import ./forecast { Forecast }
+import ./luggage { Piece }
+import ./physics { Side }
+import ./pile { Pile }
+
+pub fn name(piece: Piece) -> Text { piece.title.lower_ascii() }
+
+pub fn slope(percent: Int) -> Text {
+  if percent == 0 {
+    "level"
+  } else {
+    "{percent.abs()}% {hill(if percent < 0 { :back } else { :front })}"
+  }
+}
+
+pub table hill(side: Side) -> Str {
+  :back  => "uphill"
+  :front => "downhill"
+}
+
+pub table way(side: Side) -> Str {
+  :back  => "backward"
+  :front => "forward"
+}
+
+// A case and how many it carries, as in "the valise and the 2 cases on it".
+pub fn group(base: Piece, size: Int) -> Text {
+  match size {
+    1 => "the {name(base)}"
+    2 => "the {name(base)} and the case on it"
+    else => "the {name(base)} and the {size - 1} cases on it"
+  }
+}
+
+pub fn group_in(pile: Pile, footing: Footing) -> Text {
+  group(footing.base.piece(), pile.group_of(footing.base.piece()).size)
+}
+
+pub fn capitalized(text: Str) -> Text { text.first_bytes(1).upper_ascii() + text[1..] }
+
+pub fn verdict(pile: Pile, outlook: Forecast) -> Text {
+  match outlook {
+    :empty => "The cart is empty. Load it from the shelf below."
+    :topples(footing) => "{capitalized(group_in(pile, footing))} will tip {way(footing.side)} before the cart even moves."
+    :spills(footing, ramp, percent) => "{capitalized(group_in(pile, footing))} will tip {way(footing.side)} on the {ramp}, at {slope(percent)}."
+    :arrives(footing, spare) => "This pile will make it, with {spare}% to spare. Its weakest group {hill(footing.side)} is {group_in(pile, footing)}."
+  }
+}
