@@ -40,22 +40,3 @@ h1 {
   display: grid;
   grid-template: "stage panel" minmax(0, 1fr) "tray panel" auto / minmax(0, 1fr) 23rem;
 }
-
-.stage { grid-area: stage; position: relative; min-height: 0; }
-.history { position: absolute; top: 0.75rem; left: 1rem; display: flex; gap: 0.25rem; }
-
-.caption {
-  position: absolute;
-  inset: auto 1rem 0.25rem;
-  width: fit-content;
-  margin: 0 auto;
-  padding: 0.3rem 0.875rem;
-  border-radius: 1rem;
-  background: var(--cream);
-  box-shadow: 0 2px 8px #0006;
-  color: var(--night);
-  font-size: 0.95rem;
-  line-height: 1.3;
-  text-align: center;
-  pointer-events: none;
-}

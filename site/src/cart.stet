@@ -1,4 +1,5 @@
 // The cart and its porter. The origin is on the floor, under the middle of the deck.
+import ./balance { Footing }
 import ./floor { Point }
 import ./luggage { Case }
 import ./moves { Spot }
@@ -7,13 +8,35 @@ import ./pile { Placed, deck_length, headroom }
 const deck_height = 24.0
 const wheel_radius = 8.0
 const half_deck = F64(deck_length) / 2.0
-pub const half_wheelbase = half_deck - 13.0
+const half_wheelbase = half_deck - 13.0
 
 // Where a point of the pile is, on the picture of the cart.
 pub fn point(x: F64, y: F64) -> Point { Point { x: x - half_deck, y: -deck_height - y } }
 
 pub fn middle_of(placed: Placed) -> Point {
   point(F64(placed.x) + F64(placed.case.width) / 2.0, F64(placed.y) + F64(placed.case.height) / 2.0)
+}
+
+// The corner that a group tips over.
+pub fn corner_of(footing: Footing) -> Point {
+  point(F64(balance.corner(footing.base, footing.side)), F64(footing.base.y))
+}
+
+pub fn weight_of(footing: Footing) -> Point {
+  kg = F64(footing.kg)
+  inset = F64(balance.lean_to(footing.side, footing.reach)) / kg
+  corner_of(footing).minus(Point { x: inset, y: F64(footing.lift) / kg })
+}
+
+// How far clockwise a group has turned, once it has tipped this many degrees.
+pub fn turn_of(footing: Footing, degrees: F64) -> F64 {
+  if footing.side == :front { degrees } else { -degrees }
+}
+
+// Where that takes a point of the group.
+pub fn tipped(at: Point, footing: Footing, degrees: F64) -> Point {
+  corner = corner_of(footing)
+  at.minus(corner).rotated(turn_of(footing, degrees)).plus(corner)
 }
 
 // The reverse of `middle_of`.
@@ -49,7 +72,7 @@ pub view Cart(rolled: F64) {
 pub view Porter(rolled: F64, tilt: F64, is_alarmed: Bool) {
   live stride = 22.0 * (rolled / 22.0).sin()
 
-  <g class="porter" transform="rotate({(-0.25 * tilt).round_to(1)} -88 -104) translate(-122 0)">
+  <g class="porter" transform="rotate({(-0.12 * tilt).round_to(1)} -88 -104) translate(-122 0)">
     <Leg degrees={@stride + 5.0}/>
     <Leg degrees={-@stride - 5.0}/>
     <path class="jacket" d="M -13 -72 Q -15 -104 -8 -126 Q 2 -132 13 -125 Q 18 -100 12 -72 Z"/>

@@ -34,7 +34,7 @@
 .cord { stroke: #b98a2c; stroke-width: 0.9; }
 .wicker { stroke: var(--trim); stroke-width: 2.6; stroke-dasharray: 6 2; }
 
-.weight-mark circle { fill: #fff; stroke: #17110f; stroke-width: 0.2; }
+.weight-mark circle { fill: var(--mark, #fff); stroke: #17110f; stroke-width: 0.2; }
 .weight-mark path { fill: #17110f; }
 
 .kilograms {

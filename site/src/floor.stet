@@ -8,6 +8,8 @@ pub data Point { x: F64, y: F64 }
 pub fn Point.plus(self, other: Point) -> Point { Point { x: @x + other.x, y: @y + other.y } }
 pub fn Point.minus(self, other: Point) -> Point { Point { x: @x - other.x, y: @y - other.y } }
 
+pub fn Point.text(self) -> Text { "{@x.round_to(2)} {@y.round_to(2)}" }
+
 pub fn Point.rotated(self, degrees: F64) -> Point {
   (sin, cos) = (degrees.to_radians().sin(), degrees.to_radians().cos())
   Point { x: @x * cos - @y * sin, y: @x * sin + @y * cos }
@@ -16,9 +18,7 @@ pub fn Point.rotated(self, degrees: F64) -> Point {
 // Where something is, and how far it's turned clockwise.
 pub data Stance { at: Point, degrees: F64 }
 
-pub fn Stance.transform(self) -> Text {
-  "translate({@at.x.round_to(2)} {@at.y.round_to(2)}) rotate({@degrees.round_to(2)})"
-}
+pub fn Stance.transform(self) -> Text { "translate({@at.text()}) rotate({@degrees.round_to(2)})" }
 
 pub fn degrees_of(slope: Int) -> F64 { (F64(slope) / 100.0).atan().to_degrees() }
 

@@ -1,6 +1,6 @@
 // What the picture shows, and how a place in the window maps into it.
 import page
-import ./floor { Point }
+import ./floor { Point, Stance }
 
 // The picture is far wider than any window, and is cropped at the sides to fit. So its scale goes
 // by its height alone, and x = 0 is always in the middle.
@@ -13,4 +13,11 @@ pub fn pixels_per_centimeter(scene: page.Rect) -> F64 { scene.height / height }
 pub fn from_window(scene: page.Rect, x: F64, y: F64) -> Point {
   scale = pixels_per_centimeter(scene)
   Point { x: (x - scene.x - scene.width / 2.0) / scale, y: (y - scene.y) / scale + top }
+}
+
+// Keeps the cart in view. A tilted one leans out of the middle and dips a wheel, so the camera
+// makes room.
+pub fn following(cart: Stance) -> Text {
+  lean = cart.degrees.to_radians().sin()
+  "translate({Point { x: -80.0 * lean, y: -60.0 * lean.abs() }.minus(cart.at).text()})"
 }

@@ -65,6 +65,7 @@ fn measure() { @scene = page.rect("#scene") else return }
 
 fn lift(it: Held) {
   measure()
+  loading.try_slope(0)
   @has_dragged = true
   @held = Held { ..it, among: loading.stacked }
   loading.select(it.case.piece)

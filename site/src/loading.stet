@@ -11,6 +11,7 @@ pub live job = jobs.all[0]
 
 pub var stacked = layout.stack(jobs.all[0].start)
 pub var chosen: Piece? = none
+pub var trial_slope = 0
 var history = undo.History<Pile>.new()
 
 // The case that the tools work on. Only one that's aboard can be selected.
@@ -28,6 +29,9 @@ pub fn restack(next: Pile) {
 pub fn step_back() { @history.undo(edit @stacked) }
 
 pub fn step_forward() { @history.redo(edit @stacked) }
+
+// Tilts the cart where it stands, to see how the pile takes it.
+pub fn try_slope(slope: Int) { @trial_slope = slope }
 
 pub fn select(piece: Piece?) { @chosen = piece }
 

@@ -13,6 +13,37 @@ pub view Lobby(ramps: [Ramp]) {
   live line = floor_line(@ground)
   live bays = ((@end.x + 2.0 * margin) / bay_width).to_int_clamped(0, 100)
 
+  <Wallpaper length={@end.x}/>
+  for bay in 0..@bays {
+    x = bay_x(bay)
+    if (x - @end.x).abs() > 130.0 { <Column at={@ground.stance_under(x).at}/> }
+  }
+  <Wainscot line={@line}/>
+  <Elevator at={@end}/>
+  <Carpet line={@line}/>
+  for at, start in route.ramp_starts(@slopes) key at {
+    <Sign ramp={ramps[at]} at={@ground.stance(F64(start + 2)).at}/>
+  }
+  for at, x in [-215.0, @end.x + 135.0] key at { <Palm at={@ground.stance_under(x).at}/> }
+}
+
+// One straight ramp through the origin, on which to try a slope.
+pub view TrialRamp(slope: Int) {
+  live drop = F64(slope) / 100.0
+  live line = "M {-margin} {-margin * @drop} L {margin} {margin * @drop}"
+
+  <Wallpaper length={0.0}/>
+  for bay in 0..7 {
+    x = bay_x(bay)
+    <Column at={Point { x, y: x * @drop }}/>
+  }
+  <Wainscot line={@line}/>
+  <Carpet line={@line}/>
+}
+
+fn bay_x(bay: Int) -> F64 { F64(bay) * bay_width - margin - 20.0 }
+
+view Wallpaper(length: F64) {
   <defs>
     <pattern id="fans" width="36" height="36" patternUnits="userSpaceOnUse">
       <path
@@ -25,28 +56,25 @@ pub view Lobby(ramps: [Ramp]) {
       <stop offset="1" stop-color="#ffe2a0" stop-opacity="0"/>
     </radialGradient>
   </defs>
-  <rect fill="url(#fans)" x={-margin} y="-1200" width={@end.x + 2.0 * margin} height="2400"/>
-  for bay in 0..@bays {
-    x = F64(bay) * bay_width - margin - 20.0
-    if (x - @end.x).abs() > 130.0 { <Column at={@ground.stance_under(x).at}/> }
-  }
-  <Band class="wainscot" line={@line} rise={72.0}/>
-  <path class="rail" d={@line} transform="translate(0 -72)"/>
-  <path class="panels" d={@line} transform="translate(0 -43)"/>
-  <Elevator at={@end}/>
-  <Band class="carpet" line={@line} rise={14.0}/>
-  <path class="braid" d={@line} transform="translate(0 -11)"/>
-  <path class="braid" d={@line} transform="translate(0 17)"/>
-  <Band class="marble" line={@line} rise={-20.0}/>
-  <path class="rail" d={@line} transform="translate(0 20)"/>
-  for at, start in route.ramp_starts(@slopes) key at {
-    <Sign ramp={ramps[at]} at={@ground.stance(F64(start + 2)).at}/>
-  }
-  for at, x in [-215.0, @end.x + 135.0] key at { <Palm at={@ground.stance_under(x).at}/> }
+  <rect fill="url(#fans)" x={-margin} y="-1200" width={length + 2.0 * margin} height="2400"/>
+}
+
+view Wainscot(line: Str) {
+  <Band class="wainscot" line={line} rise={72.0}/>
+  <path class="rail" d={line} transform="translate(0 -72)"/>
+  <path class="panels" d={line} transform="translate(0 -43)"/>
+}
+
+view Carpet(line: Str) {
+  <Band class="carpet" line={line} rise={14.0}/>
+  <path class="braid" d={line} transform="translate(0 -11)"/>
+  <path class="braid" d={line} transform="translate(0 17)"/>
+  <Band class="marble" line={line} rise={-20.0}/>
+  <path class="rail" d={line} transform="translate(0 20)"/>
 }
 
 fn floor_line(ground: Floor) -> Text {
-  points = ground.stances.map(it => "{it.at.x.round_to(1)} {it.at.y.round_to(1)}")
+  points = ground.stances.map(stance => stance.at.text())
   "M {-margin} 0 L {points.join(" ")} h {margin}"
 }
 

@@ -9,3 +9,11 @@ pub fn middle(tab: BrowserTab, piece: Str) -> Text {
 }
 
 pub fn aboard(tab: BrowserTab) -> Int { tab.count(css(".aboard")) }
+
+pub fn caption(tab: BrowserTab) -> Text { tab.texts(css(".caption")).join("") }
+
+// The pieces that have the yellow outline, of those in the first job.
+pub fn outlined(tab: BrowserTab) -> List<Text> {
+  pieces: List<Text> = ["tan_suitcase", "rose_hatbox", "steamer_trunk", "mint_hatbox"]
+  pieces.filter(piece => tab.count(css("[data-member={piece}]")) > 0)
+}

@@ -1,6 +1,7 @@
 // The panel beside the picture: the job, and what the pile can take.
 import icons { Icon }
 import ./balance { Limits }
+import ./focus
 import ./forecast { Group }
 import ./hand
 import ./loading
@@ -63,7 +64,7 @@ view Groups() {
       <p class="muted">"Load a case, and a bar will show how far it can lean each way."</p>
     } else {
       <p class="axis" aria-hidden="true"><span>"← uphill"</span><span>"downhill →"</span></p>
-      <ul>
+      <ul on.pointerleave={focus.point_at(none)}>
         for group in forecast.groups(hand.shown) { <Row group={group}/> }
       </ul>
       <p class="muted">
@@ -84,7 +85,11 @@ view Row(group: Group) {
   live route_from = across(-route.steepest(loading.job.ramps, :back))
   live route_to = across(route.steepest(loading.job.ramps, :front))
 
-  <li class.chosen={loading.chosen == group.base} class.short={score.spare(@own, loading.job) < 0}>
+  <li
+    on.pointerenter={focus.point_at(group.base)}
+    class.chosen={loading.chosen == group.base}
+    class.short={score.spare(@own, loading.job) < 0}
+  >
     <span class="name">
       {group.base.title} if group.size > 1 { <small>" +{group.size - 1}"</small> }
     </span>

@@ -1,53 +1,49 @@
 // The big picture: the lobby, the cart and its load.
 import ./cart
-import ./case_art
+import ./floor { Point, Stance }
+import ./focus
 import ./frame
 import ./hand
+import ./load
 import ./loading
 import ./lobby
-import ./pile { Placed }
+
+// While the cart is being loaded, a group that can't stand is only shown starting to go.
+const teeter_degrees = 7.0
 
 pub view Scene() {
   <svg
     id="scene"
     viewBox={frame.view_box}
-    on.touchmove={if hand.is_pressed { event.prevent_default() }}
     preserveAspectRatio="xMidYMid slice"
     role="img"
     aria-label="The cart in the lobby"
+    on.touchmove={if hand.is_pressed { event.prevent_default() }}
   >
-    <lobby.Lobby ramps={loading.job.ramps}/>
-    <cart.Cart rolled={0.0}/>
-    <cart.Porter rolled={0.0} tilt={0.0} is_alarmed={false}/>
-    for placed in hand.shown.cases key placed.piece() {
-      <Aboard placed={placed}/>
-    }
+    <Loading/>
   </svg>
 }
 
-view Aboard(placed: Placed) {
-  live middle = cart.middle_of(placed)
-  live (width, height) = (F64(placed.case.width), F64(placed.case.height))
+view Loading() {
+  live slope = loading.trial_slope
+  live tilt = floor.degrees_of(@slope)
+  live is_tipping = focus.tipping is not none
 
-  <g
-    class="aboard"
-    data-piece={placed.piece().name}
-    transform="translate({@middle.x} {@middle.y})"
-    on.pointerdown={
-      loading.select(placed.piece())
-      hand.press(event, placed.case, middle: @middle)
+  <g transform={frame.following(Stance { at: Point { x: 0.0, y: 0.0 }, degrees: @tilt })}>
+    if @slope == 0 {
+      <lobby.Lobby ramps={loading.job.ramps}/>
+    } else {
+      <lobby.TrialRamp slope={@slope}/>
     }
-  >
-    <case_art.Marked case={placed.case}/>
-    if loading.chosen == placed.piece() {
-      <rect
-        class="selection"
-        x={1.2 - @width / 2.0}
-        y={1.2 - @height / 2.0}
-        width={@width - 2.4}
-        height={@height - 2.4}
-        rx="1"
+    <g id="rig" transform="rotate({@tilt.round_to(2)})">
+      <cart.Cart rolled={0.0}/>
+      <cart.Porter rolled={0.0} tilt={@tilt} is_alarmed={@is_tipping}/>
+      <load.Load
+        pile={hand.shown}
+        slope={@slope}
+        watched={focus.footing}
+        tipped={if @is_tipping { teeter_degrees } else { 0.0 }}
       />
-    }
+    </g>
   </g>
 }

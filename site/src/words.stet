@@ -1,6 +1,6 @@
 // The sentences in which the page explains a pile.
 import ./balance { Footing }
-import ./forecast { Forecast }
+import ./forecast { Forecast, Group }
 import ./luggage { Piece }
 import ./physics { Side }
 import ./pile { Pile }
@@ -47,4 +47,16 @@ pub fn verdict(pile: Pile, outlook: Forecast) -> Text {
     :spills(footing, ramp, percent) => "{capitalized(group_in(pile, footing))} will tip {way(footing.side)} on the {ramp}, at {slope(percent)}."
     :arrives(footing, spare) => "This pile will make it, with {spare}% to spare. Its weakest group {hill(footing.side)} is {group_in(pile, footing)}."
   }
+}
+
+pub fn trial(pile: Pile, weakest: Footing, percent: Int, is_tipping: Bool) -> Text {
+  if is_tipping {
+    return "At {slope(percent)}, the first to go is {group_in(pile, weakest)}."
+  }
+
+  "At {slope(percent)}, the pile holds. {capitalized(group_in(pile, weakest))} would go first, past {weakest.safe_lean()}%."
+}
+
+pub fn group_limits(it: Group) -> Text {
+  "{capitalized(group(it.base, it.size))}: {it.limits.back.kg} kg, safe to {it.limits.uphill}% uphill and {it.limits.downhill}% downhill."
 }

@@ -1,0 +1,53 @@
+import test_tabs { css, open_tab }
+import ./page_helpers { caption, middle, outlined }
+
+with test_tabs
+
+test "the diagram shows the weakest group's weight, foot and corner" {
+  tab = open_tab("/")
+  expect outlined(tab) == ["rose_hatbox", "steamer_trunk"]
+  expect tab.attribute(css(".diagram .wedge"), "d") == "M -2.95 -108.88 L -35 -64 L 5 -64 Z"
+  expect tab.attribute(css(".corner"), "cx") == "5"
+  expect tab.attribute(css(".plumb"), "d") == "M -2.95 -108.88 L -2.95 -64"
+}
+
+test "the pile holds at its safe slope, and past it only the weakest group tips" {
+  tab = open_tab("/")
+  tab.type("Try a slope", "17")
+  expect caption(tab)
+    == "At 17% downhill, the pile holds. The rose hatbox and the case on it would go first, past 17%."
+  expect tab.attribute(css(".plumb"), "d") == "M -2.95 -108.88 L 4.68 -64"
+  expect tab.attribute(css("#rig"), "transform") == "rotate(9.65)"
+    and tab.count(css(".tipping")) == 0
+
+  // At 70% every group is past its limit.
+  tab.type("Try a slope", each("18", "70"))
+  expect tab.texts(css(".tipping text")) == ["3 kg", "38 kg"]
+  expect tab.has_text(css(".caption"), "the first to go is the rose hatbox and the case on it.")
+}
+
+test "uphill has its own weakest group" {
+  tab = open_tab("/")
+  tab.type("Try a slope", "-46")
+  expect outlined(tab).size == 3 and tab.count(css(".tipping")) == 0
+  tab.type("Try a slope", "-47")
+  expect caption(tab) == "At 47% uphill, the first to go is the tan suitcase and the 2 cases on it."
+  expect tab.attribute(css(".diagram"), "transform") == "rotate(-7 -40 -24)"
+}
+
+test "pointing at a row of the chart shows that group" {
+  tab = open_tab("/")
+  tab.hover(css(".name", text: "Tan suitcase +2"))
+  expect caption(tab)
+    == "The tan suitcase and the 2 cases on it: 55 kg, safe to 46% uphill and 39% downhill."
+  expect outlined(tab).size == 3
+  tab.hover(css("h1"))
+  expect outlined(tab).size == 2
+}
+
+test "the slider's arrow keys don't move the selected case" {
+  tab = open_tab("/")
+  tab.click("Select Steamer trunk")
+  tab.press_in("Try a slope", "left")
+  expect middle(tab, "steamer_trunk") == "15 -119" and tab.value("Try a slope") == "-1"
+}

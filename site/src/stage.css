@@ -1,0 +1,35 @@
+.stage { grid-area: stage; position: relative; min-height: 0; }
+
+.controls {
+  position: absolute;
+  inset: 0.75rem 1rem auto;
+  display: flex;
+  align-items: start;
+  justify-content: space-between;
+  gap: 0.5rem;
+  pointer-events: none;
+}
+
+.controls > * { pointer-events: auto; }
+.history { display: flex; gap: 0.25rem; }
+.plate { padding: 0.4rem 0.75rem; border-radius: 0.5rem; background: #23151ad9; color: var(--cream); font-size: 0.85rem; }
+.trial { display: grid; grid-template-columns: auto 1fr; width: 14rem; }
+.trial label { font-size: inherit; }
+.trial output { text-align: end; color: var(--warn); font-variant-numeric: tabular-nums; }
+.trial input { grid-column: 1 / -1; width: 100%; margin: 0; accent-color: var(--brass); }
+
+.caption {
+  position: absolute;
+  inset: auto 1rem 0.25rem;
+  width: fit-content;
+  margin: 0 auto;
+  padding: 0.3rem 0.875rem;
+  border-radius: 1rem;
+  background: var(--cream);
+  box-shadow: 0 2px 8px #0006;
+  color: var(--night);
+  font-size: 0.95rem;
+  line-height: 1.3;
+  text-align: center;
+  pointer-events: none;
+}
