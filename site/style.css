@@ -6,6 +6,7 @@
   --font-heading: "Iowan Old Style", "Palatino Linotype", Palatino, Georgia, "Liberation Serif", serif;
   --brass: #e2b657;
   --warn: #ffd23f;
+  --paper: light-dark(#fbf3e1, #2b1d22);
   --night: #23151a;
   --cream: #f8edd4;
 }

@@ -3,6 +3,8 @@ import widgets/tooltips
 import ./commands
 import ./hand
 import ./panel
+import ./report
+import ./rolling
 import ./stage
 import ./tray
 
@@ -17,6 +19,7 @@ view Page() {
       <panel.Panel/>
     </main>
     <hand.InHand/>
+    if rolling.current is some(ride) and ride.is_over() { <report.Report trip={ride.trip}/> }
     <toasts.ToastList/>
     <tooltips.Tooltips/>
   </div>

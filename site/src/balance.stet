@@ -18,6 +18,10 @@ pub fn lean_to(side: Side, slope: Int) -> Int {
   if side == :front { slope } else { -slope }
 }
 
+pub fn low_side(slope: Int) -> Side {
+  if slope < 0 { :back } else { :front }
+}
+
 pub fn corner(base: Placed, side: Side) -> Int {
   if side == :front { base.foot.to } else { base.foot.from }
 }

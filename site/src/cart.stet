@@ -8,6 +8,7 @@ import ./pile { Placed, deck_length, headroom }
 const deck_height = 24.0
 const wheel_radius = 8.0
 const half_deck = F64(deck_length) / 2.0
+pub const porter_distance = 122.0
 const half_wheelbase = half_deck - 13.0
 
 // Where a point of the pile is, on the picture of the cart.
@@ -68,13 +69,17 @@ pub view Cart(rolled: F64) {
   </g>
 }
 
-// He turns about his hands, to keep a little more upright than the cart.
-pub view Porter(rolled: F64, tilt: F64, is_alarmed: Bool) {
-  live stride = 22.0 * (rolled / 22.0).sin()
+// He turns about his hands, to keep a little more upright than the cart. Where the floor curves,
+// it's `dip` lower under him than under the cart, and his legs make up the difference.
+pub view Porter(rolled: F64, tilt: F64, is_alarmed: Bool, dip: F64 = 0.0) {
+  live stride = 18.0 * (rolled / 22.0).sin()
 
-  <g class="porter" transform="rotate({(-0.12 * tilt).round_to(1)} -88 -104) translate(-122 0)">
-    <Leg degrees={@stride + 5.0}/>
-    <Leg degrees={-@stride - 5.0}/>
+  <g
+    class="porter"
+    transform="rotate({(-0.12 * tilt).round_to(1)} -88 -104) translate({-porter_distance} 0)"
+  >
+    <Leg degrees={@stride + 5.0} dip={dip}/>
+    <Leg degrees={-@stride - 5.0} dip={dip}/>
     <path class="jacket" d="M -13 -72 Q -15 -104 -8 -126 Q 2 -132 13 -125 Q 18 -100 12 -72 Z"/>
     <path class="brass" d="M -13 -77 h 25.5 v 4 h -25.5 Z M -3 -133 h 12 v 5 h -12 Z"/>
     for button in 0..4 {
@@ -98,8 +103,8 @@ pub view Porter(rolled: F64, tilt: F64, is_alarmed: Bool) {
   </g>
 }
 
-view Leg(degrees: F64) {
-  <g transform="rotate({degrees.round_to(1)} 0 -74)">
+view Leg(degrees: F64, dip: F64) {
+  <g transform="translate(0 -74) rotate({degrees.round_to(1)}) scale(1 {(1.0 + dip / 74.0).round_to(3)}) translate(0 74)">
     <path class="trousers" d="M -8 -76 H 8 L 5 -5 H -5 Z"/>
     <path class="piping" d="M 0 -72 V -6"/>
     <path class="ink" d="M -6 -6 H 5 Q 15 -5 15 0 H -6 Z"/>

@@ -3,6 +3,7 @@ import icons { Icon }
 import widgets/shortcuts
 import ./hand
 import ./loading
+import ./rolling
 
 pub table Command | label: Str       | keys: shortcuts.Keys {
   turn            | "Turn"           | "r"
@@ -16,14 +17,16 @@ pub table Command | label: Str       | keys: shortcuts.Keys {
   undo            | "Undo"           | "mod+z"
   redo            | "Redo"           | "mod+shift+z"
   clear           | "Clear the cart" | ""
+  roll            | "Roll the cart"  | "g"
 }
 
 fn is_available(command: Command) -> Bool {
+  if rolling.is_out { return command == :let_go }
   if hand.is_holding { return command is :turn | :flip | :let_go }
   match command {
     :undo => loading.can_undo
     :redo => loading.can_redo
-    :clear => not loading.stacked.cases.is_empty()
+    :clear | :roll => not loading.stacked.cases.is_empty()
     else => loading.selected is not none
   }
 }
@@ -37,10 +40,13 @@ fn run(command: Command) {
     :up => loading.nudge(:up)
     :down => loading.nudge(:down)
     :unload => loading.unload()
-    :let_go => if hand.is_holding { hand.let_go() } else { loading.select(none) }
+    :let_go if rolling.is_out => rolling.come_back()
+    :let_go if hand.is_holding => hand.let_go()
+    :let_go => loading.select(none)
     :undo => loading.step_back()
     :redo => loading.step_forward()
     :clear => loading.clear()
+    :roll => rolling.start()
   }
 }
 
@@ -55,7 +61,7 @@ pub fn press(event: KeyEvent) {
   if @listener.press(event, available) is some(command) { run(command) }
 }
 
-pub view Button(command: Command, has_text: Bool = false) {
+pub view Button(command: Command, has_text: Bool = false, ...button) {
   live icon = match command {
     :turn => icons.rotate_cw
     :flip => icons.arrow_left_right
@@ -68,14 +74,16 @@ pub view Button(command: Command, has_text: Bool = false) {
     :undo => icons.undo_2
     :redo => icons.redo_2
     :clear => icons.eraser
+    :roll => icons.concierge_bell
   }
 
   <button
     class.icon={not has_text}
     aria-label={command.label}
-    data-tip={command.label}
+    data-tip={if has_text { none } else { command.label }}
     disabled={not is_available(command)}
     on.click={run(command)}
+    ...
   >
     <Icon name={@icon}/>
     if has_text { {command.label} }

@@ -24,7 +24,7 @@ pub live footing: Footing? = match @pointed_group {
   _ if @tipping is not none => @tipping
   some(group) => group.limits.weakest(score.tighter_side(group.limits, loading.job))
   none if loading.trial_slope == 0 => @outlook.footing()
-  none => balance.weakest(hand.shown, if loading.trial_slope < 0 { :back } else { :front })
+  none => balance.weakest(hand.shown, balance.low_side(loading.trial_slope))
 }
 
 pub live caption = match (@pointed_group, @footing) {

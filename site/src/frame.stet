@@ -17,7 +17,10 @@ pub fn from_window(scene: page.Rect, x: F64, y: F64) -> Point {
 
 // Keeps the cart in view. A tilted one leans out of the middle and dips a wheel, so the camera
 // makes room.
-pub fn following(cart: Stance) -> Text {
+// `pulled_back` runs from 0 for a close look to 1 for a view of the ramp ahead.
+pub fn following(cart: Stance, pulled_back: F64 = 0.0) -> Text {
   lean = cart.degrees.to_radians().sin()
-  "translate({Point { x: -80.0 * lean, y: -60.0 * lean.abs() }.minus(cart.at).text()})"
+  eased = pulled_back * pulled_back * (3.0 - 2.0 * pulled_back)
+  shift = Point { x: -80.0 * lean, y: -60.0 * lean.abs() - 70.0 * eased }.minus(cart.at)
+  "scale({(1.0 - 0.3 * eased).round_to(4)}) translate({shift.text()})"
 }

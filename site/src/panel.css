@@ -6,14 +6,17 @@
   grid-template-rows: minmax(0, 1fr) auto;
   min-height: 0;
   border-left: 2px solid var(--brass);
-  background: light-dark(#fbf3e1, #2b1d22);
+  background: var(--paper);
 }
 
 .sheet { display: grid; align-content: start; gap: 0.875rem; padding: 1rem; overflow-y: auto; }
-h2 { margin: 0; font-size: 1.6rem; line-height: 1.15; }
+h2 { margin: 0; font: 700 1.6rem/1.15 var(--font-heading); }
 h3 { margin: 0; font: 600 0.72rem var(--font-sans); letter-spacing: 0.06em; text-transform: uppercase; }
 p { margin: 0; }
 hgroup p { font-size: 0.9rem; }
+
+footer { display: grid; gap: 0.5rem; padding: 0.75rem 1rem; border-top: 1px solid var(--border); }
+.roll { min-height: 3rem; font-size: 1.1rem; }
 
 .limits { display: grid; grid-template-columns: 1fr 1fr; gap: 0.5rem; }
 .limit { padding: 0.5rem 0.75rem; border-radius: 0.5rem; background: color-mix(in srgb, currentColor 10%, transparent); }

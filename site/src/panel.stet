@@ -1,6 +1,7 @@
 // The panel beside the picture: the job, and what the pile can take.
 import icons { Icon }
 import ./balance { Limits }
+import ./commands
 import ./focus
 import ./forecast { Group }
 import ./hand
@@ -27,6 +28,7 @@ pub view Panel() {
       </div>
       <Groups/>
     </div>
+    <footer><commands.Button command={:roll} has_text class="primary roll"/></footer>
   </aside>
 }
 

@@ -29,6 +29,8 @@ pub fn Ride.new(take pile: Pile, take slopes: List<Int>) -> Ride {
 
 pub fn Ride.paces(self) -> F64 { F64(@trip.pace) - @behind }
 
+pub fn Ride.paces_left(self) -> F64 { F64(@trip.slopes.size) - @paces() }
+
 pub fn Ride.stance(self) -> Stance { @ground.stance(@paces()) }
 
 pub fn Ride.is_over(self) -> Bool { @trip.has_arrived() and @behind <= 0.0 }
@@ -75,7 +77,7 @@ fn Ride.roll(edit self, paces: F64) {
 
 // The cart labors uphill and runs away downhill. It eases off at each end, and just before a fall.
 fn Ride.speed(self) -> F64 {
-  to_an_end = min(@paces(), F64(@trip.slopes.size) - @paces())
+  to_an_end = min(@paces(), @paces_left())
   ahead = @trip.slopes.get(@trip.pace + 3) else 0
   suspense = if balance.first_to_fall(@trip.aboard, ahead) is none { 1.0 } else { 0.35 }
   paces_a_second * (1.0 + F64(@trip.slope()) / 125.0) * min(0.25 + to_an_end / 10.0, suspense)

@@ -5,3 +5,5 @@
   background: #16454a;
   user-select: none;
 }
+
+.rolling { pointer-events: none; }

@@ -1,5 +1,7 @@
 // The big picture: the lobby, the cart and its load.
+import ./balance
 import ./cart
+import ./case_art
 import ./floor { Point, Stance }
 import ./focus
 import ./frame
@@ -7,6 +9,8 @@ import ./hand
 import ./load
 import ./loading
 import ./lobby
+import ./ride { Ride }
+import ./rolling
 
 // While the cart is being loaded, a group that can't stand is only shown starting to go.
 const teeter_degrees = 7.0
@@ -20,7 +24,7 @@ pub view Scene() {
     aria-label="The cart in the lobby"
     on.touchmove={if hand.is_pressed { event.prevent_default() }}
   >
-    <Loading/>
+    if rolling.current is some(ride) { <Rolling ride={ride}/> } else { <Loading/> }
   </svg>
 }
 
@@ -45,5 +49,39 @@ view Loading() {
         tipped={if @is_tipping { teeter_degrees } else { 0.0 }}
       />
     </g>
+  </g>
+}
+
+view Rolling(ride: Ride) {
+  live stance = ride.stance()
+  live rolled = ride.paces() * floor.pace_length
+  live pulled_back = min(ride.now, ride.paces_left() / 16.0).clamp(0.0, 1.0)
+  live underfoot = ride.ground.stance(ride.paces() - cart.porter_distance / floor.pace_length).at
+  live dip = @underfoot.minus(@stance.at).rotated(-@stance.degrees).y
+  live slope = ride.trip.slope()
+  live pile = ride.tipping?.pile else ride.trip.aboard
+  live watched = match ride.tipping {
+    some(tipping) => some(tipping.fall.footing)
+    none if @slope == 0 or ride.is_spilling() => none
+    none => balance.weakest(@pile, balance.low_side(@slope))
+  }
+
+  <g class="rolling" transform={frame.following(@stance, pulled_back: @pulled_back)}>
+    <lobby.Lobby ramps={loading.job.ramps}/>
+    <g id="rig" transform={@stance.transform()}>
+      <cart.Cart rolled={@rolled}/>
+      <cart.Porter
+        rolled={@rolled}
+        tilt={@stance.degrees}
+        dip={@dip}
+        is_alarmed={ride.is_spilling()}
+      />
+      <load.Load pile={@pile} slope={@slope} watched={@watched} tipped={ride.tipped()}/>
+    </g>
+    for tumble in ride.tumbles key tumble.case.piece {
+      <g class="spilled" transform={tumble.stance(ride.now).transform()}>
+        <case_art.Marked case={tumble.case}/>
+      </g>
+    }
   </g>
 }

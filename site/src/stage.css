@@ -11,8 +11,10 @@
 }
 
 .controls > * { pointer-events: auto; }
-.history { display: flex; gap: 0.25rem; }
+.buttons { display: flex; gap: 0.25rem; }
 .plate { padding: 0.4rem 0.75rem; border-radius: 0.5rem; background: #23151ad9; color: var(--cream); font-size: 0.85rem; }
+.gauge { display: grid; margin: 0; font-variant-numeric: tabular-nums; text-align: end; }
+.gauge strong { color: var(--warn); font-size: 1.3rem; line-height: 1.2; }
 .trial { display: grid; grid-template-columns: auto 1fr; width: 14rem; }
 .trial label { font-size: inherit; }
 .trial output { text-align: end; color: var(--warn); font-variant-numeric: tabular-nums; }

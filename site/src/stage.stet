@@ -2,7 +2,9 @@
 import ./commands { Button }
 import ./focus
 import ./loading
+import ./rolling
 import ./scene
+import ./trip { Trip }
 import ./words
 
 const steepest_trial = 70
@@ -11,15 +13,40 @@ pub view Stage() {
   <div class="stage dark">
     <scene.Scene/>
     <div class="controls">
-      <div class="history">
-        <Button command={:undo}/>
-        <Button command={:redo}/>
-        <Button command={:clear}/>
-      </div>
-      <TrialSlider/>
+      if rolling.current is some(ride) {
+        <RideControls trip={ride.trip}/>
+      } else {
+        <LoadingControls/>
+      }
     </div>
-    <p class="caption" role="status">{focus.caption}</p>
+    <p class="caption" role="status">
+      if rolling.current is some(ride) { {words.commentary(ride.trip)} } else { {focus.caption} }
+    </p>
   </div>
+}
+
+view LoadingControls() {
+  <div class="buttons">
+    <Button command={:undo}/>
+    <Button command={:redo}/>
+    <Button command={:clear}/>
+  </div>
+  <TrialSlider/>
+}
+
+view RideControls(trip: Trip) {
+  live tally = trip.tally()
+
+  <div class="buttons">
+    if rolling.is_rolling {
+      <button on.click={rolling.come_back()}>"Stop"</button>
+      <button on.click={rolling.skip()}>"Skip"</button>
+    }
+  </div>
+  <p class="plate gauge">
+    <strong>{words.slope(trip.slope())}</strong>
+    <span>"{@tally.aboard} aboard + {@tally.spilled} spilled = {@tally.loaded} loaded"</span>
+  </p>
 }
 
 // The arrow keys stop here, or they would move the selected case too.

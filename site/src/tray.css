@@ -8,6 +8,8 @@
   color: var(--cream);
 }
 
+.tray[inert] > * { opacity: 0.4; }
+
 .tools {
   display: flex;
   flex-wrap: wrap;

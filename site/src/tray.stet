@@ -5,9 +5,10 @@ import ./commands { Button }
 import ./hand
 import ./loading
 import ./luggage { Case, Piece }
+import ./rolling
 
 pub view Tray() {
-  <section class="tray dark" aria-label="Luggage">
+  <section class="tray dark" aria-label="Luggage" inert={rolling.is_out}>
     <div class="tools">
       <p class="tag">
         if loading.selected is some(placed) {

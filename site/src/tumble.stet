@@ -17,7 +17,7 @@ pub data Tumble { case: Case, from: Stance, to: Stance, started: F64 }
 pub fn scatter(fall: Fall, tipped: F64, ground: Floor, now: F64) -> List<Tumble> {
   rig = ground.stance(F64(fall.pace))
   way = cart.turn_of(fall.footing, 1.0)
-  var tumbles = List<Tumble>(), thrown = 62.0
+  var tumbles = List<Tumble>(), thrown = 58.0
   for placed in fall.cases.sorted_by(it => it.y) {
     middle = cart.tipped(cart.middle_of(placed), fall.footing, tipped)
     from = Stance {
@@ -31,7 +31,7 @@ pub fn scatter(fall: Fall, tipped: F64, ground: Floor, now: F64) -> List<Tumble>
       F64(min(placed.case.width, placed.case.height)),
     )
     turn = if placed.case.width > placed.case.height { 180.0 } else { 90.0 }
-    thrown = max(thrown + long * 0.4, way * (from.at.x - rig.at.x))
+    thrown = max(thrown + long * 0.5, way * (from.at.x - rig.at.x))
     under = ground.stance_under(rig.at.x + way * thrown)
     at = Point { x: 0.0, y: 12.0 - short / 2.0 }.rotated(under.degrees).plus(under.at)
     tumbles.push(Tumble {
@@ -41,7 +41,7 @@ pub fn scatter(fall: Fall, tipped: F64, ground: Floor, now: F64) -> List<Tumble>
       started: now,
     })
 
-    thrown += long * 0.4
+    thrown += long * 0.5
   }
 
   tumbles

@@ -4,15 +4,12 @@ import ./forecast { Forecast, Group }
 import ./luggage { Piece }
 import ./physics { Side }
 import ./pile { Pile }
+import ./trip { Fall, Trip }
 
 pub fn name(piece: Piece) -> Text { piece.title.lower_ascii() }
 
 pub fn slope(percent: Int) -> Text {
-  if percent == 0 {
-    "level"
-  } else {
-    "{percent.abs()}% {hill(if percent < 0 { :back } else { :front })}"
-  }
+  if percent == 0 { "level" } else { "{percent.abs()}% {hill(balance.low_side(percent))}" }
 }
 
 pub table hill(side: Side) -> Str {
@@ -59,4 +56,16 @@ pub fn trial(pile: Pile, weakest: Footing, percent: Int, is_tipping: Bool) -> Te
 
 pub fn group_limits(it: Group) -> Text {
   "{capitalized(group(it.base, it.size))}: {it.limits.back.kg} kg, safe to {it.limits.uphill}% uphill and {it.limits.downhill}% downhill."
+}
+
+pub fn fall(it: Fall, trip: Trip) -> Text {
+  percent = trip.slopes[it.pace]
+  place = if percent == 0 { "on the level" } else { "at {slope(percent)}" }
+  "{capitalized(group(it.footing.base.piece(), it.cases.size))} tipped {way(it.footing.side)} {place}."
+}
+
+// What the caption says during a ride.
+pub fn commentary(trip: Trip) -> Text {
+  if trip.falls.last() is some(latest) { return fall(latest, trip) }
+  if trip.has_arrived() { "Not a scratch." } else { "So far, so good." }
 }

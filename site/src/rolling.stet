@@ -1,0 +1,39 @@
+// The ride that's under way or has just ended. The player's pile is kept as it was, to come back
+// to.
+import ./hand
+import ./loading
+import ./ride { Ride }
+import ./route
+
+pub var current: Ride? = none
+
+pub live is_out = @current is not none
+pub live is_rolling = @current is some(it) and not it.is_over()
+
+pub fn start() {
+  // A press that hasn't become a drag yet mustn't become one on the way.
+  hand.let_go()
+  loading.try_slope(0)
+  loading.select(none)
+  @current = Ride(loading.stacked, route.slopes(loading.job.ramps))
+  Window.scroll_into_view("scene")
+}
+
+pub fn skip() {
+  if edit @current is some(it) { it.finish() }
+}
+
+pub fn come_back() { @current = none }
+
+task roll {
+  run while @is_rolling
+
+  var last_frame = await Window.next_frame()
+  loop {
+    now = await Window.next_frame()
+
+    // A hidden tab gets no frames, so a long gap counts as a short one.
+    if edit @current is some(it) { it.advance(min(now - last_frame, 100.0) / 1000.0) }
+    last_frame = now
+  }
+}

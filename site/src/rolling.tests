@@ -1,0 +1,72 @@
+import test_tabs { BrowserTab, becomes_true, css, open_tab, wait }
+import ./page_helpers { aboard, caption, middle }
+
+with test_tabs
+
+fn rolling_tab() -> BrowserTab {
+  tab = open_tab("/")
+  tab.set_frame_rate(10)
+  tab.click("Roll the cart")
+  tab
+}
+
+fn gauge(tab: BrowserTab) -> List<Text> { tab.texts(css(".gauge > *")) }
+
+test "the forecast group falls at the forecast slope, and the rest is delivered" {
+  tab = rolling_tab()
+  expect gauge(tab) == ["level", "3 aboard + 0 spilled = 3 loaded"]
+  expect becomes_true(20s, () => tab.count(css(".tipping")) > 0)
+  expect tab.texts(css(".tipping text")) == ["3 kg", "38 kg"]
+  expect gauge(tab) == ["18% downhill", "1 aboard + 2 spilled = 3 loaded"]
+  expect (tab.attribute(css("#rig"), "transform") else "").ends_with("rotate(10.2)")
+  expect caption(tab) == "The rose hatbox and the case on it tipped forward at 18% downhill."
+
+  expect becomes_true(20s, () => tab.is_visible("Restack"))
+  expect tab.texts(css(".sum span")) == ["1 delivered", "2 spilled", "3 loaded"]
+  expect tab.texts(css(".report li"))
+    == ["The rose hatbox and the case on it tipped forward at 18% downhill."]
+  expect tab.is_visible("1 case was left on the shelf.")
+  expect tab.texts(css(".aboard text")) == ["14 kg"] and tab.count(css(".spilled")) == 2
+}
+
+test "every case is drawn just once in every frame" {
+  tab = rolling_tab()
+  always(() => aboard(tab) + tab.count(css(".spilled")) == 3, () => wait(15s))
+  expect tab.is_visible("Restack")
+}
+
+test "skipping gives the same report, even in the middle of a fall, and restacking brings the pile back" {
+  tab = rolling_tab()
+  if each(false, true) {
+    expect becomes_true(20s, () => tab.count(css(".tipping")) > 0)
+  }
+
+  tab.click("Skip")
+  expect tab.texts(css(".sum span")) == ["1 delivered", "2 spilled", "3 loaded"]
+  tab.click("Restack")
+  expect aboard(tab) == 3
+    and middle(tab, "steamer_trunk") == "15 -119"
+    and tab.count(css(".spilled")) == 0
+}
+
+test "a stopped ride leaves no report, and the next starts from the beginning" {
+  tab = rolling_tab()
+  wait(3s)
+  if each(false, true) { tab.click("Stop") } else { tab.press("escape") }
+  wait(20s)
+  expect not tab.is_visible("Restack") and aboard(tab) == 3
+  tab.press("g")
+  expect tab.attribute(css("#rig"), "transform") == "translate(0 0) rotate(0)"
+}
+
+test "the pile can't be changed on the way, and an empty cart doesn't roll" {
+  tab = open_tab("/")
+  tab.click("Load Mint hatbox")
+  tab.click("Roll the cart")
+  expect tab.is_disabled("Roll the cart")
+  for key in ["ctrl+z", "backspace", "r"] { tab.press(key) }
+  tab.click("Stop")
+  expect middle(tab, "mint_hatbox") == "-2.5 -156.5"
+  tab.click("Clear the cart")
+  expect tab.is_disabled("Roll the cart")
+}
