@@ -23,7 +23,7 @@
   flex-wrap: wrap;
   align-items: center;
   gap: 0.25rem 1.5rem;
-  padding: 0.5rem 1rem;
+  padding: 0.375rem 1rem;
   border-bottom: 2px solid var(--brass);
   background: var(--night);
   color: var(--cream);
@@ -37,7 +37,10 @@ h1 {
   font-style: italic;
 }
 
-.hotel > main {
+.job-panel {
   display: grid;
+  height: 100%;
+  margin: 0;
+  padding: 0;
   grid-template: "stage panel" minmax(0, 1fr) "tray panel" auto / minmax(0, 1fr) 23rem;
 }

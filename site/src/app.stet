@@ -1,7 +1,9 @@
+import widgets/tabs
 import widgets/toasts
 import widgets/tooltips
 import ./commands
 import ./hand
+import ./job_tabs
 import ./panel
 import ./report
 import ./rolling
@@ -12,11 +14,14 @@ view Page() {
   <div class="hotel" on.keydown={commands.press(event)}>
     <header class="dark">
       <h1>"The Runaway Luggage Cart"</h1>
+      <job_tabs.JobTabs/>
     </header>
     <main>
-      <stage.Stage/>
-      <tray.Tray/>
-      <panel.Panel/>
+      <tabs.Panel id="jobs" class="job-panel">
+        <stage.Stage/>
+        <tray.Tray/>
+        <panel.Panel/>
+      </tabs.Panel>
     </main>
     <hand.InHand/>
     if rolling.current is some(ride) and ride.is_over() { <report.Report trip={ride.trip}/> }

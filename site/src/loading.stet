@@ -2,14 +2,15 @@
 import extra/undo
 import widgets/toasts
 import ./jobs
-import ./layout
 import ./luggage { Piece }
 import ./moves { Direction }
 import ./pile { Pile }
+import ./progress
 
-pub live job = jobs.all[0]
+pub var job_index = progress.last_job_index()
+pub live job = jobs.all[@job_index]
 
-pub var stacked = layout.stack(jobs.all[0].start)
+pub var stacked = progress.pile_for(@job)
 pub var chosen: Piece? = none
 pub var trial_slope = 0
 var history = undo.History<Pile>.new()
@@ -19,16 +20,32 @@ pub live selected = if @chosen is some(piece) { @stacked.find(piece) } else { no
 pub live can_undo = @history.can_undo()
 pub live can_redo = @history.can_redo()
 
+pub fn open(index: Int) {
+  @job_index = index
+  @stacked = progress.pile_for(@job)
+  @chosen = none
+  @trial_slope = 0
+  @history.clear()
+  progress.note_open(@job)
+}
+
 // Every change to the pile comes through here, as one step that can be undone.
 pub fn restack(next: Pile) {
   if next == @stacked { return }
   @history.record(copy @stacked)
   @stacked = next
+  save()
 }
 
-pub fn step_back() { @history.undo(edit @stacked) }
+pub fn step_back() {
+  if @history.undo(edit @stacked) { save() }
+}
 
-pub fn step_forward() { @history.redo(edit @stacked) }
+pub fn step_forward() {
+  if @history.redo(edit @stacked) { save() }
+}
+
+fn save() { progress.note_pile(@job, @stacked) }
 
 // Tilts the cart where it stands, to see how the pile takes it.
 pub fn try_slope(slope: Int) { @trial_slope = slope }

@@ -1,26 +1,23 @@
 // What became of the load.
 import widgets/dialog
+import ./job_tabs
+import ./jobs
 import ./loading
 import ./rolling
-import ./trip { Trip }
+import ./score { Stars }
+import ./trip { Tally, Trip }
 import ./words
 
 pub view Report(trip: Trip) {
   live tally = trip.tally()
   live left_behind = loading.job.luggage.size - @tally.loaded
+  live stars = score.stars(loading.job, trip)
+  live has_next = loading.job_index + 1 < jobs.all.size
+  live moves_on = @has_next and @stars >= 2
 
   <dialog.Dialog class="report" aria-label="Delivery report" on.close={rolling.come_back()}>
-    <h2>
-      if @tally.aboard == 0 {
-        "Oh, dear"
-      } else if @tally.spilled > 0 {
-        "A bumpy ride"
-      } else if @left_behind > 0 {
-        "Safe, but not everything"
-      } else {
-        "All delivered"
-      }
-    </h2>
+    <job_tabs.StarRow stars={@stars}/>
+    <h2>{headline(@tally, @left_behind)}</h2>
     <p class="sum">
       <span><b>"{@tally.aboard}"</b>" delivered"</span>
       " + "
@@ -38,8 +35,39 @@ pub view Report(trip: Trip) {
         "{@left_behind.with_noun("case was", "cases were")} left on the shelf."
       </p>
     }
+    <p class="next-star">{next_star(@stars)}</p>
     <footer>
-      <button class="primary" autofocus on.click={rolling.come_back()}>"Restack"</button>
+      <button
+        class.primary={not @moves_on}
+        autofocus={not @moves_on}
+        on.click={rolling.come_back()}
+      >
+        "Restack"
+      </button>
+      if @has_next {
+        <button
+          class.primary={@moves_on}
+          autofocus={@moves_on}
+          on.click={job_tabs.open(loading.job_index + 1)}
+        >
+          "Next job"
+        </button>
+      }
     </footer>
   </dialog.Dialog>
+}
+
+fn headline(tally: Tally, left_behind: Int) -> Str {
+  if tally.aboard == 0 { return "Oh, dear" }
+  if tally.spilled > 0 { return "A bumpy ride" }
+  if left_behind > 0 { "Safe, but not everything" } else { "All delivered" }
+}
+
+fn next_star(stars: Stars) -> Text {
+  match stars {
+    0 => "Deliver half of the guests' luggage for a star."
+    1 => "Deliver all of it for a second star."
+    2 => "For a third star, have {score.spare_for_three_stars}% of slope to spare each way."
+    else => "The head porter almost smiled."
+  }
 }

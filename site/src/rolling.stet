@@ -3,7 +3,9 @@
 import ./hand
 import ./loading
 import ./ride { Ride }
+import ./progress
 import ./route
+import ./score
 
 pub var current: Ride? = none
 
@@ -21,6 +23,13 @@ pub fn start() {
 
 pub fn skip() {
   if edit @current is some(it) { it.finish() }
+  award_if_over()
+}
+
+fn award_if_over() {
+  if @current is some(it) and it.is_over() {
+    progress.note_stars(loading.job, score.stars(loading.job, it.trip))
+  }
 }
 
 pub fn come_back() { @current = none }
@@ -34,6 +43,7 @@ task roll {
 
     // A hidden tab gets no frames, so a long gap counts as a short one.
     if edit @current is some(it) { it.advance(min(now - last_frame, 100.0) / 1000.0) }
+    award_if_over()
     last_frame = now
   }
 }
