@@ -17,6 +17,7 @@ pub table Command | label: Str       | keys: shortcuts.Keys {
   undo            | "Undo"           | "mod+z"
   redo            | "Redo"           | "mod+shift+z"
   clear           | "Clear the cart" | ""
+  hint            | "Hint"           | "h"
   roll            | "Roll the cart"  | "g"
 }
 
@@ -26,6 +27,7 @@ fn is_available(command: Command) -> Bool {
   match command {
     :undo => loading.can_undo
     :redo => loading.can_redo
+    :hint => loading.next_hint is not none
     :clear | :roll => not loading.stacked.cases.is_empty()
     else => loading.selected is not none
   }
@@ -46,6 +48,7 @@ fn run(command: Command) {
     :undo => loading.step_back()
     :redo => loading.step_forward()
     :clear => loading.clear()
+    :hint => loading.take_hint()
     :roll => rolling.start()
   }
 }
@@ -74,6 +77,7 @@ pub view Button(command: Command, has_text: Bool = false, ...button) {
     :undo => icons.undo_2
     :redo => icons.redo_2
     :clear => icons.eraser
+    :hint => icons.lightbulb
     :roll => icons.concierge_bell
   }
 

@@ -21,6 +21,6 @@ pub fn from_window(scene: page.Rect, x: F64, y: F64) -> Point {
 pub fn following(cart: Stance, pulled_back: F64 = 0.0) -> Text {
   lean = cart.degrees.to_radians().sin()
   eased = pulled_back * pulled_back * (3.0 - 2.0 * pulled_back)
-  shift = Point { x: -80.0 * lean, y: -60.0 * lean.abs() - 70.0 * eased }.minus(cart.at)
+  shift = Point { x: -80.0 * lean, y: -60.0 * lean.abs() - 48.0 * eased }.minus(cart.at)
   "scale({(1.0 - 0.3 * eased).round_to(4)}) translate({shift.text()})"
 }

@@ -1,6 +1,7 @@
 // The job that's open, and the pile that the player is building for it.
 import extra/undo
 import widgets/toasts
+import ./hint
 import ./jobs
 import ./luggage { Piece }
 import ./moves { Direction }
@@ -17,6 +18,7 @@ var history = undo.History<Pile>.new()
 
 // The case that the tools work on. Only one that's aboard can be selected.
 pub live selected = if @chosen is some(piece) { @stacked.find(piece) } else { none }
+pub live next_hint = hint.next(@stacked, @job)
 pub live can_undo = @history.can_undo()
 pub live can_redo = @history.can_redo()
 
@@ -92,3 +94,9 @@ pub fn unload() {
 }
 
 pub fn clear() { restack(Pile()) }
+
+pub fn take_hint() {
+  given = copy (@next_hint else return)
+  restack(given.pile)
+  select(given.piece)
+}

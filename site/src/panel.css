@@ -9,14 +9,20 @@
   background: var(--paper);
 }
 
-.sheet { display: grid; align-content: start; gap: 0.875rem; padding: 1rem; overflow-y: auto; }
+.sheet { display: grid; align-content: start; gap: 0.75rem; padding: 0.875rem 1rem; overflow-y: auto; }
 h2 { margin: 0; font: 700 1.6rem/1.15 var(--font-heading); }
 h3 { margin: 0; font: 600 0.72rem var(--font-sans); letter-spacing: 0.06em; text-transform: uppercase; }
 p { margin: 0; }
 hgroup p { font-size: 0.9rem; }
 
-footer { display: grid; gap: 0.5rem; padding: 0.75rem 1rem; border-top: 1px solid var(--border); }
-.roll { min-height: 3rem; font-size: 1.1rem; }
+.advice { padding-left: 0.75rem; border-left: 3px solid var(--brass); font: italic 1rem/1.3 var(--font-heading); }
+.advice small { display: block; color: var(--muted-foreground); font: 0.75rem/1.6 var(--font-sans); }
+
+.loaded { grid-column: 1 / -1; color: var(--good); font-size: 0.85rem; font-weight: 600; text-align: center; }
+.loaded.waiting { color: var(--muted-foreground); }
+footer > :global(button) { min-height: 2.75rem; }
+footer { display: grid; grid-template-columns: auto 1fr; gap: 0.25rem 0.5rem; padding: 0.375rem 1rem 0.75rem; border-top: 1px solid var(--border); }
+.roll { font-size: 1.1rem; }
 
 .limits { display: grid; grid-template-columns: 1fr 1fr; gap: 0.5rem; }
 .limit { padding: 0.5rem 0.75rem; border-radius: 0.5rem; background: color-mix(in srgb, currentColor 10%, transparent); }

@@ -8,6 +8,7 @@ import ./hand
 import ./loading
 import ./physics { Side }
 import ./route
+import ./route_map
 import ./score
 import ./words
 
@@ -17,18 +18,28 @@ const chart_reach = 80
 live limits = balance.limits(hand.shown)
 
 pub view Panel() {
+  live aboard = hand.shown.cases.size
+
   <aside class="panel">
     <div class="sheet">
       <hgroup>
         <h2>{loading.job.title}</h2>
         <p>{loading.job.story}</p>
       </hgroup>
+      <route_map.RouteMap limits={@limits}/>
       <div class="limits">
         for side in Side.all { <SafeSlope side={side}/> }
       </div>
       <Groups/>
+      <p class="advice">"“{loading.job.advice}”" <small>" The head porter"</small></p>
     </div>
-    <footer><commands.Button command={:roll} has_text class="primary roll"/></footer>
+    <footer>
+      <p class="loaded" class.waiting={@aboard < loading.job.luggage.size}>
+        "{@aboard} of {loading.job.luggage.size} cases aboard"
+      </p>
+      <commands.Button command={:hint} has_text/>
+      <commands.Button command={:roll} has_text class="primary roll"/>
+    </footer>
   </aside>
 }
 

@@ -41,3 +41,25 @@ test "an empty cart has nothing to measure" {
   tab.click("Clear the cart")
   expect tab.texts(css(".figure")) == ["–", "–"] and tab.count(css(".groups li")) == 0
 }
+
+test "the map shows the ramps, and where they're too steep" {
+  tab = open_tab("/")
+  expect tab.texts(css(".route-map text")) == ["↑ 14%", "↓ 30%"]
+
+  // The ramp is at 30% for 16 paces, with 12 more on each side that are over 17%.
+  expect (tab.attribute(css(".too-steep"), "d") else "").bytes.count(byte => byte == 'M') == 40
+  tab.click("Select Steamer trunk")
+  tab.click("Take off")
+  expect tab.attribute(css(".too-steep"), "d") == ""
+}
+
+test "a hint places one case, and can be undone" {
+  tab = open_tab("/")
+  tab.click("Hint")
+  expect tab.texts(css(".aboard text")) == ["38 kg"]
+    and tab.texts(css(".tag strong")) == ["Steamer trunk, 38 kg"]
+  tab.click("Undo")
+  expect tab.count(css(".aboard")) == 3
+  for _ in 0..4 { tab.click("Hint") }
+  expect tab.is_disabled("Hint") and tab.texts(css(".figure")) == ["109%", "113%"]
+}

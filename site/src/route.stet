@@ -3,7 +3,7 @@ import ./balance
 import ./physics { Side }
 
 const paces_before = 14
-const paces_on_ramp = 16
+pub const paces_on_ramp = 16
 const paces_between = 14
 const paces_after = 22
 
