@@ -29,6 +29,8 @@
   color: var(--cream);
 }
 
+.extras { display: flex; margin-left: auto; }
+
 h1 {
   margin: 0;
   color: var(--brass);

@@ -3,6 +3,7 @@ import widgets/toasts
 import widgets/tooltips
 import ./commands
 import ./hand
+import ./help
 import ./job_tabs
 import ./panel
 import ./report
@@ -15,6 +16,7 @@ view Page() {
     <header class="dark">
       <h1>"The Runaway Luggage Cart"</h1>
       <job_tabs.JobTabs/>
+      <div class="extras"><help.Help/></div>
     </header>
     <main>
       <tabs.Panel id="jobs" class="job-panel">
