@@ -46,3 +46,14 @@ h1 {
   padding: 0;
   grid-template: "stage panel" minmax(0, 1fr) "tray panel" auto / minmax(0, 1fr) 23rem;
 }
+
+/* In their usual corner, toasts would cover the roll button. */
+.toasts { --toasts-inset: 8rem auto auto 1rem; }
+
+/* In a narrow window everything goes in one column, and the page scrolls. */
+@media (width < 56rem) {
+  .hotel { height: auto; min-height: 100dvh; }
+  .hotel > header { column-gap: 0.5rem; padding-inline: 0.75rem; }
+  h1 { font-size: 1.25rem; }
+  .job-panel { display: block; }
+}

@@ -1,4 +1,5 @@
 import test_tabs { css, open_tab }
+import ./page_helpers { open_job }
 
 with test_tabs
 
@@ -14,3 +15,16 @@ test "each case is drawn where it rests, with a mark where its weight sits" {
 test "each ramp has a sign" {
   expect open_tab("/").texts(css(".sign text")) == ["Front step", "14%", "Palm Court ramp", "30%"]
 }
+
+test "the fullest job fits a phone, with the roll button in reach" {
+  tab = open_tab("/")
+  tab.resize(each(340, 390), 760)
+  open_job(tab, 8)
+  for _ in 0..9 { tab.press("h") }
+  expect not tab.overflows_horizontally(css("html"))
+    and not tab.overflows_horizontally(css(".sheet"))
+  button = tab.bounding_box("Roll the cart")
+  expect button.y + button.height <= 760.0
+}
+
+test "no run of clicks and keys breaks the page" { open_tab("/").run_random_steps(60) }

@@ -1,7 +1,7 @@
-.help { width: min(40rem, 100% - 1.5rem); max-width: none; border: 2px solid var(--brass); }
+.help { width: min(40rem, 100% - 1.5rem); max-width: none; border: 2px solid var(--brass); background: var(--paper); }
 h2 { outline: none; font: 700 1.6rem var(--font-heading); }
 .examples { display: grid; grid-template-columns: repeat(3, 1fr); gap: 0.625rem; }
 figure { margin: 0; }
 figure svg { width: 100%; border-radius: 0.5rem; background: #16454a; pointer-events: none; }
 figcaption { font-size: 0.8rem; line-height: 1.3; }
-.ramp { fill: #9c2530; }
+.ramp { fill: #0b2427; }

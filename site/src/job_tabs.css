@@ -5,3 +5,8 @@
 .stars { width: var(--stars-width, 1.8rem); height: auto; }
 .stars path { fill: currentColor; opacity: 0.22; }
 .stars path.won { fill: #f0b429; opacity: 1; }
+
+@media (width < 56rem) {
+  .jobs { order: 1; flex-basis: 100%; }
+  .jobs :global([role="tab"]) { flex: 1; justify-content: center; padding-inline: 0; }
+}

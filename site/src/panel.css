@@ -57,3 +57,11 @@ li.short .bar { fill: #de6a5c; }
 .route { stroke-dasharray: 3 2.6; }
 .lean { position: relative; border-radius: 0.25rem; font-variant-numeric: tabular-nums; text-align: center; }
 .lean.weakest { background: var(--warn); color: #23151a; font-weight: 700; }
+
+/* The panel's parts join the page's own column, so that the footer can stick to the window. */
+@media (width < 56rem) {
+  .panel { display: contents; }
+  .sheet, footer { background: var(--paper); }
+  footer { position: sticky; bottom: 0; grid-template-columns: auto auto 1fr; align-items: center; padding: 0.375rem 0.5rem; }
+  .loaded { grid-column: auto; max-width: 5.5rem; font-size: 0.78rem; line-height: 1.2; }
+}

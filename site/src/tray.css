@@ -50,3 +50,12 @@
 .tile.loaded { background: none; color: #b9a693; cursor: pointer; }
 .tile.loaded > svg:first-child { opacity: 0.3; }
 .tile > :global(svg:last-child) { position: absolute; top: 0.25rem; right: 0.25rem; color: #8fd9ab; }
+
+@media (width < 56rem) {
+  .tray { padding-inline: 0.5rem; }
+  .tag { font-size: 0.9rem; }
+  .buttons { flex: 1 1 auto; gap: 0.2rem; }
+  .buttons > :global(button) { flex: 1 1 auto; width: auto; min-width: 0; padding-inline: 0.25rem; }
+  .shelf { grid-template-columns: repeat(auto-fill, minmax(4.2rem, 1fr)); gap: 0.25rem; }
+  .tile > svg:first-child { height: 2.4rem; }
+}
