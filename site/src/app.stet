@@ -8,6 +8,7 @@ import ./job_tabs
 import ./panel
 import ./report
 import ./rolling
+import ./sound
 import ./stage
 import ./tray
 
@@ -16,7 +17,7 @@ view Page() {
     <header class="dark">
       <h1>"The Runaway Luggage Cart"</h1>
       <job_tabs.JobTabs/>
-      <div class="extras"><help.Help/></div>
+      <div class="extras"><sound.MuteButton/><help.Help/></div>
     </header>
     <main>
       <tabs.Panel id="jobs" class="job-panel">

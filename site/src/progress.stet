@@ -10,11 +10,14 @@ data Progress {
   open_job: Text = "",
   stars: Map<Text, Stars> = Map(),
   piles: Map<Text, List<Place>> = Map(),
+  is_muted: Bool = false,
 }
 
 Progress is Json
 
 live saved = storage.slot("luggage-cart", Progress {})
+
+pub live is_muted = @saved.value.is_muted
 
 pub fn last_job_index() -> Int {
   jobs.all.find_where(job => job.title == @saved.value.open_job) else 0
@@ -27,6 +30,8 @@ pub fn pile_for(job: Job) -> Pile {
   places = @saved.value.piles.get(job.title) else return layout.stack(job.start)
   layout.stack(places.filter(place => job.luggage.has(place.piece)))
 }
+
+pub fn note_muted(muted: Bool) { @saved.change(it => it.is_muted = muted) }
 
 pub fn note_open(job: Job) { @saved.change(it => it.open_job = copy job.title) }
 

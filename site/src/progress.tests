@@ -86,3 +86,11 @@ test "a saved pile can't break the rules or bring in other luggage" {
   tab.reload()
   expect tab.texts(css(".aboard text")) == ["4 kg"]
 }
+
+test "muting is remembered" {
+  tab = open_tab("/")
+  expect tab.attribute("Mute", "aria-pressed") == "false"
+  tab.click("Mute")
+  tab.reload()
+  expect tab.attribute("Mute", "aria-pressed") == "true"
+}

@@ -6,6 +6,7 @@ import ./ride { Ride }
 import ./progress
 import ./route
 import ./score
+import ./sound
 
 pub var current: Ride? = none
 
@@ -18,6 +19,7 @@ pub fn start() {
   loading.try_slope(0)
   loading.select(none)
   @current = Ride(loading.stacked, route.slopes(loading.job.ramps))
+  sound.ring()
   Window.scroll_into_view("scene")
 }
 
@@ -26,9 +28,21 @@ pub fn skip() {
   award_if_over()
 }
 
+fn advance(seconds: F64) {
+  if edit @current is some(it) {
+    before = it.now
+    it.advance(seconds)
+    landed = it.tumbles.filter(tumble => before < tumble.lands_at() <= it.now)
+    if landed.max_by(tumble => tumble.case.kg) is some(heaviest) { sound.thud(heaviest.case.kg) }
+  }
+
+  award_if_over()
+}
+
 fn award_if_over() {
   if @current is some(it) and it.is_over() {
     progress.note_stars(loading.job, score.stars(loading.job, it.trip))
+    sound.ring()
   }
 }
 
@@ -42,8 +56,7 @@ task roll {
     now = await Window.next_frame()
 
     // A hidden tab gets no frames, so a long gap counts as a short one.
-    if edit @current is some(it) { it.advance(min(now - last_frame, 100.0) / 1000.0) }
-    award_if_over()
+    advance(min(now - last_frame, 100.0) / 1000.0)
     last_frame = now
   }
 }

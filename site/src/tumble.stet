@@ -47,9 +47,11 @@ pub fn scatter(fall: Fall, tipped: F64, ground: Floor, now: F64) -> List<Tumble>
   tumbles
 }
 
+pub fn Tumble.lands_at(self) -> F64 { @started + flight_seconds }
+
 pub fn Tumble.stance(self, now: F64) -> Stance {
   flown = ((now - @started) / flight_seconds).clamp(0.0, 1.0)
-  bounced = ((now - @started - flight_seconds) / bounce_seconds).clamp(0.0, 1.0)
+  bounced = ((now - @lands_at()) / bounce_seconds).clamp(0.0, 1.0)
   y = between(@from.at.y, @to.at.y, flown * flown) - 24.0 * bounced * (1.0 - bounced)
   Stance {
     at: Point { x: between(@from.at.x, @to.at.x, flown), y },
