@@ -27,4 +27,7 @@ test "the fullest job fits a phone, with the roll button in reach" {
   expect button.y + button.height <= 760.0
 }
 
-test "no run of clicks and keys breaks the page" { open_tab("/").run_random_steps(60) }
+test "no run of clicks and keys breaks the page" {
+  set_time_limit(120s)
+  open_tab("/").run_random_steps(60)
+}

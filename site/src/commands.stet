@@ -25,6 +25,7 @@ fn is_available(command: Command) -> Bool {
   if rolling.is_out { return command == :let_go }
   if hand.is_holding { return command is :turn | :flip | :let_go }
   match command {
+    :let_go => loading.selected is not none or loading.trial_slope != 0
     :undo => loading.can_undo
     :redo => loading.can_redo
     :hint => loading.next_hint is not none
@@ -44,7 +45,7 @@ fn run(command: Command) {
     :unload => loading.unload()
     :let_go if rolling.is_out => rolling.come_back()
     :let_go if hand.is_holding => hand.let_go()
-    :let_go => loading.select(none)
+    :let_go => loading.settle()
     :undo => loading.step_back()
     :redo => loading.step_forward()
     :clear => loading.clear()

@@ -51,3 +51,10 @@ test "the slider's arrow keys don't move the selected case" {
   tab.press_in("Try a slope", "left")
   expect middle(tab, "steamer_trunk") == "15 -119" and tab.value("Try a slope") == "-1"
 }
+
+test "Escape levels the cart" {
+  tab = open_tab("/")
+  tab.type("Try a slope", "40")
+  tab.press("escape")
+  expect tab.texts(css("output")) == ["level"] and tab.count(css(".tipping")) == 0
+}

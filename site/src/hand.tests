@@ -90,3 +90,25 @@ test "a finger drags a case off and on again, and an interrupted touch changes n
   tab.tap("Load Mint hatbox")
   expect aboard(tab) == 4
 }
+
+test "the arrow keys go to a case that's been pressed, and not to the control that was used before" {
+  tab = open_tab("/")
+  tab.focus(each("Try a slope", css("[role=tab][aria-selected=true]")))
+  point_at(tab, 40.0, -119.0)
+  tab.pointer_down()
+  tab.pointer_up()
+  tab.press("right")
+  expect middle(tab, "steamer_trunk") == "20 -119"
+}
+
+test "a drag levels a tilted cart, and the forecast follows it before the drop" {
+  tab = open_tab("/")
+  tab.type("Try a slope", "10")
+  hold_mint_hatbox(tab)
+  expect tab.value("Try a slope") == "0"
+  point_at(tab, 43.0, -160.0)
+  expect tab.texts(css(".tag strong")) == ["Mint hatbox, 4 kg"]
+
+  // The rose hatbox now carries two, and their weight is 3.42 inside its corner and 48.98 up.
+  expect tab.count(css(".groups li")) == 4 and tab.texts(css("#safe-front .figure")) == ["6%"]
+}

@@ -25,8 +25,7 @@ pub live can_redo = @history.can_redo()
 pub fn open(index: Int) {
   @job_index = index
   @stacked = progress.pile_for(@job)
-  @chosen = none
-  @trial_slope = 0
+  settle()
   @history.clear()
   progress.note_open(@job)
 }
@@ -51,6 +50,12 @@ fn save() { progress.note_pile(@job, @stacked) }
 
 // Tilts the cart where it stands, to see how the pile takes it.
 pub fn try_slope(slope: Int) { @trial_slope = slope }
+
+// Levels the cart and drops the selection.
+pub fn settle() {
+  @chosen = none
+  @trial_slope = 0
+}
 
 pub fn select(piece: Piece?) { @chosen = piece }
 

@@ -1,5 +1,5 @@
 import test_tabs { css, open_tab }
-import ./page_helpers { aboard, middle }
+import ./page_helpers { aboard, middle, open_job }
 
 with test_tabs
 
@@ -55,4 +55,27 @@ test "clearing the cart can be undone" {
   expect aboard(tab) == 0 and tab.is_disabled("Clear the cart")
   tab.click("Undo")
   expect aboard(tab) == 3
+}
+
+test "a case with no room for a quarter turn gets a half turn, and the page says so" {
+  tab = open_tab("/")
+  open_job(tab, 8)
+  for _ in 0..9 { tab.click("Hint") }
+  tab.click("Select Trombone case")
+  tab.click("Turn")
+  expect tab.is_visible("There's no room for a quarter turn, so that was a half turn.")
+  expect aboard(tab) == 9 and middle(tab, "trombone") == "5 -34"
+}
+
+test "a case that won't fit anywhere stays on the shelf, and the page says so" {
+  tab = open_tab("/")
+  open_job(tab, 8)
+  for name in ["Wardrobe trunk", "Sea chest", "Trombone case", "Tan suitcase", "Steamer trunk"] {
+    tab.click("Load {name}")
+  }
+
+  expect tab.is_visible(
+    "There's no room for the steamer trunk. Try stacking the others differently."
+  )
+  expect tab.texts(css("footer .loaded")) == ["4 of 9 cases aboard"]
 }

@@ -16,8 +16,7 @@ pub live is_rolling = @current is some(it) and not it.is_over()
 pub fn start() {
   // A press that hasn't become a drag yet mustn't become one on the way.
   hand.let_go()
-  loading.try_slope(0)
-  loading.select(none)
+  loading.settle()
   @current = Ride(loading.stacked, route.slopes(loading.job.ramps))
   sound.ring()
   Window.scroll_into_view("scene")

@@ -8,12 +8,14 @@ import ./luggage { Case, Piece }
 import ./rolling
 
 pub view Tray() {
+  live named = if hand.is_holding { loading.chosen } else { loading.selected?.case.piece }
+
   <section class="tray dark" aria-label="Luggage" inert={rolling.is_out}>
     <div class="tools">
       <p class="tag">
-        if loading.selected is some(placed) {
-          <strong>"{placed.piece().title}, {placed.case.kg} kg"</strong>
-          <span>{placed.piece().contents}</span>
+        if @named is some(piece) {
+          <strong>"{piece.title}, {piece.kg} kg"</strong>
+          <span>{piece.contents}</span>
         } else {
           <strong>"Drag a case onto the cart"</strong>
           <span>"Pick one that's aboard to turn or move it."</span>
