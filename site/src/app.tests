@@ -12,8 +12,10 @@ test "each case is drawn where it rests, with a mark where its weight sits" {
   expect mark.starts_with("translate(-17 8)")
 }
 
-test "each ramp has a sign" {
-  expect open_tab("/").texts(css(".sign text")) == ["Front step", "14%", "Palm Court ramp", "30%"]
+test "each ramp has a sign, whose wedge is mirrored for a way down" {
+  tab = open_tab("/")
+  expect tab.texts(css(".sign:has([transform*=scale]) .slope")) == ["30%"]
+  expect tab.texts(css(".sign text")) == ["Front step", "14%", "Palm Court ramp", "30%"]
 }
 
 test "the fullest job fits a phone, with the roll button in reach" {

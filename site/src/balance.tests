@@ -95,3 +95,9 @@ test "every group's limits match a plain calculation" (drops: List<Drop>) {
     expect F64(footing(pile, base, :front).safe_lean()) == (highest + 1e-9).floor()
   }
 }
+
+test "of two groups that are exactly as weak, the one that was loaded first goes first" {
+  // The valise and the mint hatbox each have their weight right over a back corner.
+  pile = pile_of([(:valise, -15, 0), (:top_hat_box, 75, 0), (:mint_hatbox, 52, 45)])
+  expect falls(pile, -1) == (:valise, :back)
+}

@@ -30,6 +30,7 @@ test "uphill has its own weakest group" {
   tab = open_tab("/")
   tab.type("Try a slope", "-46")
   expect outlined(tab).size == 3 and tab.count(css(".tipping")) == 0
+  expect tab.attribute(css(".diagram .wedge"), "d") == "M -7.29 -93.89 L -40 -24 L 20 -24 Z"
   tab.type("Try a slope", "-47")
   expect caption(tab) == "At 47% uphill, the first to go is the tan suitcase and the 2 cases on it."
   expect tab.attribute(css(".diagram"), "transform") == "rotate(-7 -40 -24)"

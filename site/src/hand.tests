@@ -112,3 +112,15 @@ test "a drag levels a tilted cart, and the forecast follows it before the drop" 
   // The rose hatbox now carries two, and their weight is 3.42 inside its corner and 48.98 up.
   expect tab.count(css(".groups li")) == 4 and tab.texts(css("#safe-front .figure")) == ["6%"]
 }
+
+test "a case from the pile can be turned on the way too, and one undo takes back the whole drag" {
+  tab = open_tab("/")
+  point_at(tab, 15.0, -119.0)
+  tab.pointer_down()
+  point_at(tab, -15.0, -135.0)
+  tab.press("r")
+  tab.pointer_up()
+  expect middle(tab, "steamer_trunk") == "-15 -139"
+  tab.click("Undo")
+  expect middle(tab, "steamer_trunk") == "15 -119"
+}

@@ -1,4 +1,5 @@
 import test_tabs { css, open_tab }
+import ./page_helpers { roll_to_the_end }
 
 with test_tabs
 
@@ -62,4 +63,24 @@ test "a hint places one case, and can be undone" {
   expect tab.count(css(".aboard")) == 3
   for _ in 0..4 { tab.click("Hint") }
   expect tab.is_disabled("Hint") and tab.texts(css(".figure")) == ["109%", "113%"]
+}
+
+test "a pile that can take just what the route needs is called safe, and arrives with two stars" {
+  // The trunk's weight is 9 inside the deck's end and 62 up, and the other three's is 11.8 inside
+  // and 38.9 up.
+  tab = open_tab("/")
+  written = `
+    {"piles": {"First Day": [
+      {"piece": "steamer_trunk", "x": -8, "y": 0, "turns": 1},
+      {"piece": "tan_suitcase", "x": 50, "y": 0, "is_flipped": true},
+      {"piece": "mint_hatbox", "x": 65, "y": 40}, {"piece": "rose_hatbox", "x": 60, "y": 65}]}}
+    `
+  tab.store(:local, "luggage-cart", written)
+  tab.reload()
+  expect tab.texts(css(".enough .figure")) == ["14%", "30%"]
+  expect tab.attribute(css(".too-steep"), "d") == "" and tab.count(css(".short")) == 0
+  expect tab.has_text(css(".caption"), "This pile will make it, with 0% to spare.")
+  roll_to_the_end(tab)
+  expect tab.texts(css(".sum span")) == ["4 delivered", "0 spilled", "4 loaded"]
+  expect tab.attribute(css(".report .stars"), "aria-label") == "2 of 3 stars"
 }

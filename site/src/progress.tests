@@ -38,7 +38,7 @@ test "the next job starts with an empty cart and nothing to undo" {
   expect tab.texts(css(".needed")) == ["The route needs 50%", "None on this route"]
 }
 
-test "each job keeps its pile, through an undo and a reload" {
+test "each job keeps its pile, through an undo, a redo and a reload" {
   tab = open_tab("/")
   tab.click("Clear the cart")
   open_job(tab, 2)
@@ -50,6 +50,10 @@ test "each job keeps its pile, through an undo and a reload" {
   expect tab.texts(css("h2")) == ["The Admiral"] and middle(tab, "sea_chest") == "0 -59"
   open_job(tab, 1)
   expect aboard(tab) == 0
+
+  for step in ["Load Mint hatbox", "Undo", "Redo"] { tab.click(step) }
+  tab.reload()
+  expect aboard(tab) == 1
 }
 
 test "opening another job in the middle of a ride earns nothing in either" {

@@ -30,3 +30,9 @@ test "the second group doesn't start to go until the first has landed" {
   expect strongbox.to.at.x > ride.stance().at.x + 50.0
   expect ride.stance().degrees == floor.degrees_of(11)
 }
+
+test "a group that tips backward lands behind the cart" {
+  var ride = Ride(pile_of([(:valise, -20, 0)]), route.slopes([]))
+  ride.finish()
+  expect ride.tumbles.map(it => it.to.at.x < -50.0) == [true]
+}

@@ -1,5 +1,5 @@
 import test_tabs { BrowserTab, becomes_true, css, open_tab, wait }
-import ./page_helpers { aboard, caption, middle }
+import ./page_helpers { aboard, caption, middle, outlined }
 
 with test_tabs
 
@@ -69,4 +69,13 @@ test "the pile can't be changed on the way, and an empty cart doesn't roll" {
   expect middle(tab, "mint_hatbox") == "-2.5 -156.5"
   tab.click("Clear the cart")
   expect tab.is_disabled("Roll the cart")
+}
+
+test "on the way, the diagram watches the low side's weakest group, and the map follows the cart" {
+  tab = rolling_tab()
+  start = tab.attribute(css(".you"), "cx")
+  expect becomes_true(10s, () => gauge(tab)[0] == "14% uphill")
+  expect outlined(tab).size == 3 and tab.attribute(css(".you"), "cx") != start
+  expect becomes_true(10s, () => gauge(tab)[0].ends_with("downhill"))
+  expect outlined(tab) == ["rose_hatbox", "steamer_trunk"]
 }
