@@ -87,6 +87,11 @@ pub fn Pile.group_of(self, base: Piece) -> List<Placed> {
 // Sets a case down with its bottom left corner at x and y. Returns false if it can't rest there.
 pub fn Pile.put(edit self, case: Case, x: Int, y: Int) -> Bool {
   claim if not result { identical(self, old self) }
+  claim if result {
+    @cases.last() is some(added)
+      and @cases == old @cases + [added]
+      and (added.case, added.x, added.y) == (case, x, y)
+  }
 
   if @has(case.piece) { return false }
   placed = @seat(case, x, y) else return false
