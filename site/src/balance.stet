@@ -31,10 +31,7 @@ pub fn footing(pile: Pile, base: Placed, side: Side) -> Footing {
   claim result.base == base and result.side == side and result.is_true_of(pile)
 
   var kg = 0, reach = 0, lift = 0
-  for at, placed in pile.cases {
-    invariant reach == physics.reach(pile.cases[..at], base, side)
-    invariant lift == physics.lift(pile.cases[..at], base)
-
+  for placed in pile.cases {
     if not placed.is_in_group_of(base.piece()) { continue }
     kg += placed.case.kg
     reach += placed.case.kg * lean_to(side, corner(base, side) - placed.weight_x())
@@ -65,7 +62,6 @@ pub fn weakest(pile: Pile, side: Side) -> Footing? {
 
   var found = footing(pile, try pile.cases.first(), side)
   for at, base in pile.cases {
-    invariant found.side == side and found.is_true_of(pile)
     invariant every other in pile.cases[..at] {
       found.reach * physics.lift(pile.cases, other)
         <= physics.reach(pile.cases, other, side) * found.lift

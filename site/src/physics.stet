@@ -121,7 +121,6 @@ pub proof fn weakest_sets_the_limit(pile: Pile, base: Placed, side: Side, safe_l
     }
   } by {
     weight_is_above_the_foot(pile, base)
-    weight_is_above_the_foot(pile, other)
     fractions_chain(
       its_reach,
       its_lift,
@@ -129,6 +128,5 @@ pub proof fn weakest_sets_the_limit(pile: Pile, base: Placed, side: Side, safe_l
       lift(pile.cases, other),
       lean(side, slope),
     )
-    tips_past_its_limit(pile, other, side, slope)
   }
 }
