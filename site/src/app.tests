@@ -33,3 +33,11 @@ test "no run of clicks and keys breaks the page" {
   set_time_limit(120s)
   open_tab("/").run_random_steps(60)
 }
+
+test "in a short window the panel scrolls, and its parts keep their room" {
+  tab = open_tab("/")
+  tab.resize(1280, 600)
+  open_job(tab, 8)
+  for _ in 0..9 { tab.press("h") }
+  expect not tab.bounding_box(css(".route-map")).overlaps(tab.bounding_box(css(".limits")))
+}

@@ -59,3 +59,12 @@ test "Escape levels the cart" {
   tab.press("escape")
   expect tab.texts(css("output")) == ["level"] and tab.count(css(".tipping")) == 0
 }
+
+test "a row that goes from under the pointer isn't picked out when it comes back" {
+  tab = open_tab("/")
+  tab.click("Select Tan suitcase")
+  tab.hover(css(".name", text: "Tan suitcase +2"))
+  tab.press("backspace")
+  tab.click("Undo")
+  expect outlined(tab) == ["rose_hatbox", "steamer_trunk"]
+}

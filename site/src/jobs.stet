@@ -101,12 +101,12 @@ pub const all: List<Job> = [
   },
   Job {
     title: "The Duchess",
-    story: "Her car is waiting at the bottom of the steepest ramp in the house.",
+    story: "The way to her suite is down the steepest ramp in the house.",
     advice: "A small, heavy case at the back is a counterweight for the whole pile.",
     luggage: [
       :steamer_trunk, :wardrobe, :tan_suitcase, :rose_hatbox, :top_hat_box, :parrot, :strongbox,
     ],
-    ramps: [Ramp { name: "Cloakroom ramp", slope: -28 }, Ramp { name: "Carriage ramp", slope: 60 }],
+    ramps: [Ramp { name: "Cloakroom ramp", slope: -28 }, Ramp { name: "Royal ramp", slope: 60 }],
     answer: [
       Place { piece: :steamer_trunk, x: 5, y: 0, is_flipped: true },
       Place { piece: :strongbox, x: -5, y: 50 },

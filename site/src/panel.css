@@ -9,7 +9,7 @@
   background: var(--paper);
 }
 
-.sheet { display: grid; align-content: start; gap: 0.75rem; padding: 0.875rem 1rem; overflow-y: auto; }
+.sheet { display: grid; grid-auto-rows: max-content; align-content: start; gap: 0.75rem; padding: 0.875rem 1rem; overflow-y: auto; }
 h2 { margin: 0; font: 700 1.6rem/1.15 var(--font-heading); }
 h3 { margin: 0; font: 600 0.72rem var(--font-sans); letter-spacing: 0.06em; text-transform: uppercase; }
 p { margin: 0; }

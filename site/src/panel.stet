@@ -70,8 +70,9 @@ view SafeSlope(side: Side) {
   </div>
 }
 
+// The section hears the pointer leave too, since the list may have gone from under it.
 view Groups() {
-  <section class="groups">
+  <section class="groups" on.pointerleave={focus.point_at(none)}>
     <h3>"Each case, with all that it carries"</h3>
     if hand.shown.cases.is_empty() {
       <p class="muted">"Load a case, and a bar will show how far it can lean each way."</p>

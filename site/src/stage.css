@@ -40,7 +40,7 @@
   .stage { display: grid; grid-template-rows: clamp(17rem, 44dvh, 120vw) minmax(3rem, auto); }
   .controls { inset: 0.25rem 0.5rem auto; }
   .plate { padding: 0.2rem 0.5rem; font-size: 0.78rem; }
-  .trial { grid-template-columns: 5rem 1fr; align-items: center; width: 13rem; padding-block: 0.1rem; }
+  .trial { grid-template-columns: 5.4rem 1fr; align-items: center; width: 13rem; padding-block: 0.1rem; }
   .trial label, .trial output { grid-column: 1; line-height: 1.2; text-align: start; white-space: nowrap; }
   .trial input { grid-area: 1 / 2 / 3 / 3; }
   .gauge strong { font-size: 1rem; }
