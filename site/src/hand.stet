@@ -67,7 +67,14 @@ fn lift(it: Held) {
   measure()
   loading.try_slope(0)
   @has_dragged = true
-  @held = Held { ..it, among: loading.stacked }
+
+  // A key may have turned the case between the press and the first move.
+  @held = Held {
+    ..it,
+    case: loading.stacked.find(it.case.piece)?.case else it.case,
+    among: loading.stacked,
+  }
+
   loading.select(it.case.piece)
 }
 

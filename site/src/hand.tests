@@ -124,3 +124,14 @@ test "a case from the pile can be turned on the way too, and one undo takes back
   tab.click("Undo")
   expect middle(tab, "steamer_trunk") == "15 -119"
 }
+
+test "a turn between the press and the first move isn't forgotten" {
+  tab = open_tab("/")
+  point_at(tab, 15.0, -119.0)
+  tab.pointer_down()
+  tab.press("r")
+  point_at(tab, -15.0, -135.0)
+  tab.press("r")
+  tab.pointer_up()
+  expect tab.count(css("[data-piece=steamer_trunk] [transform^='rotate(180)']")) == 1
+}
