@@ -6,7 +6,15 @@
 .spokes { stroke: #8a6a2a; stroke-width: 1; }
 
 .jacket { fill: #d23b40; }
-.sleeve { fill: none; stroke: #a82830; stroke-width: 9; stroke-linecap: round; stroke-linejoin: round; }
+
+.sleeve {
+  fill: none;
+  stroke: #a82830;
+  stroke-width: 9;
+  stroke-linecap: round;
+  stroke-linejoin: round;
+}
+
 .trousers { fill: #2f3560; stroke: #171a33; stroke-width: 0.6; }
 .piping { stroke: var(--brass); stroke-width: 1; }
 .glove { fill: #fff; }

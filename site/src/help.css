@@ -1,4 +1,10 @@
-.help { width: min(40rem, 100% - 1.5rem); max-width: none; border: 2px solid var(--brass); background: var(--paper); }
+.help {
+  width: min(40rem, 100% - 1.5rem);
+  max-width: none;
+  border: 2px solid var(--brass);
+  background: var(--paper);
+}
+
 h2 { outline: none; font: 700 1.6rem var(--font-heading); }
 .examples { display: grid; grid-template-columns: repeat(3, 1fr); gap: 0.625rem; }
 figure { margin: 0; }

@@ -9,32 +9,94 @@
   background: var(--paper);
 }
 
-.sheet { display: grid; grid-auto-rows: max-content; align-content: start; gap: 0.75rem; padding: 0.875rem 1rem; overflow-y: auto; }
+.sheet {
+  display: grid;
+  grid-auto-rows: max-content;
+  align-content: start;
+  gap: 0.75rem;
+  padding: 0.875rem 1rem;
+  overflow-y: auto;
+}
+
 h2 { margin: 0; font: 700 1.6rem/1.15 var(--font-heading); }
-h3 { margin: 0; font: 600 0.72rem var(--font-sans); letter-spacing: 0.06em; text-transform: uppercase; }
+
+h3 {
+  margin: 0;
+  font: 600 0.72rem var(--font-sans);
+  letter-spacing: 0.06em;
+  text-transform: uppercase;
+}
+
 p { margin: 0; }
 hgroup p { font-size: 0.9rem; }
 
-.advice { padding-left: 0.75rem; border-left: 3px solid var(--brass); font: italic 1rem/1.3 var(--font-heading); }
-.advice small { display: block; color: var(--muted-foreground); font: 0.75rem/1.6 var(--font-sans); }
+.advice {
+  padding-left: 0.75rem;
+  border-left: 3px solid var(--brass);
+  font: italic 1rem/1.3 var(--font-heading);
+}
 
-.loaded { grid-column: 1 / -1; color: var(--good); font-size: 0.85rem; font-weight: 600; text-align: center; }
+.advice small {
+  display: block;
+  color: var(--muted-foreground);
+  font: 0.75rem/1.6 var(--font-sans);
+}
+
+.loaded {
+  grid-column: 1 / -1;
+  color: var(--good);
+  font-size: 0.85rem;
+  font-weight: 600;
+  text-align: center;
+}
+
 .loaded.waiting { color: var(--muted-foreground); }
 footer > :global(button) { min-height: 2.75rem; }
-footer { display: grid; grid-template-columns: auto 1fr; gap: 0.25rem 0.5rem; padding: 0.375rem 1rem 0.75rem; border-top: 1px solid var(--border); }
+
+footer {
+  display: grid;
+  grid-template-columns: auto 1fr;
+  gap: 0.25rem 0.5rem;
+  padding: 0.375rem 1rem 0.75rem;
+  border-top: 1px solid var(--border);
+}
+
 .roll { font-size: 1.1rem; }
 
 .limits { display: grid; grid-template-columns: 1fr 1fr; gap: 0.5rem; }
-.limit { padding: 0.5rem 0.75rem; border-radius: 0.5rem; background: color-mix(in srgb, currentColor 10%, transparent); }
+
+.limit {
+  padding: 0.5rem 0.75rem;
+  border-radius: 0.5rem;
+  background: color-mix(in srgb, currentColor 10%, transparent);
+}
+
 .limit.enough { color: var(--good); }
 .limit.short { color: var(--bad); }
-.figure { display: flex; align-items: center; justify-content: space-between; font-size: 1.75rem; font-weight: 700; line-height: 1.2; }
+
+.figure {
+  display: flex;
+  align-items: center;
+  justify-content: space-between;
+  font-size: 1.75rem;
+  font-weight: 700;
+  line-height: 1.2;
+}
+
 .figure :global(svg) { width: 1.25rem; height: 1.25rem; }
 .needed { color: var(--foreground); font-size: 0.8rem; }
 
 .groups { display: grid; gap: 0.25rem; margin: 0; padding: 0; border: 0; }
 .groups .muted { font-size: 0.78rem; }
-.axis { display: flex; justify-content: space-between; padding-left: 8.75rem; color: var(--muted-foreground); font-size: 0.72rem; }
+
+.axis {
+  display: flex;
+  justify-content: space-between;
+  padding-left: 8.75rem;
+  color: var(--muted-foreground);
+  font-size: 0.72rem;
+}
+
 ul { margin: 0 -0.25rem; padding: 0; list-style: none; }
 
 li {
@@ -55,13 +117,28 @@ li.short .bar { fill: #de6a5c; }
 .level, .route { stroke: currentColor; vector-effect: non-scaling-stroke; }
 .level { opacity: 0.25; }
 .route { stroke-dasharray: 3 2.6; }
-.lean { position: relative; border-radius: 0.25rem; font-variant-numeric: tabular-nums; text-align: center; }
+
+.lean {
+  position: relative;
+  border-radius: 0.25rem;
+  font-variant-numeric: tabular-nums;
+  text-align: center;
+}
+
 .lean.weakest { background: var(--warn); color: #23151a; font-weight: 700; }
 
 /* The panel's parts join the page's own column, so that the footer can stick to the window. */
 @media (width < 56rem) {
   .panel { display: contents; }
   .sheet, footer { background: var(--paper); }
-  footer { position: sticky; bottom: 0; grid-template-columns: auto auto 1fr; align-items: center; padding: 0.375rem 0.5rem; }
+
+  footer {
+    position: sticky;
+    bottom: 0;
+    grid-template-columns: auto auto 1fr;
+    align-items: center;
+    padding: 0.375rem 0.5rem;
+  }
+
   .loaded { grid-column: auto; max-width: 5.5rem; font-size: 0.78rem; line-height: 1.2; }
 }

@@ -1,4 +1,11 @@
-.report { --stars-width: 7.5rem; width: min(22rem, 100% - 2rem); border: 2px solid var(--brass); background: var(--paper); text-align: center; }
+.report {
+  --stars-width: 7.5rem;
+  width: min(22rem, 100% - 2rem);
+  border: 2px solid var(--brass);
+  background: var(--paper);
+  text-align: center;
+}
+
 .report::backdrop { background: #23151a26; backdrop-filter: none; }
 h2 { font: 700 1.7rem var(--font-heading); }
 .sum { display: flex; align-items: baseline; justify-content: space-evenly; font-size: 1.25rem; }

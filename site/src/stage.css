@@ -12,7 +12,15 @@
 
 .controls > * { pointer-events: auto; }
 .buttons { display: flex; gap: 0.25rem; }
-.plate { padding: 0.4rem 0.75rem; border-radius: 0.5rem; background: #23151ad9; color: var(--cream); font-size: 0.85rem; }
+
+.plate {
+  padding: 0.4rem 0.75rem;
+  border-radius: 0.5rem;
+  background: #23151ad9;
+  color: var(--cream);
+  font-size: 0.85rem;
+}
+
 .gauge { display: grid; margin: 0; font-variant-numeric: tabular-nums; text-align: end; }
 .gauge strong { color: var(--warn); font-size: 1.3rem; line-height: 1.2; }
 .trial { display: grid; grid-template-columns: auto 1fr; width: 14rem; }
@@ -40,8 +48,21 @@
   .stage { display: grid; grid-template-rows: clamp(17rem, 44dvh, 120vw) minmax(3rem, auto); }
   .controls { inset: 0.25rem 0.5rem auto; }
   .plate { padding: 0.2rem 0.5rem; font-size: 0.78rem; }
-  .trial { grid-template-columns: 5.4rem 1fr; align-items: center; width: 13rem; padding-block: 0.1rem; }
-  .trial label, .trial output { grid-column: 1; line-height: 1.2; text-align: start; white-space: nowrap; }
+
+  .trial {
+    grid-template-columns: 5.4rem 1fr;
+    align-items: center;
+    width: 13rem;
+    padding-block: 0.1rem;
+  }
+
+  .trial label, .trial output {
+    grid-column: 1;
+    line-height: 1.2;
+    text-align: start;
+    white-space: nowrap;
+  }
+
   .trial input { grid-area: 1 / 2 / 3 / 3; }
   .gauge strong { font-size: 1rem; }
 

@@ -22,7 +22,11 @@
 .tag span { color: #cdbba5; font-size: 0.85rem; }
 .buttons { display: flex; gap: 0.25rem; }
 
-.shelf { display: grid; grid-template-columns: repeat(auto-fill, minmax(5.4rem, 1fr)); gap: 0.375rem; }
+.shelf {
+  display: grid;
+  grid-template-columns: repeat(auto-fill, minmax(5.4rem, 1fr));
+  gap: 0.375rem;
+}
 
 .tile {
   position: relative;
@@ -49,7 +53,13 @@
 .tile :global(text) { display: none; }
 .tile.loaded { background: none; color: #b9a693; cursor: pointer; }
 .tile.loaded > svg:first-child { opacity: 0.3; }
-.tile > :global(svg:last-child) { position: absolute; top: 0.25rem; right: 0.25rem; color: #8fd9ab; }
+
+.tile > :global(svg:last-child) {
+  position: absolute;
+  top: 0.25rem;
+  right: 0.25rem;
+  color: #8fd9ab;
+}
 
 @media (width < 56rem) {
   .tray { padding-inline: 0.5rem; }
