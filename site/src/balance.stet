@@ -5,10 +5,12 @@ import ./pile { Pile, Placed }
 
 // How one group resists tipping to one side, over the corner of its foot. The group's center of
 // weight is `reach / kg` inside that corner, and `lift / kg` above it.
-pub data Footing { base: Placed, side: Side, kg: Int, reach: Int, lift: Int } where lift > 0
+pub data Footing { base: Placed, side: Side, kg: Int, reach: Int, lift: Int }
+  where kg > 0 and lift > 0
 
 pub spec fn Footing.is_true_of(self, pile: Pile) -> Bool {
   pile.cases.has(@base)
+    and @kg == physics.weight(pile.cases, @base)
     and @reach == physics.reach(pile.cases, @base, @side)
     and @lift == physics.lift(pile.cases, @base)
 }
@@ -106,6 +108,8 @@ pub fn limits(pile: Pile) -> Limits? {
       and physics.sets_limit(pile, found.front.base, :front, found.downhill)
   }
 
+  claim if result is some(found) { found.back.is_true_of(pile) and found.front.is_true_of(pile) }
+
   back = try weakest(pile, :back)
   front = try weakest(pile, :front)
   (uphill, downhill) = (back.safe_lean(), front.safe_lean())
@@ -118,7 +122,8 @@ pub fn limits(pile: Pile) -> Limits? {
 pub fn first_to_fall(pile: Pile, slope: Int) -> Footing? {
   claim (result is none) == physics.stands(pile, slope)
   claim if result is some(first) {
-    physics.is_weakest(pile, first.base, first.side)
+    first.is_true_of(pile)
+      and physics.is_weakest(pile, first.base, first.side)
       and physics.tips(pile, first.base, first.side, slope)
   }
 

@@ -1,3 +1,4 @@
+import ./cart
 import ./helpers { Drop, dropped, pile_of }
 import ./luggage { Piece }
 
@@ -57,10 +58,7 @@ test "a pile that comes apart both ways loses the group that's further past its 
 // A second opinion, in floats and by geometry alone. It finds what a case carries by what touches
 // its top, and gives the slopes between which the group's plumb line stays on its support.
 fn plain_limits(pile: Pile, base: Placed) -> (F64, F64) {
-  group = plain_group(pile, base)
-  kg = F64(group.sum(it => Int(it.case.kg)))
-  x = F64(group.sum(it => (it.x + it.case.across) * it.case.kg)) / kg
-  height = F64(group.sum(it => (it.y + it.case.up - base.y) * it.case.kg)) / kg
+  (x, height) = plain_weight(pile, base)
   (from, to) = match pile.cases.first_where(below => is_on(base, below)) {
     some(below) => (below.x, below.x + below.case.width)
     none => (0, 100)
@@ -69,6 +67,16 @@ fn plain_limits(pile: Pile, base: Placed) -> (F64, F64) {
   (
     100.0 * (F64(max(from, base.x)) - x) / height,
     100.0 * (F64(min(to, base.x + base.case.width)) - x) / height,
+  )
+}
+
+// The x of a group's combined weight, and its height above the group's bottom.
+fn plain_weight(pile: Pile, base: Placed) -> (F64, F64) {
+  group = plain_group(pile, base)
+  kg = F64(group.sum(it => Int(it.case.kg)))
+  (
+    F64(group.sum(it => (it.x + it.case.across) * it.case.kg)) / kg,
+    F64(group.sum(it => (it.y + it.case.up - base.y) * it.case.kg)) / kg,
   )
 }
 
@@ -93,6 +101,18 @@ test "every group's limits match a plain calculation" (drops: List<Drop>) {
     (lowest, highest) = plain_limits(pile, base)
     expect F64(footing(pile, base, :back).safe_lean()) == (1e-9 - lowest).floor()
     expect F64(footing(pile, base, :front).safe_lean()) == (highest + 1e-9).floor()
+  }
+}
+
+test "every group's yellow mark is at its combined weight, from either side" (drops: List<Drop>) {
+  pile = dropped(drops)
+  for base in pile.cases {
+    (x, height) = plain_weight(pile, base)
+    for side in Side.all {
+      // The picture's origin is under the middle of the deck, which is 100 long and 24 high.
+      mark = cart.weight_of(footing(pile, base, side))
+      expect mark.x.is_near(x - 50.0, 1e-9) and mark.y.is_near(-24.0 - F64(base.y) - height, 1e-9)
+    }
   }
 }
 

@@ -30,6 +30,10 @@ pub spec fn stands(pile: Pile, slope: Int) -> Bool {
   }
 }
 
+pub spec fn weight(cases: [Placed], base: Placed) -> Int {
+  cases.sum(placed => if placed.is_in_group_of(base.piece()) { placed.case.kg } else { 0 })
+}
+
 // The group's weight, times how far inside its foot's corner that sits.
 pub spec fn reach(cases: [Placed], base: Placed, side: Side) -> Int {
   cases.sum(placed => {
@@ -61,12 +65,17 @@ spec fn lean(side: Side, slope: Int) -> Int {
   if side == :front { slope } else { -slope }
 }
 
+// The group tips at every lean past `safe_lean`, and at no other.
+pub spec fn tips_past(pile: Pile, base: Placed, side: Side, safe_lean: Int) -> Bool {
+  every slope: Int {
+    tips(pile, base, side, slope) == (lean(side, slope) > safe_lean)
+  }
+}
+
 // This is the weakest group, it tips at every lean past `safe_lean`, and up to there no group does.
 pub spec fn sets_limit(pile: Pile, base: Placed, side: Side, safe_lean: Int) -> Bool {
   is_weakest(pile, base, side)
-    and (every slope: Int {
-      tips(pile, base, side, slope) == (lean(side, slope) > safe_lean)
-    })
+    and tips_past(pile, base, side, safe_lean)
     and (every slope: Int {
       every other in pile.cases {
         if tips(pile, other, side, slope) { lean(side, slope) > safe_lean }
@@ -101,6 +110,20 @@ proof fn fractions_chain(a: Int, b: Int, c: Int, d: Int, percent: Int) {
   claim if percent * d > 100 * c { percent * b > 100 * a }
 }
 
+pub proof fn has_its_own_limit(pile: Pile, base: Placed, side: Side, safe_lean: Int) {
+  spec (its_reach, its_lift) = (reach(pile.cases, base, side), lift(pile.cases, base))
+
+  require safe_lean * its_lift <= 100 * its_reach < (safe_lean + 1) * its_lift
+
+  claim tips_past(pile, base, side, safe_lean)
+
+  prove every slope: Int {
+    tips(pile, base, side, slope) == (lean(side, slope) > safe_lean)
+  } by {
+    tips_past_its_limit(pile, base, side, slope)
+  }
+}
+
 pub proof fn weakest_sets_the_limit(pile: Pile, base: Placed, side: Side, safe_lean: Int) {
   spec (its_reach, its_lift) = (reach(pile.cases, base, side), lift(pile.cases, base))
 
@@ -109,12 +132,7 @@ pub proof fn weakest_sets_the_limit(pile: Pile, base: Placed, side: Side, safe_l
 
   claim sets_limit(pile, base, side, safe_lean)
 
-  prove every slope: Int {
-    tips(pile, base, side, slope) == (lean(side, slope) > safe_lean)
-  } by {
-    tips_past_its_limit(pile, base, side, slope)
-  }
-
+  has_its_own_limit(pile, base, side, safe_lean)
   prove every slope: Int {
     every other in pile.cases {
       if tips(pile, other, side, slope) { lean(side, slope) > safe_lean }
