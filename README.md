@@ -43,7 +43,8 @@ The brief leaves the rest open, and this page decides it like so:
 - You may build a pile that can't stand on the level, so that a counterweight can go on afterward.
   If you roll it like that, it falls at once.
 - After a fall, what's left is tested again on the spot, since it may have lost a counterweight. If
-  it would come apart both ways, the group that's further past its limit goes first.
+  it would come apart both ways, the group that's further past its limit goes first, and if they're
+  as far, the one that tips backward.
 
 ## What's proved
 

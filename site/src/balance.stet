@@ -62,6 +62,8 @@ pub fn weakest(pile: Pile, side: Side) -> Footing? {
     found.side == side and found.is_true_of(pile) and physics.is_weakest(pile, found.base, side)
   }
 
+  claim if result is some(found) { physics.wins_ties(pile, found.base, side) }
+
   var found = footing(pile, try pile.cases.first(), side)
   for at, base in pile.cases {
     invariant every other in pile.cases[..at] {
@@ -108,7 +110,12 @@ pub fn limits(pile: Pile) -> Limits? {
       and physics.sets_limit(pile, found.front.base, :front, found.downhill)
   }
 
-  claim if result is some(found) { found.back.is_true_of(pile) and found.front.is_true_of(pile) }
+  claim if result is some(found) {
+    found.back.is_true_of(pile)
+      and physics.wins_ties(pile, found.back.base, :back)
+      and found.front.is_true_of(pile)
+      and physics.wins_ties(pile, found.front.base, :front)
+  }
 
   back = try weakest(pile, :back)
   front = try weakest(pile, :front)
@@ -122,18 +129,17 @@ pub fn limits(pile: Pile) -> Limits? {
 pub fn first_to_fall(pile: Pile, slope: Int) -> Footing? {
   claim (result is none) == physics.stands(pile, slope)
   claim if result is some(first) {
-    first.is_true_of(pile)
-      and physics.is_weakest(pile, first.base, first.side)
-      and physics.tips(pile, first.base, first.side, slope)
+    first.is_true_of(pile) and physics.goes_first(pile, first.base, first.side, slope)
   }
 
   Limits { back, front, uphill, downhill } = try limits(pile)
+  proof physics.two_groups_decide(pile, back.base, front.base, slope)
   match (slope < -uphill, slope > downhill) {
     (false, false) => none
     (true, false) => back
     (false, true) => front
     // A pile that has lost a counterweight can come apart both ways at once. The group that's
-    // further past its limit goes first.
+    // further past its limit goes first, or in a tie the one at the back.
     (true, true) => if front.excess(slope) * back.lift > back.excess(slope) * front.lift {
       front
     } else {

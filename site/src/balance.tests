@@ -55,6 +55,12 @@ test "a pile that comes apart both ways loses the group that's further past its 
   expect falls(pile, 15) == (:sea_chest, :front)
 }
 
+test "of two that are as far past their limits, the one that tips backward goes first" {
+  // The strongbox's weight is 5 past the deck's end and 10 up, and the valise's 6 past and 12 up.
+  pile = pile_of([(:strongbox, 87, 0), (:valise, -21, 0)])
+  expect falls(pile, 0) == (:valise, :back) and falls(pile, 1) == (:strongbox, :front)
+}
+
 // A second opinion, in floats and by geometry alone. It finds what a case carries by what touches
 // its top, and gives the slopes between which the group's plumb line stays on its support.
 fn plain_limits(pile: Pile, base: Placed) -> (F64, F64) {

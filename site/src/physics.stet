@@ -65,6 +65,44 @@ spec fn lean(side: Side, slope: Int) -> Int {
   if side == :front { slope } else { -slope }
 }
 
+// Every group that was set down before this one is stronger on this side.
+pub spec fn wins_ties(pile: Pile, base: Placed, side: Side) -> Bool {
+  every at, case in pile.cases {
+    if case == base {
+      every earlier in pile.cases[..at] {
+        reach(pile.cases, base, side) * lift(pile.cases, earlier)
+          < reach(pile.cases, earlier, side) * lift(pile.cases, base)
+      }
+    }
+  }
+}
+
+// How many percent a slope is past the group's exact limit, times its `lift`.
+spec fn excess(cases: [Placed], base: Placed, side: Side, slope: Int) -> Int {
+  lean(side, slope) * lift(cases, base) - 100 * reach(cases, base, side)
+}
+
+// The slope is further past one group's limit in front than it is past the other's at the back.
+spec fn is_worse_in_front(cases: [Placed], front: Placed, back: Placed, slope: Int) -> Bool {
+  excess(cases, front, :front, slope) * lift(cases, back)
+    > excess(cases, back, :back, slope) * lift(cases, front)
+}
+
+// Of all the groups that can't take this slope, this is the one that goes.
+pub spec fn goes_first(pile: Pile, base: Placed, side: Side, slope: Int) -> Bool {
+  opaque
+
+  tips(pile, base, side, slope)
+    and is_weakest(pile, base, side)
+    and wins_ties(pile, base, side)
+    and (every other in pile.cases {
+      match side {
+        :back => not is_worse_in_front(pile.cases, other, base, slope)
+        :front => is_worse_in_front(pile.cases, base, other, slope)
+      }
+    })
+}
+
 // The group tips at every lean past `safe_lean`, and at no other.
 pub spec fn tips_past(pile: Pile, base: Placed, side: Side, safe_lean: Int) -> Bool {
   every slope: Int {
@@ -146,5 +184,58 @@ pub proof fn weakest_sets_the_limit(pile: Pile, base: Placed, side: Side, safe_l
       lift(pile.cases, other),
       lean(side, slope),
     )
+  }
+}
+
+// The weakest group on a side is the furthest past its limit there, whatever the slope.
+proof fn weakest_is_worst(pile: Pile, base: Placed, side: Side, other: Placed, slope: Int) {
+  require is_weakest(pile, base, side) and pile.cases.has(other)
+  claim excess(pile.cases, other, side, slope) * lift(pile.cases, base)
+    <= excess(pile.cases, base, side, slope) * lift(pile.cases, other)
+}
+
+// If a / b is at most c / d, that's at most whatever c / d is at most, and below whatever it's
+// below.
+proof fn order_chains(a: Int, b: Int, c: Int, d: Int, e: Int, f: Int) {
+  require b > 0 and d > 0 and f > 0 and a * d <= c * b
+  claim if c * f <= e * d { a * f <= e * b }
+  claim if c * f < e * d { a * f < e * b }
+}
+
+// To find the group that's furthest past its limit, it's enough to compare each side's weakest.
+pub proof fn two_groups_decide(pile: Pile, back: Placed, front: Placed, slope: Int) {
+  spec cases = pile.cases
+  spec is_worse = is_worse_in_front(cases, front, back, slope)
+  spec (back_excess, back_lift) = (excess(cases, back, :back, slope), lift(cases, back))
+  spec (front_excess, front_lift) = (excess(cases, front, :front, slope), lift(cases, front))
+
+  require is_weakest(pile, back, :back) and wins_ties(pile, back, :back)
+  require is_weakest(pile, front, :front) and wins_ties(pile, front, :front)
+
+  claim if tips(pile, back, :back, slope) and not (tips(pile, front, :front, slope) and is_worse) {
+    goes_first(pile, back, :back, slope)
+  }
+
+  claim if tips(pile, front, :front, slope) and (is_worse or not tips(pile, back, :back, slope)) {
+    goes_first(pile, front, :front, slope)
+  }
+
+  weight_is_above_the_foot(pile, back)
+  weight_is_above_the_foot(pile, front)
+  tips_past_its_limit(pile, back, :back, slope)
+  tips_past_its_limit(pile, front, :front, slope)
+  prove if back_excess > 0 and front_excess <= 0 { not is_worse }
+  prove if front_excess > 0 and back_excess <= 0 { is_worse }
+  prove every other in cases {
+    (not is_worse or is_worse_in_front(cases, front, other, slope))
+      and (is_worse or not is_worse_in_front(cases, other, back, slope))
+  } by {
+    weight_is_above_the_foot(pile, other)
+    weakest_is_worst(pile, back, :back, other, slope)
+    weakest_is_worst(pile, front, :front, other, slope)
+    spec its_lift = lift(cases, other)
+    spec (behind, ahead) = (excess(cases, other, :back, slope), excess(cases, other, :front, slope))
+    order_chains(behind, its_lift, back_excess, back_lift, front_excess, front_lift)
+    order_chains(ahead, its_lift, front_excess, front_lift, back_excess, back_lift)
   }
 }
