@@ -10,8 +10,7 @@ const paces_a_second = 24.0
 const tipping_seconds = 1.4
 const tipping_degrees = 32.0
 
-// `pile` is the load as it was just before this fall.
-pub data Tipping { fall: Fall, pile: Pile, started: F64 }
+pub data Tipping { fall: Fall, started: F64 }
 
 // The cart is drawn `behind` the trip by up to a pace, as it rolls up to where the trip has got to.
 pub type Ride {
@@ -62,10 +61,10 @@ pub fn Ride.finish(edit self) {
 fn Ride.roll(edit self, paces: F64) {
   @behind -= paces
   while @behind <= 0.0 and not @trip.has_arrived() {
-    (pile, falls) = (copy @trip.aboard, @trip.falls.size)
+    falls = @trip.falls.size
     @trip.step()
     if @trip.falls.get(falls) is some(fall) {
-      @tipping = Tipping { fall, pile, started: @now }
+      @tipping = Tipping { fall, started: @now }
       break
     }
 

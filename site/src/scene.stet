@@ -59,7 +59,7 @@ view Rolling(ride: Ride) {
   live underfoot = ride.ground.stance(ride.paces() - cart.porter_distance / floor.pace_length).at
   live dip = @underfoot.minus(@stance.at).rotated(-@stance.degrees).y
   live slope = ride.trip.slope()
-  live pile = ride.tipping?.pile else ride.trip.aboard
+  live pile = ride.tipping?.fall.pile else ride.trip.aboard
   live watched = match ride.tipping {
     some(tipping) => some(tipping.fall.footing)
     none if @slope == 0 or ride.is_spilling() => none

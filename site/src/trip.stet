@@ -4,7 +4,8 @@ import ./balance { Footing }
 import ./physics
 import ./pile { Pile, Placed }
 
-pub data Fall { pace: Size, footing: Footing, cases: List<Placed> }
+// `pile` is the load as it was just before this fall, and `cases` is the part of it that fell.
+pub data Fall { pace: Size, pile: Pile, footing: Footing, cases: List<Placed> }
 
 pub type Trip {
   pub readonly slopes: List<Int>,
@@ -17,25 +18,44 @@ pub type Trip {
   // Each case that was loaded is either aboard or spilled, and never both.
   claim is_permutation(@aboard.cases + @falls.flat_map(fall => fall.cases), @loaded.cases)
   // Nothing is lost for as long as the pile can take the slopes.
-  claim if @falls.is_empty() { @aboard == @loaded and has_stood(@loaded, @slopes[..@pace]) }
-  // The first thing to fall is the load's weakest group, at the first pace that's too steep for it.
-  claim if @falls.first() is some(first) { is_first_fall(first, @loaded, @slopes) }
+  claim has_come_to(@aboard, @pace, @falls, @loaded, @slopes)
+  // Every fall is of the weakest group that's left, at the first pace that's too steep for it.
+  claim every at, fall in @falls {
+    fall.is_due(@slopes) and has_come_to(fall.pile, fall.pace, @falls[..at], @loaded, @slopes)
+  }
 
-spec fn has_stood(pile: Pile, slopes: [Int]) -> Bool {
+pub spec fn has_stood(pile: Pile, slopes: [Int]) -> Bool {
   every slope in slopes { physics.stands(pile, slope) }
 }
 
-spec fn is_first_fall(fall: Fall, loaded: Pile, slopes: [Int]) -> Bool {
-  (base, side) = (fall.footing.base, fall.footing.side)
-  fall.pace < slopes.size
-    and has_stood(loaded, slopes[..fall.pace])
-    and physics.is_weakest(loaded, base, side)
-    and physics.tips(loaded, base, side, slopes[fall.pace])
-    and fall.cases == loaded.cases.filter(case => case.is_in_group_of(base.piece()))
+// The pile is what the earlier falls have left of the load, and it has stood from the last of them
+// up to this pace.
+spec fn has_come_to(pile: Pile, pace: Int, earlier: [Fall], loaded: Pile, slopes: [Int]) -> Bool {
+  pace <= slopes.size and match earlier.last() {
+    none => pile == loaded and 0 <= pace and has_stood(pile, slopes[..pace])
+    some(last) =>
+      last.leaves(pile) and last.pace <= pace and has_stood(pile, slopes[last.pace..pace])
+  }
+}
+
+// What fell is the group that goes first at this pace, with all that it carries and nothing else.
+spec fn Fall.is_due(self, slopes: [Int]) -> Bool {
+  opaque
+
+  @pace < slopes.size
+    and @footing.is_true_of(@pile)
+    and physics.goes_first(@pile, @footing.base, @footing.side, slopes[@pace])
+    and @cases == @pile.cases.filter(case => case.is_in_group_of(@footing.base.piece()))
+}
+
+// The cases that didn't fall are just where they were.
+pub spec fn Fall.leaves(self, rest: Pile) -> Bool {
+  rest.cases == @pile.cases.filter(case => not case.is_in_group_of(@footing.base.piece()))
 }
 
 pub fn Trip.new(take pile: Pile, take slopes: List<Int>) -> Trip {
   claim result.loaded == pile and result.slopes == slopes and result.pace == 0
+  claim result.falls.is_empty()
 
   Trip { slopes, pace: 0, loaded: copy pile, aboard: pile, falls: [] }
 }
@@ -54,8 +74,10 @@ pub fn Trip.step(edit self) {
     @pace == old @pace + 1 and @aboard == old @aboard and @falls == old @falls
   } else {
     @pace == old @pace
-      and @falls.size == old @falls.size + 1
-      and is_first_fall(Fall { ..@falls[@falls.size - 1], pace: 0 }, old @aboard, [old @slope()])
+      and @falls.last() is some(fall)
+      and @falls == old @falls + [fall]
+      and (fall.pace, fall.pile) == (@pace, old @aboard)
+      and @aboard.cases.size < old @aboard.cases.size
   }
 
   footing = balance.first_to_fall(@aboard, @slope()) else {
@@ -63,14 +85,26 @@ pub fn Trip.step(edit self) {
     return
   }
 
+  pile = copy @aboard
   cases = @aboard.take_group(footing.base.piece())
-  @falls.push(Fall { pace: @pace, footing, cases })
+  prove is_permutation(@aboard.cases + cases, pile.cases)
+  fall = Fall { pace: @pace, pile, footing, cases }
+  spec added = fall
+  prove fall.is_due(@slopes) and fall.leaves(@aboard)
+  @falls.push(fall)
+  prove @falls.flat_map(it => it.cases) == (old @falls).flat_map(it => it.cases) + added.cases
+  prove every at in 0..@falls.size { @falls[..at] == (old @falls)[..at] }
 }
 
 pub fn Trip.finish(edit self) {
-  claim @has_arrived()
+  claim @has_arrived() and @loaded == old @loaded and @slopes == old @slopes
+  claim terminates
 
-  while not @has_arrived() { @step() }
+  while not @has_arrived() {
+    decreases (@slopes.size - @pace, @aboard.cases.size)
+
+    @step()
+  }
 }
 
 pub data Tally { loaded: Size, aboard: Size, spilled: Int }
@@ -91,4 +125,20 @@ pub fn Trip.tally(self) -> Tally {
 pub proof fn arrives_whole_if_it_can(trip: Trip) {
   require trip.has_arrived()
   claim trip.falls.is_empty() == has_stood(trip.loaded, trip.slopes)
+
+  the_weakest_falls_first(trip)
+}
+
+// The first thing to fall is the load's weakest group, at the first pace that's too steep for it.
+pub proof fn the_weakest_falls_first(trip: Trip) {
+  claim if trip.falls.first() is some(first) {
+    first.pile == trip.loaded
+      and first.is_due(trip.slopes)
+      and has_stood(trip.loaded, trip.slopes[..first.pace])
+      and not physics.stands(trip.loaded, trip.slopes[first.pace])
+  }
+
+  prove if trip.falls.first() is some(first) {
+    has_come_to(first.pile, first.pace, trip.falls[..0], trip.loaded, trip.slopes)
+  }
 }

@@ -32,6 +32,16 @@ test "a case that loses its counterweight follows it at once, even over the uphi
   expect trip.falls.map(fall => fall.footing.side) == [:front, :back]
 }
 
+test "each later fall is at its own place on the route" {
+  // The wardrobe takes 46% uphill and 31% downhill. The valise, whose weight is 5 inside the deck's
+  // end and 12 up, takes 41% downhill. The cage's is 16 inside the other end and 30 up, for 53%.
+  trip = roll(pile_of([(:parrot, -5, 0), (:wardrobe, 30, 0), (:valise, 80, 0)]), [35, -60, 45])
+  expect story(trip) == [(32, [:wardrobe]), (-54, [:parrot]), (42, [:valise])]
+
+  // The ramps start at paces 14, 114 and 264.
+  expect trip.falls.map(fall => fall.pace) == [46, 168, 306]
+}
+
 test "a pile that can't stand on the level falls before the cart moves" {
   trip = roll(pile_of([(:valise, -20, 0)]), [])
   expect trip.falls.map(fall => fall.pace) == [0]
