@@ -16,6 +16,10 @@ test "each ramp has a sign, whose wedge is mirrored for a way down" {
   tab = open_tab("/")
   expect tab.texts(css(".sign:has([transform*=scale]) .slope")) == ["30%"]
   expect tab.texts(css(".sign text")) == ["Front step", "14%", "Palm Court ramp", "30%"]
+
+  // The second ramp starts at pace 72, and its sign is two further on. A pace is 8 cm long.
+  place = tab.attribute(css(".sign:has([transform*=scale])"), "transform") else ""
+  expect place.starts_with("translate(590.")
 }
 
 test "the fullest job fits a phone, with the roll button in reach" {

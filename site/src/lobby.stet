@@ -21,8 +21,8 @@ pub view Lobby(ramps: [Ramp]) {
   <Wainscot line={@line}/>
   <Elevator at={@end}/>
   <Carpet line={@line}/>
-  for at, start in route.ramp_starts(@slopes) key at {
-    <Sign ramp={ramps[at]} at={@ground.stance(F64(start + 2)).at}/>
+  for at, ramp in ramps key at {
+    <Sign ramp={ramp} at={@ground.stance(F64(route.start_of(ramps, at) + 2)).at}/>
   }
   for at, x in [-215.0, @end.x + 135.0] key at { <Palm at={@ground.stance_under(x).at}/> }
 }

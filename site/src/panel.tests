@@ -47,6 +47,9 @@ test "the map shows the ramps, and where they're too steep" {
   tab = open_tab("/")
   expect tab.texts(css(".route-map text")) == ["↑ 14%", "↓ 30%"]
 
+  // The second ramp's middle is at pace 110 of 184, which is 190 across, and its label 8 further.
+  expect (tab.attribute(css(".route-map text", text: "↓ 30%"), "x") else "").starts_with("198.")
+
   // The ramp is at 30% for 16 paces, with 12 more on each side that are over 17%.
   expect (tab.attribute(css(".too-steep"), "d") else "").bytes.count(byte => byte == 'M') == 40
   tab.click("Select Steamer trunk")

@@ -61,7 +61,7 @@ pub spec fn is_weakest(pile: Pile, base: Placed, side: Side) -> Bool {
     })
 }
 
-spec fn lean(side: Side, slope: Int) -> Int {
+pub spec fn lean(side: Side, slope: Int) -> Int {
   if side == :front { slope } else { -slope }
 }
 

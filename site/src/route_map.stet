@@ -33,8 +33,8 @@ pub view RouteMap(limits: Limits?) {
     if limits is some(found) {
       <path class="too-steep" d={too_steep(@slopes, @points, found)}/>
     }
-    for at, start in route.ramp_starts(@slopes) key at {
-      slope = loading.job.ramps[at].slope
+    for at, ramp in loading.job.ramps key at {
+      (start, slope) = (route.start_of(loading.job.ramps, at), ramp.slope)
       middle = @points[start + slope.abs() + route.paces_on_ramp / 2]
       <text x={middle.x + (if slope < 0 { -8.0 } else { 8.0 })} y={middle.y - 10.0}>
         "{if slope < 0 { "↑" } else { "↓" }} {slope.abs()}%"
