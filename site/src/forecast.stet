@@ -4,7 +4,11 @@ import ./jobs { Job }
 import ./luggage { Piece }
 import ./physics
 import ./pile { Pile, Placed }
+import ./route { Ramp }
 import ./score
+import ./trip { Trip }
+
+part proofs/forecast
 
 pub type Forecast =
   | empty
@@ -12,9 +16,57 @@ pub type Forecast =
   | spills(footing: Footing, ramp: Text, slope: Int)
   | arrives(tightest: Footing, spare: Int)
 
+// This is the group that goes at this slope, with its true measurements.
+spec fn goes_at(pile: Pile, footing: Footing, slope: Int) -> Bool {
+  footing.is_true_of(pile) and physics.goes_first(pile, footing.base, footing.side, slope)
+}
+
+spec fn takes_ramps(pile: Pile, ramps: [Ramp]) -> Bool {
+  physics.stands(pile, 0) and (every ramp in ramps { physics.stands(pile, ramp.slope) })
+}
+
+// This is the first ramp that's too steep, and the gentlest slope on it that the pile can't take.
+spec fn gives_way(pile: Pile, ramps: [Ramp], at: Size, slope: Int) -> Bool {
+  at < ramps.size
+    and takes_ramps(pile, ramps[..at])
+    and ramps[at].allows(slope)
+    and not physics.stands(pile, slope)
+    and physics.stands(pile, if slope < 0 { slope + 1 } else { slope - 1 })
+}
+
+// With one percent more than it has to spare, the route would tip this group, which is the weakest.
+spec fn is_tightest(pile: Pile, job: Job, footing: Footing, spare: Int) -> Bool {
+  footing.is_true_of(pile)
+    and physics.sets_limit(
+      pile,
+      footing.base,
+      footing.side,
+      route.steepest(job.ramps, footing.side) + spare,
+    )
+}
+
+spec fn Forecast.is_true_of(self, pile: Pile, job: Job) -> Bool {
+  match self {
+    :empty => pile.cases.is_empty()
+    :topples(footing) => goes_at(pile, footing, 0)
+    :spills(footing, name, slope) => goes_at(pile, footing, slope)
+      and (any at, ramp in job.ramps {
+        ramp.name == name and gives_way(pile, job.ramps, at, slope)
+      })
+    :arrives(tightest, spare) => takes_ramps(pile, job.ramps)
+      and spare >= 0
+      and score.has_spare(pile, job, spare)
+      and is_tightest(pile, job, tightest, spare)
+  }
+}
+
 pub fn of(pile: Pile, job: Job) -> Forecast {
+  claim result.is_true_of(pile, job)
+
   limits = balance.limits(pile) else return :empty
   if balance.first_to_fall(pile, 0) is some(footing) { return :topples(footing) }
+  proof physics.two_groups_decide(pile, limits.back.base, limits.front.base, -limits.uphill - 1)
+  proof physics.two_groups_decide(pile, limits.back.base, limits.front.base, limits.downhill + 1)
   for ramp in job.ramps {
     if ramp.slope < -limits.uphill { return :spills(limits.back, ramp.name, -limits.uphill - 1) }
     if ramp.slope > limits.downhill { return :spills(limits.front, ramp.name, limits.downhill + 1) }

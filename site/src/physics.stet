@@ -239,3 +239,29 @@ pub proof fn two_groups_decide(pile: Pile, back: Placed, front: Placed, slope: I
     order_chains(ahead, its_lift, front_excess, front_lift, back_excess, back_lift)
   }
 }
+
+// `goes_first` leaves no choice, so two groups can never both be the one to go.
+pub proof fn only_one_goes_first(
+  pile: Pile,
+  one: (Placed, Side),
+  other: (Placed, Side),
+  slope: Int,
+) {
+  require goes_first(pile, one.0, one.1, slope) and goes_first(pile, other.0, other.1, slope)
+  claim one == other
+}
+
+// A pile that takes two slopes takes every slope between them.
+pub proof fn stands_between(pile: Pile, from: Int, to: Int, slope: Int) {
+  require stands(pile, from) and stands(pile, to) and min(from, to) <= slope <= max(from, to)
+  claim stands(pile, slope)
+
+  prove every base in pile.cases {
+    every side: Side { not tips(pile, base, side, slope) }
+  } by {
+    weight_is_above_the_foot(pile, base)
+    tips_past_its_limit(pile, base, side, from)
+    tips_past_its_limit(pile, base, side, to)
+    tips_past_its_limit(pile, base, side, slope)
+  }
+}

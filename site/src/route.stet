@@ -38,14 +38,19 @@ pub spec fn has_ramp(paces: [Int], ramps: [Ramp], at: Size) -> Bool {
     and (every pace in from..to { ramp.allows(paces[pace]) })
 }
 
+// The floor is gradual, has each of the ramps in turn, and is level before and after them.
+pub spec fn is_laid_out(paces: [Int], ramps: [Ramp]) -> Bool {
+  is_gradual(paces)
+    and (every at in 0..ramps.size { has_ramp(paces, ramps, at) })
+    and (every pace, slope in paces {
+      slope == 0 or start_of(ramps, 0) <= pace < start_of(ramps, ramps.size)
+    })
+}
+
 // The floor curves into and out of each ramp by one percent a pace, so a pile meets every slope on
 // the way, and its limit before anything steeper.
 pub fn slopes(ramps: [Ramp]) -> List<Int> {
-  claim is_gradual(result)
-  claim every at in 0..ramps.size { has_ramp(result, ramps, at) }
-  claim every pace, slope in result {
-    slope == 0 or start_of(ramps, 0) <= pace < start_of(ramps, ramps.size)
-  }
+  claim is_laid_out(result, ramps)
 
   var paces = List.filled(paces_before, 0)
   for done, ramp in ramps {

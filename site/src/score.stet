@@ -2,6 +2,7 @@
 import ./balance { Limits }
 import ./jobs { Job }
 import ./physics { Side }
+import ./pile { Pile }
 import ./route
 import ./trip { Trip }
 
@@ -15,6 +16,14 @@ fn spare_on(limits: Limits, job: Job, side: Side) -> Int {
   limits.safe_lean(side) - route.steepest(job.ramps, side)
 }
 
+// The pile would stand on every slope of the route, even if it were this much steeper each way.
+pub spec fn has_spare(pile: Pile, job: Job, percent: Int) -> Bool {
+  (up, down) = (route.steepest(job.ramps, :back), route.steepest(job.ramps, :front))
+  every slope: Int {
+    if -up - percent <= slope <= down + percent { physics.stands(pile, slope) }
+  }
+}
+
 pub fn spare(limits: Limits, job: Job) -> Int {
   min(spare_on(limits, job, :back), spare_on(limits, job, :front))
 }
@@ -26,9 +35,23 @@ pub fn tighter_side(limits: Limits, job: Job) -> Side {
 
 // Half of the job's luggage earns one star, all of it two, and all of it with slope to spare three.
 pub fn stars(job: Job, finished: Trip) -> Stars {
+  spec count = finished.aboard.cases.size
+  spec wanted = job.luggage.size
+
+  claim if wanted > 0 {
+    (result >= 1) == (2 * count >= wanted)
+      and (result >= 2) == (count >= wanted)
+      and (result == 3) == (count >= wanted and has_spare(finished.loaded, job, 10))
+  }
+
   delivered = finished.tally().aboard
   if 2 * delivered < job.luggage.size { return 0 }
   if delivered < job.luggage.size { return 1 }
   limits = balance.limits(finished.loaded) else return 0
+  prove if has_spare(finished.loaded, job, 10) {
+    physics.stands(finished.loaded, -route.steepest(job.ramps, :back) - 10)
+      and physics.stands(finished.loaded, route.steepest(job.ramps, :front) + 10)
+  }
+
   if spare(limits, job) < spare_for_three_stars { 2 } else { 3 }
 }
