@@ -10,8 +10,7 @@ test "the frame rate doesn't change what falls, and every case is always somewhe
   var ride = Ride(pile, slopes), plain = Trip(pile, slopes)
   while not ride.is_over() {
     ride.advance(1.0 / F64(1 + Int(rate) % 12))
-    on_cart = (ride.tipping?.fall.pile else ride.trip.aboard).cases.size
-    expect on_cart + ride.tumbles.size == pile.cases.size
+    expect ride.pile().cases.size + ride.tumbles.size == pile.cases.size
   }
 
   plain.finish()

@@ -1,5 +1,4 @@
 // The big picture: the lobby, the cart and its load.
-import ./balance
 import ./cart
 import ./case_art
 import ./floor { Point, Stance }
@@ -58,13 +57,6 @@ view Rolling(ride: Ride) {
   live pulled_back = min(ride.now, ride.paces_left() / 16.0).clamp(0.0, 1.0)
   live underfoot = ride.ground.stance(ride.paces() - cart.porter_distance / floor.pace_length).at
   live dip = @underfoot.minus(@stance.at).rotated(-@stance.degrees).y
-  live slope = ride.trip.slope()
-  live pile = ride.tipping?.fall.pile else ride.trip.aboard
-  live watched = match ride.tipping {
-    some(tipping) => some(tipping.fall.footing)
-    none if @slope == 0 or ride.is_spilling() => none
-    none => balance.weakest(@pile, balance.low_side(@slope))
-  }
 
   <g class="rolling" transform={frame.following(@stance, pulled_back: @pulled_back)}>
     <lobby.Lobby ramps={loading.job.ramps}/>
@@ -76,7 +68,12 @@ view Rolling(ride: Ride) {
         dip={@dip}
         is_alarmed={ride.is_spilling()}
       />
-      <load.Load pile={@pile} slope={@slope} watched={@watched} tipped={ride.tipped()}/>
+      <load.Load
+        pile={ride.pile()}
+        slope={ride.trip.slope()}
+        watched={ride.watched()}
+        tipped={ride.tipped()}
+      />
     </g>
     for tumble in ride.tumbles key tumble.case.piece {
       <g class="spilled" transform={tumble.stance(ride.now).transform()}>

@@ -39,7 +39,7 @@ spec fn has_come_to(pile: Pile, pace: Int, earlier: [Fall], loaded: Pile, slopes
 }
 
 // What fell is the group that goes first at this pace, with all that it carries and nothing else.
-spec fn Fall.is_due(self, slopes: [Int]) -> Bool {
+pub spec fn Fall.is_due(self, slopes: [Int]) -> Bool {
   opaque
 
   @pace < slopes.size

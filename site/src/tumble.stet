@@ -15,10 +15,15 @@ pub data Tumble { case: Case, from: Stance, to: Stance, started: F64 }
 // Lets go of a group that has tipped this many degrees. The higher a case was, the further it's
 // thrown.
 pub fn scatter(fall: Fall, tipped: F64, ground: Floor, now: F64) -> List<Tumble> {
+  claim is_permutation(result.map(tumble => tumble.case), fall.cases.map(placed => placed.case))
+
   rig = ground.stance(F64(fall.pace))
   way = cart.turn_of(fall.footing, 1.0)
   var tumbles = List<Tumble>(), thrown = 58.0
-  for placed in fall.cases.sorted_by(it => it.y) {
+  lowest_first = fall.cases.sorted_by(it => it.y)
+  for done, placed in lowest_first {
+    invariant tumbles.map(it => it.case) == lowest_first[..done].map(it => it.case)
+
     middle = cart.tipped(cart.middle_of(placed), fall.footing, tipped)
     from = Stance {
       at: middle.rotated(rig.degrees).plus(rig.at),
@@ -44,6 +49,7 @@ pub fn scatter(fall: Fall, tipped: F64, ground: Floor, now: F64) -> List<Tumble>
     thrown += long * 0.5
   }
 
+  proof permutation_map(lowest_first, fall.cases, it => it.case)
   tumbles
 }
 
