@@ -1,5 +1,8 @@
 // Ways to read the page back.
-import test_tabs { BrowserTab, css }
+import json
+import test_tabs { BrowserTab, css, open_tab }
+import ./jobs { Job }
+import ./layout { Place }
 
 // The middle of a case in the picture, in centimeters right of the cart's middle and below the
 // floor.
@@ -19,6 +22,19 @@ pub fn outlined(tab: BrowserTab) -> List<Text> {
 }
 
 pub fn open_job(tab: BrowserTab, number: Int) { tab.click(css("[role=tab]:nth-child({number})")) }
+
+// Opens the page on a job, with this pile saved from an earlier visit.
+pub fn tab_with(job: Job, places: [Place]) -> BrowserTab {
+  tab = open_tab("/")
+  title = json.encode(job.title)
+  tab.store(
+    :local,
+    "luggage-cart",
+    "\{\"open_job\": {title}, \"piles\": \{{title}: {json.encode(places)}}}",
+  )
+  tab.reload()
+  tab
+}
 
 pub fn roll_to_the_end(tab: BrowserTab) {
   tab.click("Roll the cart")

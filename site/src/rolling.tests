@@ -1,5 +1,7 @@
 import test_tabs { BrowserTab, becomes_true, css, open_tab, wait }
-import ./page_helpers { aboard, caption, middle, outlined }
+import ./jobs
+import ./layout { Place }
+import ./page_helpers { aboard, caption, middle, outlined, tab_with }
 
 with test_tabs
 
@@ -27,6 +29,48 @@ test "the forecast group falls at the forecast slope, and the rest is delivered"
     == ["The rose hatbox and the case on it tipped forward at 18% downhill."]
   expect tab.is_visible("1 case was left on the shelf.")
   expect tab.texts(css(".aboard text")) == ["14 kg"] and tab.count(css(".spilled")) == 2
+}
+
+// The mint hatbox's weight is 1 inside the deck's back end and 11 up, so it takes 9% uphill. The
+// suitcase and the rose hatbox together have theirs 10.1 inside the front end and 46.7 up, for 21%
+// downhill. The trunk's is 17 from its own front corner and 62 up, for 27%.
+const three_groups: List<Place> = [
+  Place { piece: :steamer_trunk, x: 15, y: 0, turns: 3, is_flipped: true },
+  Place { piece: :tan_suitcase, x: 65, y: 0, turns: 1 },
+  Place { piece: :rose_hatbox, x: 65, y: 60 },
+  Place { piece: :mint_hatbox, x: -22, y: 0 },
+]
+
+const three_falls: List<Text> = [
+  "The mint hatbox tipped backward at 10% uphill.",
+  "The tan suitcase and the case on it tipped forward at 22% downhill.",
+  "The steamer trunk tipped forward at 28% downhill.",
+]
+
+test "each of several falls is named while it's seen, and the report lists them all" {
+  tab = tab_with(jobs.all[0], three_groups)
+  tab.set_frame_rate(10)
+  tab.click("Roll the cart")
+  expect caption(tab) == "So far, so good."
+
+  seen: List<(List<Text>, List<Text>)> = [
+    (["4 kg"], ["10% uphill", "3 aboard + 1 spilled = 4 loaded"]),
+    (["14 kg", "3 kg"], ["22% downhill", "1 aboard + 3 spilled = 4 loaded"]),
+    (["38 kg"], ["28% downhill", "0 aboard + 4 spilled = 4 loaded"]),
+  ]
+
+  for at, (tipping, figures) in seen {
+    expect becomes_true(20s, () => tab.count(css(".tipping")) > 0)
+    expect tab.texts(css(".tipping text")) == tipping and gauge(tab) == figures
+    expect caption(tab) == three_falls[at] and outlined(tab).size == tipping.size
+    expect aboard(tab) + tab.count(css(".spilled")) == 4
+    expect becomes_true(20s, () => tab.count(css(".tipping")) == 0)
+  }
+
+  expect becomes_true(20s, () => tab.is_visible("Restack"))
+  expect tab.texts(css(".report li")) == three_falls
+  expect tab.texts(css(".sum span")) == ["0 delivered", "4 spilled", "4 loaded"]
+  expect aboard(tab) == 0 and tab.count(css(".spilled")) == 4
 }
 
 test "every case is drawn just once in every frame" {

@@ -64,8 +64,10 @@ pub fn fall(it: Fall, trip: Trip) -> Text {
   "{capitalized(group(it.footing.base.piece(), it.cases.size))} tipped {way(it.footing.side)} {place}."
 }
 
-// What the caption says during a ride.
+// What the caption says during a ride. The latest fall is the one that's seen tipping.
 pub fn commentary(trip: Trip) -> Text {
+  claim if not trip.falls.is_empty() { result == fall(trip.falls[trip.falls.size - 1], trip) }
+
   if trip.falls.last() is some(latest) { return fall(latest, trip) }
   if trip.has_arrived() { "Not a scratch." } else { "So far, so good." }
 }
