@@ -43,6 +43,10 @@ pub type Case {
 }
   // However a case is turned, its weight is inside it.
   claim @across < @width and @up < @height
+  // Its weight and its size are the piece's.
+  claim @kg == @piece.kg
+  claim (@width, @height)
+    == if @turns % 2 == 0 { (@piece.width, @piece.height) } else { (@piece.height, @piece.width) }
 
 pub fn Case.new(piece: Piece) -> Case {
   Case {

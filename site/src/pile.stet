@@ -2,6 +2,8 @@
 // stands, and a y is in centimeters above the deck.
 import ./luggage { Case, Piece }
 
+part proofs/pile
+
 pub const deck_length = 100
 pub const overhang = 25
 pub const headroom = 190
@@ -52,7 +54,6 @@ fn are_clear(a: Placed, b: Placed) -> Bool {
   not a.span().overlaps(b.span()) or a.is_above(b) or b.is_above(a)
 }
 
-// A case always comes later in the list than the one that it rests on.
 pub type Pile { pub readonly cases: List<Placed> }
   claim every case in @cases { case.is_in_bounds() }
   // Each case rests on the deck or on another case.
@@ -64,6 +65,10 @@ pub type Pile { pub readonly cases: List<Placed> }
     every i in 0..j {
       @cases[i].piece() != @cases[j].piece() and are_clear(@cases[i], @cases[j])
     }
+  }
+  // A case always comes later in the list than those that bear it, so a group's base is its first.
+  claim every j in 0..@cases.size {
+    every i in 0..j { not @cases[i].beneath.has(@cases[j].piece()) }
   }
   // Whatever a case carries is above it.
   claim every base in @cases {
@@ -78,14 +83,61 @@ pub fn Pile.find(self, piece: Piece) -> Placed? {
   @cases.first_where(case => case.piece() == piece)
 }
 
-pub fn Pile.has(self, piece: Piece) -> Bool { @cases.any(case => case.is_in_group_of(piece)) }
+pub fn Pile.has(self, piece: Piece) -> Bool {
+  claim result == any case in @cases { case.case.piece == piece }
+
+  prove every case in @cases {
+    if case.is_in_group_of(piece) {
+      any base in @cases { base.case.piece == piece }
+    }
+  } by {
+    its_base_is_aboard(self, case, piece)
+  }
+
+  @cases.any(case => case.is_in_group_of(piece))
+}
 
 pub fn Pile.group_of(self, base: Piece) -> List<Placed> {
   @cases.filter(case => case.is_in_group_of(base))
 }
 
+// The rules of stacking, in plain coordinates. These share no helper with the code.
+spec fn is_in_line(case: Case, x: Int, other: Placed) -> Bool {
+  x < other.x + other.case.width and other.x < x + case.width
+}
+
+spec fn lies_on(case: Case, x: Int, y: Int, other: Placed) -> Bool {
+  is_in_line(case, x, other) and y == other.y + other.case.height
+}
+
+// The case is within the limits, and on the deck or on just one case. It's clear of all the others,
+// and doesn't prop one up.
+spec fn can_rest(cases: [Placed], case: Case, x: Int, y: Int) -> Bool {
+  -25 <= x
+    and x + case.width <= 125
+    and 0 <= y
+    and y + case.height <= 190
+    and (if y == 0 {
+      x < 100 and x + case.width > 0
+    } else {
+      any other in cases { lies_on(case, x, y, other) }
+    })
+    and (every one in cases {
+      every other in cases {
+        if lies_on(case, x, y, one) and lies_on(case, x, y, other) { one == other }
+      }
+    })
+    and (every other in cases {
+      other.case.piece != case.piece
+        and (not is_in_line(case, x, other)
+          or y >= other.y + other.case.height
+          or y + case.height < other.y)
+    })
+}
+
 // Sets a case down with its bottom left corner at x and y. Returns false if it can't rest there.
 pub fn Pile.put(edit self, case: Case, x: Int, y: Int) -> Bool {
+  claim result == can_rest(old @cases, case, x, y)
   claim if not result { identical(self, old self) }
   claim if result {
     @cases.last() is some(added)
@@ -126,19 +178,4 @@ pub fn Pile.take_group(edit self, base: Piece) -> List<Placed> {
   group = @group_of(base)
   @cases.retain(case => not case.is_in_group_of(base))
   group
-}
-
-// A group is closed under resting: a case is in it just when it's the base, or rests on a member.
-pub proof fn groups_follow_what_rests_on_what(pile: Pile, base: Piece) {
-  claim every case in pile.cases {
-    if case.y == 0 { case.is_in_group_of(base) == (case.piece() == base) }
-  }
-
-  claim every case in pile.cases {
-    every below in pile.cases {
-      if case.y == below.top() and case.span().overlaps(below.span()) {
-        case.is_in_group_of(base) == (case.piece() == base or below.is_in_group_of(base))
-      }
-    }
-  }
 }
