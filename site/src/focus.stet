@@ -27,6 +27,10 @@ pub live footing: Footing? = match @pointed_group {
   none => balance.weakest(hand.shown, balance.low_side(loading.trial_slope))
 }
 
+// The picture tilts whichever group is picked out, so while one is going over it has to be that
+// one.
+tested claim if @tipping is not none { @footing == @tipping }
+
 pub live caption = match (@pointed_group, @footing) {
   (some(group), _) if @tipping is none => words.group_limits(group)
   (_, some(weakest)) if loading.trial_slope != 0 =>

@@ -1,5 +1,7 @@
 import test_tabs { css, open_tab }
-import ./page_helpers { caption, middle, outlined }
+import ./jobs
+import ./layout { Place }
+import ./page_helpers { caption, middle, outlined, tab_with }
 
 with test_tabs
 
@@ -67,4 +69,32 @@ test "a row that goes from under the pointer isn't picked out when it comes back
   tab.press("backspace")
   tab.click("Undo")
   expect outlined(tab) == ["rose_hatbox", "steamer_trunk"]
+}
+
+test "pointing at another row doesn't change which group is shown going over" {
+  tab = open_tab("/")
+  tab.type("Try a slope", "18")
+  tab.hover(css(".name", text: each("Tan suitcase +2", "Steamer trunk")))
+  expect tab.texts(css(".tipping text")) == ["3 kg", "38 kg"]
+  expect caption(tab) == "At 18% downhill, the first to go is the rose hatbox and the case on it."
+}
+
+test "short of the limit, the caption gives the limit and not the slope that's being tried" {
+  tab = open_tab("/")
+  tab.type("Try a slope", "-5")
+  expect caption(tab)
+    == "At 5% uphill, the pile holds. The tan suitcase and the 2 cases on it would go first, past 46%."
+}
+
+test "a safe pile and a row that's pointed at are each shown on their tighter side" {
+  // The hatbox takes 27% uphill, for 13 to spare. The suitcase takes 57% downhill, for 27.
+  tab = tab_with(jobs.all[0], [
+    Place { piece: :tan_suitcase, x: 65, y: 0 },
+    Place { piece: :mint_hatbox, x: -20, y: 0 },
+  ])
+  expect outlined(tab) == ["mint_hatbox"] and tab.attribute(css(".corner"), "cx") == "-50"
+  tab.hover(css(".name", text: "Tan suitcase"))
+  expect outlined(tab) == ["tan_suitcase"] and tab.attribute(css(".corner"), "cx") == "50"
+  tab.hover(css(".name", text: "Mint hatbox"))
+  expect outlined(tab) == ["mint_hatbox"] and tab.attribute(css(".corner"), "cx") == "-50"
 }

@@ -1,5 +1,5 @@
 import test_tabs { BrowserTab, css, open_blank_tab, open_tab }
-import ./page_helpers { aboard, middle }
+import ./page_helpers { aboard, caption, middle }
 
 with test_tabs
 
@@ -111,6 +111,16 @@ test "a drag levels a tilted cart, and the forecast follows it before the drop" 
 
   // The rose hatbox now carries two, and their weight is 3.42 inside its corner and 48.98 up.
   expect tab.count(css(".groups li")) == 4 and tab.texts(css("#safe-front .figure")) == ["6%"]
+  expect caption(tab)
+    == "The rose hatbox and the 2 cases on it will tip forward on the Palm Court ramp, at 7% downhill."
+}
+
+test "a case that's dragged too far is shown going over before the drop" {
+  tab = open_tab("/")
+  point_at(tab, 15.0, -119.0)
+  tab.pointer_down()
+  point_at(tab, 30.0, -119.0)
+  expect tab.texts(css(".tipping text")) == ["38 kg"]
 }
 
 test "a case from the pile can be turned on the way too, and one undo takes back the whole drag" {

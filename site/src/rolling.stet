@@ -13,6 +13,11 @@ pub var current: Ride? = none
 pub live is_out = @current is not none
 pub live is_rolling = @current is some(it) and not it.is_over()
 
+// A ride is of the pile and the route that the forecast was about.
+tested claim if @current is some(it) {
+  it.trip.loaded == loading.stacked and it.trip.slopes == route.slopes(loading.job.ramps)
+}
+
 pub fn start() {
   // A press that hasn't become a drag yet mustn't become one on the way.
   hand.let_go()

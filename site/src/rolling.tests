@@ -59,10 +59,12 @@ test "each of several falls is named while it's seen, and the report lists them 
     (["38 kg"], ["28% downhill", "0 aboard + 4 spilled = 4 loaded"]),
   ]
 
+  tilts: List<Text> = ["rotate(-5.71)", "rotate(12.41)", "rotate(15.64)"]
   for at, (tipping, figures) in seen {
     expect becomes_true(20s, () => tab.count(css(".tipping")) > 0)
     expect tab.texts(css(".tipping text")) == tipping and gauge(tab) == figures
     expect caption(tab) == three_falls[at] and outlined(tab).size == tipping.size
+    expect (tab.attribute(css("#rig"), "transform") else "").ends_with(tilts[at])
     expect aboard(tab) + tab.count(css(".spilled")) == 4
     expect becomes_true(20s, () => tab.count(css(".tipping")) == 0)
   }
