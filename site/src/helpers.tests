@@ -1,4 +1,4 @@
-// Ways to build piles for the tests.
+// Ways to build piles for the tests, and to read what's said of them.
 import ./luggage { Case, Piece, Turns }
 import ./pile { Pile }
 
@@ -26,4 +26,17 @@ pub fn dropped(drops: [Drop]) -> Pile {
   }
 
   pile
+}
+
+// Reads how many cases a sentence is about, as a player would.
+pub fn cases_in(sentence: Str) -> Int {
+  if sentence.contains("and the case on it") { return 2 }
+  1 + sentence.words().list().sum(word => word.to_int() else 0)
+}
+
+// What a sentence says of a fall, whether it's told before or after.
+pub fn gist(sentence: Str) -> (Text, Text) {
+  (group, _) = sentence.replace("will tip", "tipped").cut_text(" tipped ")
+  is_level = sentence.ends_with("even moves.") or sentence.ends_with("on the level.")
+  (group, if is_level { "level" } else { sentence.cut_text(" at ").1 else panic("no slope") })
 }

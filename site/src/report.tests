@@ -1,6 +1,8 @@
+import random
 import test_tabs { BrowserTab, css }
-import ./helpers { Drop, dropped }
+import ./helpers { Drop, cases_in, dropped, gist }
 import ./layout { Place }
+import ./luggage { Turns }
 import ./page_helpers { aboard, caption, roll_to_the_end, tab_with }
 
 with test_tabs
@@ -52,30 +54,15 @@ test "the last job has no next one" {
   expect tab.texts(css(".report button")) == ["Restack"]
 }
 
-// Reads how many cases a sentence is about, as a player would.
-fn cases_in(sentence: Str) -> Int {
-  if sentence.contains("and the case on it") { return 2 }
-  1 + sentence.words().list().sum(word => word.to_int() else 0)
-}
+test "in every job, the report opens with the forecast's fall, and accounts for every case" {
+  job = jobs.all[each(0..jobs.all.size)]
+  var rng = random.new(each(1, 2, 3)), drops = List<Drop>()
+  for piece in job.luggage + job.luggage {
+    (turns, is_flipped) = (Turns(rng.below(4)), rng.below(2) == 0)
+    drops.push(Drop { piece, turns, is_flipped, column: u8(rng.below(20)) })
+  }
 
-// What a sentence says of a fall, whether it's told before or after.
-fn gist(sentence: Str) -> (Text, Text) {
-  (group, _) = sentence.replace("will tip", "tipped").cut_text(" tipped ")
-  is_level = sentence.ends_with("even moves.") or sentence.ends_with("on the level.")
-  (group, if is_level { "level" } else { sentence.cut_text(" at ").1 else panic("no slope") })
-}
-
-test "for any pile, the report opens with the forecast's fall, and accounts for every case" (
-  drops: List<Drop>,
-  number: u8,
-) {
-  job = jobs.all[Int(number) % jobs.all.size]
-  pile = dropped(drops.map(drop => Drop {
-    ..drop,
-    piece: job.luggage[Int(drop.piece) % job.luggage.size],
-  }))
-
-  if pile.cases.is_empty() { return }
+  pile = dropped(drops)
   tab = tab_with(job, layout.of(pile))
   foretold = caption(tab)
   roll_to_the_end(tab)
