@@ -1,7 +1,13 @@
-import test_tabs { css, open_tab }
-import ./page_helpers { roll_to_the_end }
+import test_tabs { BrowserTab, css, open_tab }
+import ./jobs
+import ./layout { Place }
+import ./page_helpers { roll_to_the_end, tab_with }
 
 with test_tabs
+
+fn paces_too_steep(tab: BrowserTab) -> Int {
+  (tab.attribute(css(".too-steep"), "d") else "").bytes.count(byte => byte == 'M')
+}
 
 // In the first job's pile, the trunk's weight is at 48, 87, the hatbox's at 35, 58 and the
 // suitcase's at 30, 26. The hatbox and trunk weigh 41 kg, at x = 47.05 and 44.9 above a foot that
@@ -32,7 +38,8 @@ test "a pile that can't stand on the level has no safe slope" {
   tab = open_tab("/")
   tab.click("Select Steamer trunk")
   tab.click("Flip")
-  expect tab.texts(css(".figure")) == ["None", "None"]
+  expect tab.texts(css(".figure")) == ["None", "None"] and tab.count(css(".limit.short")) == 2
+  expect tab.texts(css(".groups li:first-child .lean")) == ["uphill –", "downhill –"]
   expect tab.texts(css(".caption"))
     == ["The steamer trunk will tip forward before the cart even moves."]
 }
@@ -51,7 +58,7 @@ test "the map shows the ramps, and where they're too steep" {
   expect (tab.attribute(css(".route-map text", text: "↓ 30%"), "x") else "").starts_with("198.")
 
   // The ramp is at 30% for 16 paces, with 12 more on each side that are over 17%.
-  expect (tab.attribute(css(".too-steep"), "d") else "").bytes.count(byte => byte == 'M') == 40
+  expect paces_too_steep(tab) == 40
   tab.click("Select Steamer trunk")
   tab.click("Take off")
   expect tab.attribute(css(".too-steep"), "d") == ""
@@ -86,4 +93,25 @@ test "a pile that can take just what the route needs is called safe, and arrives
   roll_to_the_end(tab)
   expect tab.texts(css(".sum span")) == ["4 delivered", "0 spilled", "4 loaded"]
   expect tab.attribute(css(".report .stars"), "aria-label") == "2 of 3 stars"
+}
+
+test "a pile that's right over its back corner is safe to 0%, and one that's past it isn't safe" {
+  // The hatbox's weight is 23 from its back end, 12 from its front and 11 up.
+  over = tab_with(jobs.all[0], [Place { piece: :mint_hatbox, x: -23, y: 0 }])
+  expect over.texts(css(".figure")) == ["0%", "109%"]
+  past = tab_with(jobs.all[0], [Place { piece: :mint_hatbox, x: -24, y: 0 }])
+  expect past.texts(css(".figure")) == ["None", "None"]
+}
+
+test "a pile that's one percent short is marked so, on the chart and on the map" {
+  // On its end, the trunk's weight is 18 inside the deck's end and 62 up.
+  tab = tab_with(jobs.all[0], [Place { piece: :steamer_trunk, x: 65, y: 0, turns: 1 }])
+  expect tab.texts(css(".limit.short .figure")) == ["29%"] and tab.count(css("li.short")) == 1
+  expect paces_too_steep(tab) == 16
+}
+
+test "the map marks a way up that's too steep" {
+  // The hatbox takes 9%. The ramp is at 14% for 16 paces, with 4 more on each side that are over
+  // 9%.
+  expect paces_too_steep(tab_with(jobs.all[0], [Place { piece: :mint_hatbox, x: -22, y: 0 }])) == 24
 }

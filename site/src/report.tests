@@ -25,7 +25,7 @@ test "a load that's lost before the cart moves is reported as such" {
     "Deliver half of the guests' luggage for a star.",
   ]
 
-  expect tab.is_visible("3 cases were left on the shelf.") and tab.is_focused("Restack")
+  expect tab.is_visible("3 cases were left on the shelf.") and tab.count(css(".won")) == 0
 }
 
 test "one spilled case costs the second star" {
@@ -42,7 +42,8 @@ test "one spilled case costs the second star" {
   ]
 
   expect tab.texts(css(".sum span")) == ["3 delivered", "1 spilled", "4 loaded"]
-  expect tab.count(css(".left-behind")) == 0
+  expect tab.count(css(".left-behind")) == 0 and tab.is_focused("Restack")
+  expect tab.count(css(".report .won")) == 1 and tab.count(css("[role=tab] .won")) == 1
 }
 
 test "the last job has no next one" {
