@@ -45,6 +45,16 @@ test "a case can be turned on the way, but nothing else interrupts a drag" {
   expect middle(tab, "mint_hatbox") == "42.5 -41.5"
 }
 
+test "a case can be flipped on the way" {
+  tab = open_tab("/")
+  hold_mint_hatbox(tab)
+  point_at(tab, 43.0, -45.0)
+  tab.press("f")
+  tab.pointer_up()
+  picture = tab.attribute(css("[data-piece=mint_hatbox] .picture"), "transform") else ""
+  expect picture.starts_with("rotate(0) scale(-1 1)")
+}
+
 test "a case is held where it was grabbed, and brings what it carries" {
   tab = open_tab("/")
   point_at(tab, -35.0, -30.0)

@@ -49,6 +49,17 @@ test "the arrow keys move a case with what it carries, and each step can be undo
   expect middle(tab, "rose_hatbox") == "-20 -79"
 }
 
+test "the up and down keys take a case to the next level" {
+  tab = open_tab("/")
+  tab.click("Clear the cart")
+  tab.click("Load Tan suitcase")
+  tab.click("Load Mint hatbox")
+  tab.press("down")
+  expect middle(tab, "mint_hatbox").ends_with(" -36.5")
+  tab.press("up")
+  expect middle(tab, "mint_hatbox").ends_with(" -76.5")
+}
+
 test "clearing the cart can be undone" {
   tab = open_tab("/")
   tab.click("Clear the cart")

@@ -15,12 +15,27 @@ data Armful { cases: List<(Case, Spot)> }
 fn Armful.of_one(case: Case) -> Armful { Armful { cases: [(case, Spot { x: 0, y: 0 })] } }
 
 fn Armful.of_group(group: [Placed], base: Placed) -> Armful {
+  claim result.cases.map(it => it.0) == cases_of(group)
+
   Armful { cases: group.map(it => (it.case, Spot { x: it.x - base.x, y: it.y - base.y })) }
 }
 
+spec fn cases_of(placed: [Placed]) -> [Case] { placed.map(it => it.case) }
+
+// Both piles have the same cases, each turned the same way.
+spec fn has_same_cases(before: Pile, after: Pile) -> Bool {
+  is_permutation(cases_of(after.cases), cases_of(before.cases))
+}
+
 fn Armful.put_on(self, pile: Pile, spot: Spot) -> Pile? {
+  claim if result is some(after) {
+    cases_of(after.cases) == cases_of(pile.cases) + @cases.map(it => it.0)
+  }
+
   var stacked = copy pile
-  for (case, offset) in @cases {
+  for done, (case, offset) in @cases {
+    invariant cases_of(stacked.cases) == cases_of(pile.cases) + @cases[..done].map(it => it.0)
+
     if not stacked.put(case, spot.x + offset.x, spot.y + offset.y) { return none }
   }
 
@@ -29,6 +44,10 @@ fn Armful.put_on(self, pile: Pile, spot: Spot) -> Pile? {
 
 // Tries the spots that are allowed, starting with the one that's closest to `wanted`.
 fn Armful.put_near(self, pile: Pile, wanted: Spot, is_allowed: fn(Spot) -> Bool) -> Pile? {
+  claim if result is some(after) {
+    cases_of(after.cases) == cases_of(pile.cases) + @cases.map(it => it.0)
+  }
+
   var spots = spots_on(pile).filter(spot => is_allowed(spot))
   spots.sort_by(spot => (spot.x - wanted.x).pow(2) + (spot.y - wanted.y).pow(2))
   for spot in spots {
@@ -49,6 +68,8 @@ fn spots_on(pile: Pile) -> List<Spot> {
 }
 
 pub fn without(pile: Pile, piece: Piece) -> Pile {
+  claim result.cases == pile.cases.filter(case => not case.is_in_group_of(piece))
+
   var rest = copy pile
   _ = rest.take_group(piece)
   rest
@@ -68,6 +89,15 @@ pub fn load(pile: Pile, piece: Piece) -> Pile? {
 
 // Brings a case as near to `wanted` as it can go. If it's aboard already, what it carries goes too.
 pub fn carry(pile: Pile, case: Case, wanted: Spot) -> Pile? {
+  claim if result is some(after) {
+    if pile.has(case.piece) {
+      has_same_cases(pile, after)
+    } else {
+      cases_of(after.cases) == cases_of(pile.cases) + [case]
+    }
+  }
+
+  proof splits_in_two(pile, case.piece)
   armful = match pile.find(case.piece) {
     some(base) => Armful.of_group(pile.group_of(case.piece), base)
     none => Armful.of_one(case)
@@ -78,6 +108,9 @@ pub fn carry(pile: Pile, case: Case, wanted: Spot) -> Pile? {
 
 // Moves a piece and what it carries to the next spot in that direction.
 pub fn nudge(pile: Pile, piece: Piece, direction: Direction) -> Pile? {
+  claim if result is some(after) { has_same_cases(pile, after) }
+
+  proof splits_in_two(pile, piece)
   base = try pile.find(piece)
   armful = Armful.of_group(pile.group_of(piece), base)
   armful.put_near(without(pile, piece), Spot { x: base.x, y: base.y }, spot => match direction {
@@ -101,4 +134,13 @@ pub fn repose(pile: Pile, case: Case) -> Pile? {
   }
 
   stacked
+}
+
+proof fn splits_in_two(pile: Pile, base: Piece) {
+  spec group = pile.cases.filter(case => case.is_in_group_of(base))
+  spec rest = pile.cases.filter(case => not case.is_in_group_of(base))
+
+  claim is_permutation(cases_of(rest) + cases_of(group), cases_of(pile.cases))
+
+  permutation_map(rest + group, pile.cases, it => it.case)
 }

@@ -30,6 +30,8 @@ test "nudging climbs onto a neighbor, comes down again, and stops at the end" {
   expect places(nudge(pile, :valise, :left))[1] == (:valise, 65, 40)
   expect places(nudge(pile, :valise, :up))[1] == (:valise, 65, 40)
   expect nudge(pile, :valise, :down) is none
+  expect places(nudge(pile_of([(:sea_chest, 0, 0), (:valise, 65, 40)]), :valise, :down))[1]
+    == (:valise, 70, 0)
   expect nudge(pile_of([(:valise, 80, 0)]), :valise, :right) is none
 }
 
@@ -57,6 +59,25 @@ test "no move loses a case or adds one" (drops: List<Drop>, direction: Direction
       if moved is some(after) { expect manifest(after) == manifest(pile) }
     }
   }
+}
+
+test "turning a case leaves every other one turned as it was" (drops: List<Drop>) {
+  pile = dropped(drops)
+  for placed in pile.cases {
+    after = repose(pile, placed.case.turned()) else continue
+    for before in pile.cases {
+      expect after.find(before.piece())?.case
+        == if before == placed { before.case.turned() } else { before.case }
+    }
+  }
+}
+
+test "turning the bottom of a tall tower keeps all of it" {
+  pile = pile_of([
+    (:cabin_trunk, 10, 0), (:hamper, 20, 35), (:valise, 25, 65), (:rose_hatbox, 25, 95),
+    (:mint_hatbox, 30, 125), (:strongbox, 30, 150),
+  ])
+  expect places(repose(pile, Case(:cabin_trunk).turned().turned())) == places(pile)
 }
 
 test "flipping a case moves nothing" (drops: List<Drop>) {
