@@ -107,7 +107,10 @@ pub fn groups(pile: Pile) -> List<Group> {
     result[at - 1].limits.back.base.y >= result[at].limits.back.base.y
   }
 
-  pile.cases.sorted_by(it => (-it.y, it.x)).map(base => group_on(pile, base))
+  top_down = pile.cases.sorted_by(it => (-it.y, it.x))
+  rows = top_down.map(base => group_on(pile, base))
+  prove rows.map(group => group.limits.back.base) == top_down
+  rows
 }
 
 fn group_on(pile: Pile, base: Placed) -> Group {

@@ -230,6 +230,7 @@ pub proof fn two_groups_decide(pile: Pile, back: Placed, front: Placed, slope: I
     (not is_worse or is_worse_in_front(cases, front, other, slope))
       and (is_worse or not is_worse_in_front(cases, other, back, slope))
   } by {
+    // On either side, the other group is no further past its limit than that side's weakest is.
     weight_is_above_the_foot(pile, other)
     weakest_is_worst(pile, back, :back, other, slope)
     weakest_is_worst(pile, front, :front, other, slope)

@@ -123,14 +123,6 @@ fn Ride.let_go(edit self) {
   fall = @tipping?.fall else return
   scattered = tumble.scatter(fall, tipping_degrees, @ground, @now)
   proof splits_the_pile(fall, @trip)
-  proof moves_across(
-    cases_of(fall.pile.cases),
-    cases_of(@trip.aboard.cases),
-    cases_of(fall.cases),
-    scattered.map(it => it.case),
-    @tumbles.map(it => it.case),
-    cases_of(@trip.loaded.cases),
-  )
   spec all_off = @tumbles.map(it => it.case) + scattered.map(it => it.case)
   @tumbles.append(scattered)
   prove @tumbles.map(it => it.case) == all_off

@@ -55,7 +55,6 @@ pub fn slopes(ramps: [Ramp]) -> List<Int> {
   var paces = List.filled(paces_before, 0)
   for done, ramp in ramps {
     invariant paces.size == start_of(ramps, done) and is_gradual(paces)
-    invariant every pace in 0..paces_before { paces[pace] == 0 }
     invariant every at in 0..done { has_ramp(paces, ramps, at) }
 
     paces += stretch(ramp)

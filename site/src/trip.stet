@@ -137,8 +137,4 @@ pub proof fn the_weakest_falls_first(trip: Trip) {
       and has_stood(trip.loaded, trip.slopes[..first.pace])
       and not physics.stands(trip.loaded, trip.slopes[first.pace])
   }
-
-  prove if trip.falls.first() is some(first) {
-    has_come_to(first.pile, first.pace, trip.falls[..0], trip.loaded, trip.slopes)
-  }
 }

@@ -45,6 +45,7 @@ pub proof fn comes_true(outlook: Forecast, finished: Trip, job: Job) {
         stops_on_that_ramp(finished, job.ramps, at, slope)
       }
 
+      // Only one group can go first at that slope, so it's the one that was forecast.
       is_that_group(finished, footing, slope)
     }
   }
@@ -65,7 +66,6 @@ proof fn stands_before_ramp(pile: Pile, ramps: [Ramp], paces: [Int], at: Size) {
 
   if at > 0 {
     stands_before_ramp(pile, ramps, paces, at - 1)
-    prove route.has_ramp(paces, ramps, at - 1)
     prove every slope in paces {
       if ramps[at - 1].allows(slope) { physics.stands(pile, slope) }
     } by {
@@ -110,7 +110,6 @@ proof fn is_that_group(finished: Trip, footing: Footing, slope: Int) {
   claim fell_first(finished, footing, slope)
 
   spec fallen = finished.falls[0].footing
-  trip.the_weakest_falls_first(finished)
   physics.only_one_goes_first(
     finished.loaded,
     (footing.base, footing.side),
