@@ -48,37 +48,62 @@ The brief leaves the rest open, and this page decides it like so:
 
 ## What's proved
 
-These hold for every pile and every list of slopes. They're claims about calls that return, and
-don't rule out a panic. "Tips" means what site/src/physics.stet says: the turning effects of the
-group's cases, about a corner of its foot, add up the wrong way.
+These hold for every pile and every list of ramps. They're claims about calls that return, and don't
+rule out a panic. "Tips" means what site/src/physics.stet says: the turning effects of the group's
+cases, about a corner of its foot, add up the wrong way. Every proof stops at a value that a view is
+given, since no claim says what a view draws.
 
 - **Stacking** (pile.stet). In any pile, each case rests on the deck or on one other case, none
-  overlap or lie across two, and no piece is aboard twice. A group is its base and whatever rests on
-  a member. That a legal place is accepted is only tested, as is measuring where two cases touch.
+  overlap or lie across two, all are within the overhang and the headroom, and no piece is aboard
+  twice. A place is accepted just when it keeps those rules. A case's foot is the part that touches
+  what it rests on, and a group is its base and whatever rests on a member.
+- **Moving** (moves.stet, luggage.stet). Carrying or nudging a case that's aboard leaves the same
+  cases on the cart, each turned as it was. A turned case has its piece's size and weight. That a
+  move finds the right place, where a turn takes the weight, and restacking after one are only tested.
 - **The safe slope** (balance.stet). The pile stands at every slope between the two safe slopes, and
   at none outside them. The group that's named for a side is the weakest by exact comparison, and it
-  tips at one percent more.
-- **What falls** (trip.stet). Nothing falls while the pile can take the slope. When it can't, one
-  group leaves at a time: the weakest on the side that it tips to, with all that it carries and
-  nothing else. A load arrives whole just when it can take every slope on the way.
+  tips at one percent more. The three sums that place its yellow mark are its cases' own. Dividing
+  them to draw the mark is only tested.
+- **The chart** (forecast.stet). There's one row for each case, with the size, the weight and the
+  exact limits of its group.
+- **The route** (route.stet). It starts and ends level, and changes by at most one percent a pace.
+  Each ramp has its own stretch, in order, which gets as steep as the ramp says and no steeper.
+- **What falls** (trip.stet). Every fall, and not just the first, comes at the first pace that's too
+  steep for what was left. It takes the weakest group, with all that it carries and nothing else,
+  and ties go as the rules above say. Earlier falls stay as they were recorded. Every trip ends, and
+  a load arrives whole just when it can take every slope on the way.
 - **The count** (trip.stet). At every step each loaded case is either aboard or spilled, and never
   both, so the three figures add up.
+- **The forecast** (forecast.stet, proofs/forecast.stet). It has a load arriving just when nothing
+  falls, and the slope to spare is exact. Otherwise the first fall is of the group that it names, to
+  that side, at that slope, and on that ramp or before the cart moves.
+- **The ride** (ride.stet). In every frame each loaded case is either on the cart or off it, just
+  once. At most one group is tipping: the trip's latest fall, which is also the group that's
+  outlined and the fall that the caption is made from. A ride, skipped or not, keeps its load and
+  its route. Its timing is only tested: that it ends, and that one group lands before the next goes.
+- **Stars** (score.stet). They're given just for delivering half as many cases as the job has, as
+  many, and as many with 10% to spare. That only the job's own luggage gets aboard is only tested.
 
 ## What's only tested
 
-- All that's drawn or worded: the marks, the diagram, the chart, the map, the forecast, the report,
-  and that just one group is seen tipping. Page tests compare these with answers worked out by hand,
-  and each group's limits are compared with a separate calculation on generated piles.
-- That a route steepens by one percent at a time, so that a pile falls just where the forecast says.
-- Which group goes first in an exact tie, or when a pile comes apart both ways.
-- Turning, snapping, dragging by mouse and finger, undo, hints, stars and saving.
+- All that's drawn: the marks, the diagram, the chart, the map, the floor, the flight of a spilled
+  case, and that only the falling group is drawn going over. Page tests compare these with answers
+  worked out by hand. Each group's limits and mark are also compared with a separate calculation on
+  generated piles.
+- All that's worded. One ride with three falls is read back as it goes. In every job, the report is
+  checked to open with the forecast's fall, and its sentences to account for every spilled case.
+- That a ride is of the pile and the route that the forecast was about, and that pointing at a row
+  can't change which group is shown going over. These are `tested claim`s, in rolling.stet and
+  focus.stet, which the page tests check after every event.
+- Turning, snapping, dragging by mouse and finger, undo, hints and saving.
 - That every job can be done for three stars, and that none is done by loading its cases in order.
 
-No test listens to the sounds.
+No test listens to the sounds, or looks at the scenery, the porter or the camera.
 
 ## The code
 
-It's all in site/src, with each file's tests and styles beside it.
+It's all in site/src, with each file's tests and styles beside it. The longer proofs are in
+site/src/proofs.
 
 - **Rules,** with no vars or views: luggage, pile, physics, balance, route, trip, moves, forecast,
   jobs, score, hint and layout.
