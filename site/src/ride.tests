@@ -30,6 +30,15 @@ test "the second group doesn't start to go until the first has landed" {
   expect ride.stance().degrees == floor.degrees_of(11)
 }
 
+test "the cart is never drawn rolling back, or ahead of where the trip has got to" {
+  var ride = Ride(pile_of([(:wardrobe, 20, 0)]), route.slopes([Ramp { name: "Ramp", slope: 40 }]))
+  while not ride.is_over() {
+    before = ride.paces()
+    ride.advance(0.02)
+    expect before <= ride.paces() <= F64(ride.trip.pace)
+  }
+}
+
 test "a group that tips backward lands behind the cart" {
   var ride = Ride(pile_of([(:valise, -20, 0)]), route.slopes([]))
   ride.finish()
