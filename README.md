@@ -59,7 +59,8 @@ given, since no claim says what a view draws.
   what it rests on, and a group is its base and whatever rests on a member.
 - **Moving** (moves.stet, luggage.stet). Carrying or nudging a case that's aboard leaves the same
   cases on the cart, each turned as it was. A turned case has its piece's size and weight. That a
-  move finds the right place, where a turn takes the weight, and restacking after one are only tested.
+  move finds the right place, where a turn takes the weight, and restacking after one are only
+  tested.
 - **The safe slope** (balance.stet). The pile stands at every slope between the two safe slopes, and
   at none outside them. The group that's named for a side is the weakest by exact comparison, and it
   tips at one percent more. The three sums that place its yellow mark are its cases' own. Dividing
