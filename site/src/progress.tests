@@ -98,3 +98,12 @@ test "muting is remembered" {
   tab.reload()
   expect tab.attribute("Mute", "aria-pressed") == "true"
 }
+
+test "a move in a tab that was opened earlier doesn't wipe out the pile built since" {
+  (first, second) = (open_tab("/"), open_tab("/"))
+  stack_sensibly(first)
+  second.click("Select Rose hatbox")
+  second.click("Take off")
+  first.reload()
+  expect first.texts(css(".aboard text")) == ["38 kg", "14 kg", "4 kg"]
+}
