@@ -13,6 +13,15 @@ pub fn middle(tab: BrowserTab, piece: Str) -> Text {
 
 pub fn aboard(tab: BrowserTab) -> Int { tab.count(css(".aboard")) }
 
+// Where each of the first job's cases is drawn, and how it's turned.
+pub fn drawn_pile(tab: BrowserTab) -> List<Text> {
+  jobs.all[0].luggage.map(piece => {
+    picture = css("[data-piece={piece.name}] .picture")
+    if tab.count(picture) == 0 { return "on the shelf" }
+    "{middle(tab, piece.name)} {tab.attribute(picture, "transform") else ""}"
+  })
+}
+
 pub fn caption(tab: BrowserTab) -> Text { tab.texts(css(".caption")).join("") }
 
 // The pieces that have the yellow outline, of those in the first job.

@@ -1,5 +1,8 @@
+import json
+import random
 import test_tabs { BrowserTab, css, open_tab, wait }
-import ./page_helpers { aboard, middle, open_job, roll_to_the_end, stack_sensibly }
+import ./jobs
+import ./page_helpers { aboard, drawn_pile, middle, open_job, roll_to_the_end, stack_sensibly }
 
 with test_tabs
 
@@ -106,4 +109,48 @@ test "a move in a tab that was opened earlier doesn't wipe out the pile built si
   second.click("Take off")
   first.reload()
   expect first.texts(css(".aboard text")) == ["38 kg", "14 kg", "4 kg"]
+}
+
+const editing_keys: List<Text> = ["r", "f", "left", "right", "up", "down", "backspace", "h"]
+
+test "two tabs on one job show the same pile, and Undo takes back only a tab's own step" {
+  tabs = [open_tab("/"), open_tab("/")]
+  var rng = random.new(each(1, 2, 3))
+
+  // Each step that was taken: which tab took it, and the pile before and after.
+  var steps = List<(Int, List<Text>, List<Text>)>()
+  for _ in 0..20 {
+    who = rng.below(2)
+    (tab, before) = (tabs[who], drawn_pile(tabs[who]))
+    match rng.below(5) {
+      0 => {
+        tab.press("ctrl+z")
+        expect drawn_pile(tab) == before or steps.has((who, drawn_pile(tab), before))
+      }
+      1 => {
+        tab.press("ctrl+shift+z")
+        expect drawn_pile(tab) == before or steps.has((who, before, drawn_pile(tab)))
+      }
+      else => {
+        tab.click(css(".tile:nth-child({1 + rng.below(4)})"))
+        picked = drawn_pile(tab)
+        tab.press(editing_keys[rng.below(editing_keys.size)])
+        steps.extend([(who, before, picked), (who, picked, drawn_pile(tab))])
+      }
+    }
+
+    expect drawn_pile(tabs[0]) == drawn_pile(tabs[1])
+  }
+}
+
+test "no step saves over a pile that its tab hasn't heard of" {
+  tab = open_tab("/")
+  for step in ["Load Mint hatbox", "Turn", "Undo"] { tab.click(step) }
+
+  // A tab that's asleep, or was left by the Back button, misses what the others save.
+  newer = "\{\"piles\": \{\"First Day\": {json.encode(jobs.all[0].answer)}}}"
+  tab.store(:local, "luggage-cart", newer, is_heard: false)
+  tab.click(each("Undo", "Redo", "Flip", "Move left", "Take off", "Clear the cart", "Hint"))
+  tab.reload()
+  expect tab.texts(css(".figure")) == ["109%", "113%"]
 }
