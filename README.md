@@ -23,7 +23,9 @@ in Chromium.
 - **Try a slope** tilts the cart where it stands. **Hint** places one case as the head porter would.
   **Roll the cart** is the real thing.
 - Delivering half of a job's luggage earns a star, and all of it two. The third is for having 10% of
-  slope to spare each way. Hints cost nothing. Piles and stars are kept in the browser.
+  slope to spare each way. Hints cost nothing.
+- Piles and stars are kept in the browser, and every tab shows the same ones. When one tab changes
+  a pile, the others forget their steps to undo for it, and stop any ride of it.
 
 ## The rules
 

@@ -14,9 +14,8 @@ import ./pile { Pile }
 // A case that's let go further than this from the middle of the cart goes back to the shelf.
 const reach = 105.0
 
-// `grip` is how far the pointer is from the case's middle. `among` is the pile that the drag began
-// with, as it is after any turns on the way.
-data Held { case: Case, grip: Point, among: Pile }
+// `grip` is how far the pointer is from the case's middle.
+data Held { case: Case, grip: Point }
 
 var held: Held? = none
 var has_dragged = false
@@ -33,10 +32,12 @@ live pointer = frame.from_window(@scene, @drag.pointer.x, @drag.pointer.y)
 live is_over_cart = @pointer.x.abs() < reach and frame.top < @pointer.y < frame.top + frame.height
 live wanted = @held.map(it => cart.spot_of(it.case, @pointer.minus(it.grip)))
 
+live among: Pile? = if @held is some(it) { pile_with(it.case) } else { none }
+
 // The pile that letting go would leave. It's none if there's no room for the case.
-live landing: Pile? = match (@held, @wanted) {
-  (some(it), some(spot)) if @is_over_cart => moves.carry(it.among, it.case, spot)
-  (some(it), _) => moves.without(it.among, it.case.piece)
+live landing: Pile? = match (@held, @among, @wanted) {
+  (some(it), some(pile), some(spot)) if @is_over_cart => moves.carry(pile, it.case, spot)
+  (some(it), some(pile), _) => moves.without(pile, it.case.piece)
   else => none
 }
 
@@ -55,7 +56,7 @@ pub fn press(event: PointerEvent, case: Case, middle: Point? = none) {
     grip = frame.from_window(@scene, event.client_x, event.client_y).minus(center)
   }
 
-  @drag.begin(Held { case, grip, among: loading.stacked }, event.handle, on_handle: true)
+  @drag.begin(Held { case, grip }, event.handle, on_handle: true)
 }
 
 // The browser also sends a click when a drag ends on the button that it began on.
@@ -69,11 +70,7 @@ fn lift(it: Held) {
   @has_dragged = true
 
   // A key may have turned the case between the press and the first move.
-  @held = Held {
-    ..it,
-    case: loading.stacked.find(it.case.piece)?.case else it.case,
-    among: loading.stacked,
-  }
+  @held = Held { ..it, case: loading.stacked.find(it.case.piece)?.case else it.case }
 
   loading.select(it.case.piece)
 }
@@ -99,9 +96,15 @@ pub fn turn() { hold_as((@held else return).case.turned()) }
 pub fn flip() { hold_as((@held else return).case.flipped()) }
 
 fn hold_as(case: Case) {
-  it = @held else return
-  among = if it.among.has(case.piece) { moves.repose(it.among, case) else return } else { it.among }
-  @held = Held { case, grip: Point { x: 0.0, y: 0.0 }, among }
+  if pile_with(case) is not none { @held = Held { case, grip: Point { x: 0.0, y: 0.0 } } }
+}
+
+// The pile, after any turns that a case from it has had on the way.
+fn pile_with(case: Case) -> Pile? {
+  match loading.stacked.find(case.piece) {
+    some(placed) if placed.case != case => moves.repose(loading.stacked, case)
+    else => loading.stacked
+  }
 }
 
 // The case follows the pointer for as long as it has no place on the cart.

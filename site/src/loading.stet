@@ -11,42 +11,60 @@ import ./progress
 pub var job_index = progress.last_job_index()
 pub live job = jobs.all[@job_index]
 
-pub var stacked = progress.pile_for(@job)
+// This is the saved pile itself and not a copy, so every tab shows the same one.
+pub live stacked = progress.pile_for(@job)
 pub var chosen: Piece? = none
 pub var trial_slope = 0
-var history = undo.History<Pile>.new()
+
+// The steps that this tab has taken, and the pile that they've led to.
+data Trail { history: undo.History<Pile>, pile: Pile }
+
+var last_trail: Trail? = none
+
+// Once another tab has changed the pile, Undo here would erase its work.
+live trail = match @last_trail {
+  some(it) if it.pile == @stacked => it
+  else => Trail { history: undo.History<Pile>.new(), pile: @stacked }
+}
 
 // The case that the tools work on. Only one that's aboard can be selected.
 pub live selected = if @chosen is some(piece) { @stacked.find(piece) } else { none }
 pub live next_hint = hint.next(@stacked, @job)
-pub live can_undo = @history.can_undo()
-pub live can_redo = @history.can_redo()
+pub live can_undo = @trail.history.can_undo()
+pub live can_redo = @trail.history.can_redo()
 
 pub fn open(index: Int) {
   @job_index = index
-  @stacked = progress.pile_for(@job)
   settle()
-  @history.clear()
+  @last_trail = none
   progress.note_open(@job)
 }
 
-// Every change to the pile comes through here, as one step that can be undone.
+// Changes the pile, as one step that can be undone.
 pub fn restack(next: Pile) {
   if next == @stacked { return }
-  @history.record(copy @stacked)
-  @stacked = next
-  save()
+  var history = @trail.history
+  history.record(copy @stacked)
+  save(Trail { history, pile: next })
 }
 
 pub fn step_back() {
-  if @history.undo(edit @stacked) { save() }
+  var next = @trail
+  if next.history.undo(edit next.pile) { save(next) }
 }
 
 pub fn step_forward() {
-  if @history.redo(edit @stacked) { save() }
+  var next = @trail
+  if next.history.redo(edit next.pile) { save(next) }
 }
 
-fn save() { progress.note_pile(@job, @stacked) }
+fn save(take next: Trail) {
+  if progress.replace_pile(@job, @stacked, next.pile) {
+    @last_trail = next
+  } else {
+    toasts.show("This pile was changed in another tab. Here it is as it stands now.")
+  }
+}
 
 // Tilts the cart where it stands, to see how the pile takes it.
 pub fn try_slope(slope: Int) { @trial_slope = slope }

@@ -15,6 +15,12 @@ data Progress {
 
 Progress is Json
 
+// What's saved may have been written by hand, so it's stacked again by the rules.
+fn Progress.pile_for(self, job: Job) -> Pile {
+  places = @piles.get(job.title) else return layout.stack(job.start)
+  layout.stack(places.filter(place => job.luggage.has(place.piece)))
+}
+
 live saved = storage.slot("luggage-cart", Progress {})
 
 pub live is_muted = @saved.value.is_muted
@@ -25,18 +31,20 @@ pub fn last_job_index() -> Int {
 
 pub fn best_stars(job: Job) -> Stars { @saved.value.stars.get(job.title) else 0 }
 
-// What's saved may have been written by hand, so it's stacked again by the rules.
-pub fn pile_for(job: Job) -> Pile {
-  places = @saved.value.piles.get(job.title) else return layout.stack(job.start)
-  layout.stack(places.filter(place => job.luggage.has(place.piece)))
-}
+pub fn pile_for(job: Job) -> Pile { @saved.value.pile_for(job) }
 
 pub fn note_muted(muted: Bool) { @saved.change(it => it.is_muted = muted) }
 
 pub fn note_open(job: Job) { @saved.change(it => it.open_job = copy job.title) }
 
-pub fn note_pile(job: Job, pile: Pile) {
-  @saved.change(it => it.piles[job.title] = layout.of(pile))
+// Returns false, and keeps what's saved, if that's no longer the pile that the player has `seen`.
+// A tab that was asleep may not have heard of another's changes.
+pub fn replace_pile(job: Job, seen: Pile, next: Pile) -> Bool {
+  @saved.change(it => {
+    is_current = it.pile_for(job) == seen
+    if is_current { it.piles[job.title] = layout.of(next) }
+    is_current
+  })
 }
 
 pub fn note_stars(job: Job, stars: Stars) {

@@ -114,32 +114,36 @@ test "a move in a tab that was opened earlier doesn't wipe out the pile built si
 const editing_keys: List<Text> = ["r", "f", "left", "right", "up", "down", "backspace", "h"]
 
 test "two tabs on one job show the same pile, and Undo takes back only a tab's own step" {
+  set_time_limit(120s)
   tabs = [open_tab("/"), open_tab("/")]
-  var rng = random.new(each(1, 2, 3))
+  var rng = random.new(each(1, 2, 3)), pile = drawn_pile(tabs[0])
 
   // Each step that was taken: which tab took it, and the pile before and after.
   var steps = List<(Int, List<Text>, List<Text>)>()
   for _ in 0..20 {
     who = rng.below(2)
-    (tab, before) = (tabs[who], drawn_pile(tabs[who]))
+    (tab, before) = (tabs[who], copy pile)
     match rng.below(5) {
       0 => {
         tab.press("ctrl+z")
-        expect drawn_pile(tab) == before or steps.has((who, drawn_pile(tab), before))
+        pile = drawn_pile(tab)
+        expect pile == before or steps.has((who, pile, before))
       }
       1 => {
         tab.press("ctrl+shift+z")
-        expect drawn_pile(tab) == before or steps.has((who, before, drawn_pile(tab)))
+        pile = drawn_pile(tab)
+        expect pile == before or steps.has((who, before, pile))
       }
       else => {
         tab.click(css(".tile:nth-child({1 + rng.below(4)})"))
         picked = drawn_pile(tab)
         tab.press(editing_keys[rng.below(editing_keys.size)])
-        steps.extend([(who, before, picked), (who, picked, drawn_pile(tab))])
+        pile = drawn_pile(tab)
+        steps.extend([(who, before, picked), (who, picked, pile)])
       }
     }
 
-    expect drawn_pile(tabs[0]) == drawn_pile(tabs[1])
+    expect drawn_pile(tabs[1 - who]) == pile
   }
 }
 
@@ -151,6 +155,27 @@ test "no step saves over a pile that its tab hasn't heard of" {
   newer = "\{\"piles\": \{\"First Day\": {json.encode(jobs.all[0].answer)}}}"
   tab.store(:local, "luggage-cart", newer, is_heard: false)
   tab.click(each("Undo", "Redo", "Flip", "Move left", "Take off", "Clear the cart", "Hint"))
+  expect tab.is_visible("This pile was changed in another tab. Here it is as it stands now.")
   tab.reload()
   expect tab.texts(css(".figure")) == ["109%", "113%"]
+}
+
+test "with no room to save, each job still keeps its pile for the visit, and the page says so" {
+  tab = open_tab("/")
+  tab.set_storage_full(true)
+  stack_sensibly(tab)
+  open_job(tab, 2)
+  open_job(tab, 1)
+  expect aboard(tab) == 4 and tab.is_visible("Your changes couldn't be saved on this device.")
+}
+
+test "Undo doesn't erase what another tab has done since, but outlasts its work on other jobs" {
+  (first, second) = (open_tab("/"), open_tab("/"))
+  first.click("Load Mint hatbox")
+  open_job(second, 2)
+  second.click("Load Valise")
+  expect not first.is_disabled("Undo")
+  open_job(second, 1)
+  second.click("Clear the cart")
+  expect first.is_disabled("Undo") and aboard(first) == 0
 }

@@ -52,6 +52,13 @@ fn award_if_over() {
 
 pub fn come_back() { @current = none }
 
+// Another tab can restack the job in the middle of a ride, or while its report is up.
+task give_way {
+  run while @current is some(it) and it.trip.loaded != loading.stacked
+
+  come_back()
+}
+
 task roll {
   run while @is_rolling
 

@@ -125,3 +125,11 @@ test "on the way, the diagram watches the low side's weakest group, and the map 
   expect becomes_true(10s, () => gauge(tab)[0].ends_with("downhill"))
   expect outlined(tab) == ["rose_hatbox", "steamer_trunk"]
 }
+
+test "a ride stops when another tab restacks its job, and goes on through any other change there" {
+  (tab, other) = (rolling_tab(), open_tab("/"))
+  other.click("Mute")
+  expect tab.count(css(".rolling")) == 1
+  other.click("Load Mint hatbox")
+  expect tab.count(css(".rolling")) == 0 and aboard(tab) == 4
+}
