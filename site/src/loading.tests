@@ -90,3 +90,14 @@ test "a case that won't fit anywhere stays on the shelf, and the page says so" {
   )
   expect tab.texts(css("footer .loaded")) == ["4 of 9 cases aboard"]
 }
+
+test "a pile that a hint took apart can be had back after a look at another job" {
+  tab = open_tab("/")
+  tab.click("Load Mint hatbox")
+  tab.click("Hint")
+  expect aboard(tab) == 1
+  open_job(tab, 2)
+  open_job(tab, 1)
+  tab.press("ctrl+z")
+  expect aboard(tab) == 4
+}
