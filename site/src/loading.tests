@@ -1,4 +1,5 @@
-import test_tabs { css, open_tab }
+import random
+import test_tabs { BrowserTab, css, open_tab }
 import ./page_helpers { aboard, middle, open_job }
 
 with test_tabs
@@ -100,4 +101,29 @@ test "a pile that a hint took apart can be had back after a look at another job"
   open_job(tab, 1)
   tab.press("ctrl+z")
   expect aboard(tab) == 4
+}
+
+fn chart(tab: BrowserTab) -> List<Text> { tab.texts(css(".groups li")) }
+
+test "however the work is spread over the jobs, Undo retraces each one's piles and Redo returns" {
+  set_time_limit(120s)
+  tab = open_tab("/")
+  var rng = random.new(each(1, 2)), piles = Map<Int, List<List<Text>>>()
+  for _ in 0..12 {
+    number = 1 + rng.below(3)
+    open_job(tab, number)
+    edit seen = piles.get_or_insert(number, [chart(tab)])
+    tab.click(if rng.below(2) == 0 { "Hint" } else { css(".tile:nth-child({1 + rng.below(4)})") })
+    if seen.last() != chart(tab) { seen.push(chart(tab)) }
+  }
+
+  for (key, is_back) in [("ctrl+z", true), ("ctrl+shift+z", false)] {
+    for number, seen in piles {
+      open_job(tab, number)
+      for pile in if is_back { seen.reversed() } else { seen } {
+        expect chart(tab) == pile
+        tab.press(key)
+      }
+    }
+  }
 }
