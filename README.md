@@ -17,7 +17,7 @@ in Chromium.
 - Drag a case onto the cart, or click it on the shelf. Dragging a case that's aboard brings along
   what it carries, and dropping it away from the cart puts them all back on the shelf.
 - **R** turns the selected case, **F** flips it, the arrow keys move it and **Backspace** takes it
-  off. Each has a button too, and every change can be undone.
+  off. Each has a button too, and every change can be undone until the page is reloaded.
 - A black and white mark shows where a case's weight sits. The weakest group is outlined in yellow,
   with a plumb line from its combined weight. It tips when that line passes the corner of its foot.
 - **Try a slope** tilts the cart where it stands. **Hint** places one case as the head porter would.

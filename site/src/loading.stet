@@ -16,13 +16,13 @@ pub live stacked = progress.pile_for(@job)
 pub var chosen: Piece? = none
 pub var trial_slope = 0
 
-// The steps that this tab has taken, and the pile that they've led to.
+// The steps that this tab has taken in one job, and the pile that they've led to.
 data Trail { history: undo.History<Pile>, pile: Pile }
 
-var last_trail: Trail? = none
+var trail_by_job = Map<Int, Trail>()
 
 // Once another tab has changed the pile, Undo here would erase its work.
-live trail = match @last_trail {
+live trail = match @trail_by_job.get(@job_index) {
   some(it) if it.pile == @stacked => it
   else => Trail { history: undo.History<Pile>.new(), pile: @stacked }
 }
@@ -36,7 +36,6 @@ pub live can_redo = @trail.history.can_redo()
 pub fn open(index: Int) {
   @job_index = index
   settle()
-  @last_trail = none
   progress.note_open(@job)
 }
 
@@ -60,7 +59,7 @@ pub fn step_forward() {
 
 fn save(take next: Trail) {
   if progress.replace_pile(@job, @stacked, next.pile) {
-    @last_trail = next
+    @trail_by_job[@job_index] = next
   } else {
     toasts.show("This pile was changed in another tab. Here it is as it stands now.")
   }
