@@ -98,3 +98,10 @@ test "a safe pile and a row that's pointed at are each shown on their tighter si
   tab.hover(css(".name", text: "Mint hatbox"))
   expect outlined(tab) == ["mint_hatbox"] and tab.attribute(css(".corner"), "cx") == "-50"
 }
+
+test "the Tab key reaches a row of the chart, and shows its group" {
+  tab = open_tab("/")
+  tab.press_in("Load Mint hatbox", "tab")
+  expect caption(tab) == "The steamer trunk: 38 kg, safe to 164% uphill and 41% downhill."
+  expect outlined(tab) == ["steamer_trunk"]
+}
