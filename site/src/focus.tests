@@ -1,4 +1,4 @@
-import test_tabs { css, open_tab }
+import test_tabs { BrowserTab, css, open_tab }
 import ./jobs
 import ./layout { Place }
 import ./page_helpers { caption, middle, outlined, tab_with }
@@ -104,4 +104,33 @@ test "the Tab key reaches a row of the chart, and shows its group" {
   tab.press_in("Load Mint hatbox", "tab")
   expect caption(tab) == "The steamer trunk: 38 kg, safe to 164% uphill and 41% downhill."
   expect outlined(tab) == ["steamer_trunk"]
+}
+
+fn sight(tab: BrowserTab) -> (Text, Text?) {
+  (caption(tab), tab.attribute(css(".diagram .wedge"), "d"))
+}
+
+test "whatever pointing at the panel shows, the Tab key shows too, and then the forecast is back" {
+  set_time_limit(120s)
+  job = jobs.all[each(1, 7)]
+  tab = tab_with(job, job.answer)
+  at_rest = sight(tab)
+
+  var by_pointer = Set.of([at_rest]), by_keys = Set.of([at_rest])
+  parts = List.filled_by(job.luggage.size, at => ".groups li:nth-child({at + 1})")
+  for part in parts + [".route-map", "#safe-back", "#safe-front", ".advice"] {
+    tab.hover(css(part))
+    by_pointer.add(sight(tab))
+  }
+
+  tab.focus(css(".tile:last-child"))
+  while not tab.is_focused("Roll the cart") {
+    tab.press("tab")
+    by_keys.add(sight(tab))
+  }
+
+  expect by_keys.size == by_pointer.size
+    and by_keys == by_pointer
+    and by_keys.size > job.luggage.size
+  expect sight(tab) == at_rest
 }
