@@ -20,6 +20,7 @@ in Chromium.
   off. Each has a button too, and every change can be undone until the page is reloaded.
 - A black and white mark shows where a case's weight sits. The weakest group is outlined in yellow,
   with a plumb line from its combined weight. It tips when that line passes the corner of its foot.
+  Point at a row of the chart, or reach it with **Tab**, to see that group in its place.
 - **Try a slope** tilts the cart where it stands. **Hint** places one case as the head porter would.
   **Roll the cart** is the real thing.
 - Delivering half of a job's luggage earns a star, and all of it two. The third is for having 10% of

@@ -7,7 +7,7 @@ import ./luggage { Piece }
 import ./score
 import ./words
 
-// The case whose row of the chart is under the pointer.
+// The case whose row of the chart is under the pointer, or has the focus.
 var pointed: Piece? = none
 
 pub fn point_at(piece: Piece?) { @pointed = piece }

@@ -1,4 +1,4 @@
-import test_tabs { BrowserTab, css, open_tab }
+import test_tabs { BrowserTab, css, open_blank_tab, open_tab }
 import ./jobs
 import ./layout { Place }
 import ./page_helpers { caption, middle, outlined, tab_with }
@@ -133,4 +133,34 @@ test "whatever pointing at the panel shows, the Tab key shows too, and then the 
     and by_keys == by_pointer
     and by_keys.size > job.luggage.size
   expect sight(tab) == at_rest
+}
+
+test "a row that goes while it has the focus isn't picked out when it comes back" {
+  tab = open_tab("/")
+  tab.click(each("Select Steamer trunk", "Select Tan suitcase"))
+  tab.press_in(css(".groups li:first-child"), "backspace")
+  tab.press("ctrl+z")
+  expect outlined(tab) == ["rose_hatbox", "steamer_trunk"]
+}
+
+test "a row that's been tapped doesn't stay picked out" {
+  tab = open_blank_tab()
+  tab.add_touch_screen()
+  tab.visit("/")
+  tab.tap(css(".groups li:first-child"))
+  expect outlined(tab) == ["rose_hatbox", "steamer_trunk"]
+}
+
+test "a row that can't stand on the level isn't picked out, even on a slope where it holds" {
+  // The hatbox's weight is 1 past the deck's back end and 11 up, so it holds from 10% downhill to
+  // 109%. The suitcase takes 57% downhill.
+  tab = tab_with(jobs.all[0], [
+    Place { piece: :tan_suitcase, x: 65, y: 0 },
+    Place { piece: :mint_hatbox, x: -24, y: 0 },
+  ])
+  tab.type("Try a slope", "20")
+  tab.hover(css(".name", text: "Mint hatbox"))
+  expect outlined(tab) == ["tan_suitcase"]
+  expect caption(tab)
+    == "At 20% downhill, the pile holds. The tan suitcase would go first, past 57%."
 }

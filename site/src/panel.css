@@ -110,6 +110,7 @@ li {
 }
 
 li:hover, li.chosen { background: color-mix(in srgb, currentColor 9%, transparent); }
+li:focus-visible { outline-offset: -2px; }
 .name { white-space: nowrap; }
 li svg { width: 100%; height: 1.4rem; }
 .bar { fill: light-dark(#63b189, #3f8f66); }

@@ -70,9 +70,9 @@ view SafeSlope(side: Side) {
   </div>
 }
 
-// The section hears the pointer leave too, since the list may have gone from under it.
+// A row may go from under the pointer or the focus, and then it's the section that hears of it.
 view Groups() {
-  <section class="groups" on.pointerleave={focus.point_at(none)}>
+  <section class="groups" tabindex="-1" on.pointerleave={focus.point_at(none)} on.focus={focus.point_at(none)}>
     <h3>"Each case, with all that it carries"</h3>
     if hand.shown.cases.is_empty() {
       <p class="muted">"Load a case, and a bar will show how far it can lean each way."</p>
@@ -99,8 +99,13 @@ view Row(group: Group) {
   live route_from = across(-route.steepest(loading.job.ramps, :back))
   live route_to = across(route.steepest(loading.job.ramps, :front))
 
+  // A tap doesn't give a row the focus, or it would hide the forecast through the next drag.
   <li
+    tabindex="0"
     on.pointerenter={focus.point_at(group.base)}
+    on.focus={focus.point_at(group.base)}
+    on.blur={focus.point_at(none)}
+    on.mousedown={event.prevent_default()}
     class.chosen={loading.chosen == group.base}
     class.short={score.spare(@own, loading.job) < 0}
   >
