@@ -155,3 +155,25 @@ test "a turn between the press and the first move isn't forgotten" {
   tab.pointer_up()
   expect tab.count(css("[data-piece=steamer_trunk] [transform^='rotate(180)']")) == 1
 }
+
+test "the space bar doesn't load a case behind its own drag" {
+  tab = open_tab("/")
+  hold_mint_hatbox(tab)
+  tab.press("space")
+  expect tab.count(css(".in-hand")) == 1
+  tab.press("escape")
+  tab.pointer_up()
+  expect aboard(tab) == 3 and tab.is_disabled("Undo")
+}
+
+test "a second finger on the pile doesn't take the selection from the case in hand" {
+  tab = open_blank_tab()
+  tab.add_touch_screen()
+  tab.visit("/")
+  tab.finger_down(css("#scene"), 15.0, -119.0)
+  tab.finger_move(css("#scene"), 0.0, -119.0)
+  tab.finger_down(css("#scene"), -10.0, -40.0, finger: 2)
+  tab.finger_up(finger: 2)
+  tab.finger_up()
+  expect tab.texts(css(".tag strong")) == ["Steamer trunk, 38 kg"]
+}
