@@ -46,6 +46,9 @@ pub live shown: Pile = @landing else loading.stacked
 pub live is_holding = @held is not none
 pub live is_pressed = @drag.is_pressed
 
+// All through a drag, the label and the tools are for the case in hand, and the cart is level.
+tested claim if @held is some(it) { loading.chosen == it.case.piece and loading.trial_slope == 0 }
+
 // `middle` is where the case is in the picture, if it's being taken from there.
 pub fn press(event: PointerEvent, case: Case, middle: Point? = none) {
   if @drag.is_pressed { return }

@@ -1,5 +1,5 @@
 import test_tabs { BrowserTab, css, open_blank_tab, open_tab }
-import ./page_helpers { aboard, caption, middle }
+import ./page_helpers { aboard, caption, drawn_pile, middle }
 
 with test_tabs
 
@@ -176,4 +176,42 @@ test "a second finger on the pile doesn't take the selection from the case in ha
   tab.finger_up(finger: 2)
   tab.finger_up()
   expect tab.texts(css(".tag strong")) == ["Steamer trunk, 38 kg"]
+}
+
+const keys: List<Text> = [
+  "space", "enter", "r", "f", "left", "right", "up", "down", "backspace", "ctrl+z", "ctrl+shift+z",
+  "h", "g",
+]
+
+test "no key changes the pile during a drag, so Escape leaves it as it was" {
+  set_time_limit(120s)
+  tab = open_tab("/")
+  tab.click("Select Steamer trunk")
+  tab.click("Move left")
+  before = drawn_pile(tab)
+  tab.hover(each("Load Mint hatbox", "Select Rose hatbox"))
+  tab.pointer_down()
+  point_at(tab, 43.0, -45.0)
+  for key in keys { tab.press(key) }
+  tab.press("escape")
+  tab.pointer_up()
+  expect drawn_pile(tab) == before
+}
+
+test "no second finger changes the pile, the selection or the slope during a drag" {
+  set_time_limit(120s)
+  tab = open_blank_tab()
+  tab.add_touch_screen()
+  tab.visit("/")
+  before = drawn_pile(tab)
+  tab.finger_down(css("#scene"), 15.0, -119.0)
+  tab.finger_move(css("#scene"), 0.0, -119.0)
+  for box in tab.bounding_boxes(css("main button, main input, main li, .aboard")) {
+    tab.finger_down(css("html"), box.x + box.width * 0.7, box.y + box.height / 2.0, finger: 2)
+    tab.finger_up(finger: 2)
+  }
+
+  expect tab.texts(css(".tag strong, output")) == ["level", "Steamer trunk, 38 kg"]
+  tab.cancel_touch()
+  expect drawn_pile(tab) == before
 }
