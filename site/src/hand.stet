@@ -62,8 +62,11 @@ pub fn press(event: PointerEvent, case: Case, middle: Point? = none) {
   @drag.begin(Held { case, grip }, event.handle, on_handle: true)
 }
 
-// The browser also sends a click when a drag ends on the button that it began on.
-pub fn ends_drag(click: PointerEvent) -> Bool { @has_dragged and click.click_count > 0 }
+// The browser also sends a click when a drag ends on the button that it began on, and a key can
+// click that button on the way.
+pub fn is_part_of_drag(click: PointerEvent) -> Bool {
+  @is_holding or (@has_dragged and click.click_count > 0)
+}
 
 fn measure() { @scene = page.rect("#scene") else return }
 

@@ -38,6 +38,7 @@ view Aboard(placed: Placed) {
     data-piece={placed.piece().name}
     transform="translate({@middle.x} {@middle.y})"
     on.pointerdown={
+      if hand.is_pressed { return }
       loading.select(placed.piece())
       hand.press(event, placed.case, middle: if loading.trial_slope == 0 { @middle } else { none })
     }

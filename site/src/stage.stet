@@ -1,6 +1,7 @@
 // The picture, with the controls and the caption that lie over it.
 import ./commands { Button }
 import ./focus
+import ./hand
 import ./loading
 import ./rolling
 import ./scene
@@ -60,6 +61,7 @@ view TrialSlider() {
       min={-steepest_trial}
       max={steepest_trial}
       list="level"
+      disabled={hand.is_holding}
       aria-valuetext={words.slope(loading.trial_slope)}
       value={loading.trial_slope}
       on.input={loading.try_slope(value)}

@@ -49,7 +49,7 @@ view Tile(piece: Piece) {
     aria-label="{if @is_aboard { "Select" } else { "Load" }} {piece.title}"
     aria-pressed={loading.selected?.case.piece == piece}
     on.pointerdown={hand.press(event, loading.stacked.find(piece)?.case else Case(piece))}
-    on.click={if not hand.ends_drag(event) { loading.pick(piece) }}
+    on.click={if not hand.is_part_of_drag(event) { loading.pick(piece) }}
   >
     <svg viewBox="{-@width / 2.0} {-@height / 2.0} {@width} {@height}" aria-hidden="true">
       <case_art.Marked case={Case(piece)}/>
