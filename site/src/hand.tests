@@ -1,5 +1,6 @@
 import test_tabs { BrowserTab, css, open_blank_tab, open_tab }
-import ./page_helpers { aboard, caption, drawn_pile, middle }
+import ./jobs
+import ./page_helpers { aboard, caption, drawn_pile, middle, tab_with }
 
 with test_tabs
 
@@ -214,4 +215,15 @@ test "no second finger changes the pile, the selection or the slope during a dra
   expect tab.texts(css(".tag strong, output")) == ["level", "Steamer trunk, 38 kg"]
   tab.cancel_touch()
   expect drawn_pile(tab) == before
+}
+
+test "a case in hand with no room for a quarter turn gets a half turn, and the page says so" {
+  tab = tab_with(jobs.all[7], jobs.all[7].answer)
+  point_at(tab, 15.0, -34.0)
+  tab.pointer_down()
+  point_at(tab, 5.0, -34.0)
+  tab.press("r")
+  tab.pointer_up()
+  expect tab.count(css("[data-piece=trombone] [transform^='rotate(0)']")) == 1
+  expect tab.is_visible("There's no room for a quarter turn, so that was a half turn.")
 }
