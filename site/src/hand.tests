@@ -227,3 +227,25 @@ test "a case in hand with no room for a quarter turn gets a half turn, and the p
   expect tab.count(css("[data-piece=trombone] [transform^='rotate(0)']")) == 1
   expect tab.is_visible("There's no room for a quarter turn, so that was a half turn.")
 }
+
+test "each case of a full cart turns and flips the same way in hand as it does when it's selected" {
+  set_time_limit(120s)
+  job = jobs.all[7]
+  tab = tab_with(job, job.answer)
+  key = each("r", "f")
+  for piece in job.luggage {
+    (tile, picture) = ("Select {piece.title}", css("[data-piece={piece.name}] .picture"))
+    tab.click(tile)
+    tab.press(key)
+    selected = tab.attribute(picture, "transform")
+    tab.press("ctrl+z")
+    expect tab.attribute(picture, "transform") != selected
+
+    tab.pointer_down()
+    point_at(tab, 0.0, -100.0)
+    tab.press(key)
+    expect tab.attribute(picture, "transform") == selected
+    tab.press("escape")
+    tab.pointer_up()
+  }
+}
