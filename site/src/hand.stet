@@ -32,7 +32,12 @@ live pointer = frame.from_window(@scene, @drag.pointer.x, @drag.pointer.y)
 live is_over_cart = @pointer.x.abs() < reach and frame.top < @pointer.y < frame.top + frame.height
 live wanted = @held.map(it => cart.spot_of(it.case, @pointer.minus(it.grip)))
 
-live among: Pile? = if @held is some(it) { pile_with(it.case) } else { none }
+// The pile as it is after any turns that a case from it has had on the way.
+live among: Pile? = match @held {
+  some(it) if loading.stacked.find(it.case.piece) is some(placed) and placed.case != it.case =>
+    moves.repose(loading.stacked, it.case)
+  else => loading.stacked
+}
 
 // The pile that letting go would leave. It's none if there's no room for the case.
 live landing: Pile? = match (@held, @among, @wanted) {
@@ -97,21 +102,11 @@ pub fn let_go() {
   @held = none
 }
 
-pub fn turn() { hold_as((@held else return).case.turned()) }
+pub fn turn() { hold_as(loading.turn_to_fit((@held else return).case)) }
 
 pub fn flip() { hold_as((@held else return).case.flipped()) }
 
-fn hold_as(case: Case) {
-  if pile_with(case) is not none { @held = Held { case, grip: Point { x: 0.0, y: 0.0 } } }
-}
-
-// The pile, after any turns that a case from it has had on the way.
-fn pile_with(case: Case) -> Pile? {
-  match loading.stacked.find(case.piece) {
-    some(placed) if placed.case != case => moves.repose(loading.stacked, case)
-    else => loading.stacked
-  }
-}
+fn hold_as(case: Case) { @held = Held { case, grip: Point { x: 0.0, y: 0.0 } } }
 
 // The case follows the pointer for as long as it has no place on the cart.
 pub view InHand() {

@@ -3,7 +3,7 @@ import extra/undo
 import widgets/toasts
 import ./hint
 import ./jobs
-import ./luggage { Piece }
+import ./luggage { Case, Piece }
 import ./moves { Direction }
 import ./pile { Pile }
 import ./progress
@@ -93,11 +93,17 @@ pub fn refuse_for_room(piece: Piece) {
 
 pub fn turn() {
   case = @selected?.case else return
-  if moves.repose(@stacked, case.turned()) is some(next) { return restack(next) }
+  restack(moves.repose(@stacked, turn_to_fit(case)) else return)
+}
+
+// Gives a case a quarter turn, or says that the pile has no room for one and gives it a half turn.
+pub fn turn_to_fit(case: Case) -> Case {
+  quarter = case.turned()
+  if not @stacked.has(case.piece) or moves.repose(@stacked, quarter) is not none { return quarter }
 
   // A half turn always fits, and without it this case would be stuck one way up.
-  restack(moves.repose(@stacked, case.turned().turned()) else return)
   toasts.show("There's no room for a quarter turn, so that was a half turn.")
+  quarter.turned()
 }
 
 pub fn flip() {
