@@ -249,3 +249,12 @@ test "each case of a full cart turns and flips the same way in hand as it does w
     tab.pointer_up()
   }
 }
+
+test "in a long, low window a case lands where it's dropped" {
+  tab = open_tab("/")
+  tab.resize(3440, 600)
+  hold_mint_hatbox(tab)
+  point_at(tab, 52.5, -156.5)
+  tab.pointer_up()
+  expect middle(tab, "mint_hatbox") == "52.5 -156.5"
+}
