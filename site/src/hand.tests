@@ -258,3 +258,18 @@ test "in a long, low window a case lands where it's dropped" {
   tab.pointer_up()
   expect middle(tab, "mint_hatbox") == "52.5 -156.5"
 }
+
+test "in a window of any shape, the whole cart is in the picture, and a case follows the pointer" {
+  tab = open_tab("/")
+  (width, height) = each((340, 760), (890, 400), (900, 1600), (2560, 600), (7680, 400))
+  tab.resize(width, height)
+  (picture, rig) = (tab.bounding_box(css("#scene")), tab.bounding_box(css(".cart")))
+  expect picture.y <= rig.y and rig.y + rig.height <= picture.y + picture.height
+  expect picture.x <= rig.x and rig.x + rig.width <= picture.x + picture.width
+
+  point_at(tab, 15.0, -119.0)
+  tab.pointer_down()
+  point_at(tab, -30.0, -119.0)
+  tab.pointer_up()
+  expect middle(tab, "steamer_trunk") == "-30 -119"
+}
