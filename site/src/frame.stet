@@ -2,17 +2,23 @@
 import page
 import ./floor { Point, Stance }
 
-// The picture is far wider than any window, and is cropped at the sides to fit. So its scale goes
-// by its height alone, and x = 0 is always in the middle.
+// This much is always in view, in the middle of the picture. A window of another shape shows more
+// of the lobby around it.
 pub const top = -242.0
 pub const height = 270.0
-pub const view_box = "-900 {top} 1800 {height}"
+const width = 280.0
+pub const view_box = "{-width / 2.0} {top} {width} {height}"
 
-pub fn pixels_per_centimeter(scene: page.Rect) -> F64 { scene.height / height }
+pub fn pixels_per_centimeter(scene: page.Rect) -> F64 {
+  min(scene.width / width, scene.height / height)
+}
 
 pub fn from_window(scene: page.Rect, x: F64, y: F64) -> Point {
   scale = pixels_per_centimeter(scene)
-  Point { x: (x - scene.x - scene.width / 2.0) / scale, y: (y - scene.y) / scale + top }
+  Point {
+    x: (x - scene.x - scene.width / 2.0) / scale,
+    y: (y - scene.y - scene.height / 2.0) / scale + top + height / 2.0,
+  }
 }
 
 // Keeps the cart in view. A tilted one leans out of the middle and dips a wheel, so the camera

@@ -250,9 +250,10 @@ test "each case of a full cart turns and flips the same way in hand as it does w
   }
 }
 
-test "in a long, low window a case lands where it's dropped" {
+test "in a low window or a tall one, a case lands where it's dropped" {
   tab = open_tab("/")
-  tab.resize(3440, 600)
+  (width, height) = each((3440, 600), (900, 1600))
+  tab.resize(width, height)
   hold_mint_hatbox(tab)
   point_at(tab, 52.5, -156.5)
   tab.pointer_up()

@@ -2,8 +2,8 @@
 import ./floor { Floor, Point }
 import ./route { Ramp }
 
-// The scenery runs this far past each end of the route, to fill the widest window.
-const margin = 900.0
+// The scenery runs this far past each end of the route, to fill a wide window.
+const margin = 1710.0
 const bay_width = 270.0
 
 pub view Lobby(ramps: [Ramp]) {
@@ -33,7 +33,7 @@ pub view TrialRamp(slope: Int) {
   live line = "M {-margin} {-margin * @drop} L {margin} {margin * @drop}"
 
   <Wallpaper length={0.0}/>
-  for bay in 0..7 {
+  for bay in 0..14 {
     x = bay_x(bay)
     <Column at={Point { x, y: x * @drop }}/>
   }

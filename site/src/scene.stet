@@ -18,7 +18,6 @@ pub view Scene() {
   <svg
     id="scene"
     viewBox={frame.view_box}
-    preserveAspectRatio="xMidYMid slice"
     role="img"
     aria-label="The cart in the lobby"
     on.touchmove={if hand.is_pressed { event.prevent_default() }}
