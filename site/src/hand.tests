@@ -1,6 +1,6 @@
 import test_tabs { BrowserTab, css, open_blank_tab, open_tab }
 import ./jobs
-import ./page_helpers { aboard, caption, drawn_pile, middle, tab_with }
+import ./page_helpers { aboard, caption, drawn_pile, middle, open_job, tab_with }
 
 with test_tabs
 
@@ -273,4 +273,24 @@ test "in a window of any shape, the whole cart is in the picture, and a case fol
   point_at(tab, -30.0, -119.0)
   tab.pointer_up()
   expect middle(tab, "steamer_trunk") == "-30 -119"
+}
+
+test "a case that's dropped on a cart with no room for it goes back, and the page says so" {
+  tab = open_tab("/")
+  open_job(tab, 8)
+  for name in ["Wardrobe trunk", "Sea chest", "Trombone case", "Tan suitcase"] {
+    tab.click("Load {name}")
+  }
+
+  tab.hover("Load Steamer trunk")
+  tab.pointer_down()
+  point_at(tab, 0.0, -100.0)
+  expect tab.count(css(".in-hand")) == 1
+  tab.pointer_up()
+  expect tab.is_visible(
+    "There's no room for the steamer trunk. Try stacking the others differently."
+  )
+  expect aboard(tab) == 4 and tab.count(css(".in-hand")) == 0
+  tab.click("Undo")
+  expect aboard(tab) == 3
 }

@@ -9,3 +9,12 @@ test "the help's last example is the only one that tips, and keys don't reach th
   tab.click("Back to the cart")
   expect tab.count(css("figure")) == 0 and not tab.is_disabled("Roll the cart")
 }
+
+test "a case can't be dragged out of the help's examples onto the cart" with test_tabs {
+  tab = open_tab("/")
+  tab.click("How to play")
+  tab.point_at(css("figure:first-child"), 90.0, 45.0)
+  tab.pointer_down()
+  tab.point_at(css("figure:first-child"), 120.0, 0.0)
+  expect tab.count(css("#scene .aboard")) == 3 and tab.count(css(".in-hand")) == 0
+}
