@@ -1,4 +1,5 @@
 import ./helpers { Drop, dropped, pile_of }
+import ./layout { Place }
 
 fn places(pile: Pile?) -> List<(Piece, Int, Int)> {
   (pile else return []).cases.map(case => (case.piece(), case.x, case.y))
@@ -86,4 +87,39 @@ test "flipping a case moves nothing" (drops: List<Drop>) {
     after = places(repose(pile, placed.case.flipped()))
     expect after.size == pile.cases.size and places(pile).all(place => after.has(place))
   }
+}
+
+// Every place to which the arrow keys can take a piece.
+fn reached_by_keys(pile: Pile, piece: Piece) -> Set<(Int, Int)> {
+  var reached = Set<(Int, Int)>(), waiting: List<Pile> = [copy pile]
+  while waiting.pop() is some(next) {
+    placed = next.find(piece) else panic("a nudge has lost the piece")
+    if reached.has((placed.x, placed.y)) { continue }
+    reached.add((placed.x, placed.y))
+    waiting.extend(Direction.all.filter_map(direction => nudge(next, piece, direction)))
+  }
+
+  reached
+}
+
+test "the arrow keys reach a nook under an overhang" {
+  pile = layout.stack([
+    Place { piece: :tan_suitcase, x: 35, y: 0 },
+    Place { piece: :rose_hatbox, x: 70, y: 40 },
+    Place { piece: :mint_hatbox, x: 55, y: 70, turns: 3 },
+  ])
+  expect reached_by_keys(pile, :mint_hatbox).has((95, 0))
+}
+
+test "the arrow keys reach both ends of a shelf that has a case in the middle" {
+  pile = layout.stack([
+    Place { piece: :tan_suitcase, x: -15, y: 0 },
+    Place { piece: :mint_hatbox, x: 5, y: 40 },
+    Place { piece: :top_hat_box, x: 5, y: 65, turns: 1 },
+    Place { piece: :parrot, x: -15, y: 90, turns: 1 },
+    Place { piece: :trombone, x: -15, y: 125 },
+    Place { piece: :champagne, x: 10, y: 145 },
+    Place { piece: :strongbox, x: 60, y: 145, turns: 1 },
+  ])
+  expect reached_by_keys(pile, :strongbox).has((-15, 145))
 }
