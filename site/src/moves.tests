@@ -1,5 +1,7 @@
+import random
 import ./helpers { Drop, dropped, pile_of }
 import ./layout { Place }
+import ./luggage { Turns }
 
 fn places(pile: Pile?) -> List<(Piece, Int, Int)> {
   (pile else return []).cases.map(case => (case.piece(), case.x, case.y))
@@ -122,4 +124,29 @@ test "the arrow keys reach both ends of a shelf that has a case in the middle" {
     Place { piece: :strongbox, x: 60, y: 145, turns: 1 },
   ])
   expect reached_by_keys(pile, :strongbox).has((-15, 145))
+}
+
+test "the arrow keys reach every place where a case can rest" (seed: u64) {
+  var rng = random.new(seed)
+  pile = dropped(List.filled_by(16, _ => Drop {
+    piece: Piece.all[rng.below(Piece.all.size)],
+    turns: Turns(rng.below(4)),
+    is_flipped: false,
+    column: u8(rng.below(20)),
+  }))
+
+  for placed in pile.cases {
+    (rest, group) = (without(pile, placed.piece()), pile.group_of(placed.piece()))
+    var places = Set<(Int, Int)>()
+    for y in [0] + rest.cases.map(it => it.top()) {
+      for x in -25..=125 by 5 {
+        var tried = copy rest
+        if group.all(it => tried.put(it.case, it.x - placed.x + x, it.y - placed.y + y)) {
+          places.add((x, y))
+        }
+      }
+    }
+
+    expect reached_by_keys(pile, placed.piece()) == places
+  }
 }
