@@ -18,6 +18,7 @@ in Chromium.
   what it carries, and dropping it away from the cart puts them all back on the shelf.
 - **R** turns the selected case, **F** flips it, the arrow keys move it and **Backspace** takes it
   off. Each has a button too, and every change can be undone until the page is reloaded.
+  Left and right keep to a level while it has room, and up and down go to the next level.
 - A black and white mark shows where a case's weight sits. The weakest group is outlined in yellow,
   with a plumb line from its combined weight. It tips when that line passes the corner of its foot.
   Point at a row of the chart, or reach it with **Tab**, to see that group in its place.

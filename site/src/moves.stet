@@ -42,15 +42,15 @@ fn Armful.put_on(self, pile: Pile, spot: Spot) -> Pile? {
   stacked
 }
 
-// Tries the spots that are allowed, starting with the one that's closest to `wanted`.
-fn Armful.put_near(self, pile: Pile, wanted: Spot, is_allowed: fn(Spot) -> Bool) -> Pile? {
+// Tries the spots that have a rank, lowest first, and within a rank the closest to `wanted` first.
+fn Armful.put_near(self, pile: Pile, wanted: Spot, rank: fn(Spot) -> Int?) -> Pile? {
   claim if result is some(after) {
     cases_of(after.cases) == cases_of(pile.cases) + @cases.map(it => it.0)
   }
 
-  var spots = spots_on(pile).filter(spot => is_allowed(spot))
-  spots.sort_by(spot => (spot.x - wanted.x).pow(2) + (spot.y - wanted.y).pow(2))
-  for spot in spots {
+  var spots = spots_on(pile).filter_map(spot => rank(spot).map(it => (it, spot)))
+  spots.sort_by(((it, spot)) => (it, (spot.x - wanted.x).pow(2) + (spot.y - wanted.y).pow(2)))
+  for (_, spot) in spots {
     if @put_on(pile, spot) is some(stacked) { return stacked }
   }
 
@@ -103,7 +103,7 @@ pub fn carry(pile: Pile, case: Case, wanted: Spot) -> Pile? {
     none => Armful.of_one(case)
   }
 
-  armful.put_near(without(pile, case.piece), wanted, _ => true)
+  armful.put_near(without(pile, case.piece), wanted, _ => 0)
 }
 
 // Moves a piece and what it carries to the next spot in that direction.
@@ -113,12 +113,20 @@ pub fn nudge(pile: Pile, piece: Piece, direction: Direction) -> Pile? {
   proof splits_in_two(pile, piece)
   base = try pile.find(piece)
   armful = Armful.of_group(pile.group_of(piece), base)
-  armful.put_near(without(pile, piece), Spot { x: base.x, y: base.y }, spot => match direction {
-    :left => spot.x < base.x
-    :right => spot.x > base.x
-    :up => spot.y > base.y
-    :down => spot.y < base.y
-  })
+  from = Spot { x: base.x, y: base.y }
+  armful.put_near(without(pile, piece), from, spot => rank_of_step(from, spot, direction))
+}
+
+// Up and down go to the next level, and left and right keep to a level for as long as it has room.
+// So between them they reach every spot, even one that's never the nearest.
+fn rank_of_step(from: Spot, to: Spot, direction: Direction) -> Int? {
+  match direction {
+    :up if to.y > from.y => to.y - from.y
+    :down if to.y < from.y => from.y - to.y
+    :left if to.x < from.x => if to.y == from.y { 0 } else { 1 }
+    :right if to.x > from.x => if to.y == from.y { 0 } else { 1 }
+    else => none
+  }
 }
 
 // Swaps a case for the same piece in another pose, and restacks what it carried on top of it.
