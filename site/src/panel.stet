@@ -72,7 +72,12 @@ view SafeSlope(side: Side) {
 
 // A row may go from under the pointer or the focus, and then it's the section that hears of it.
 view Groups() {
-  <section class="groups" tabindex="-1" on.pointerleave={focus.point_at(none)} on.focus={focus.point_at(none)}>
+  <section
+    class="groups"
+    tabindex="-1"
+    on.pointerleave={focus.point_at(none)}
+    on.focus={focus.point_at(none)}
+  >
     <h3>"Each case, with all that it carries"</h3>
     if hand.shown.cases.is_empty() {
       <p class="muted">"Load a case, and a bar will show how far it can lean each way."</p>
