@@ -62,9 +62,9 @@ given, since no claim says what a view draws.
   twice. A place is accepted just when it keeps those rules. A case's foot is the part that touches
   what it rests on, and a group is its base and whatever rests on a member.
 - **Moving** (moves.stet, luggage.stet). Carrying or nudging a case that's aboard leaves the same
-  cases on the cart, each turned as it was. A turned case has its piece's size and weight. That a
-  move finds the right place, where a turn takes the weight, and restacking after one are only
-  tested.
+  cases on the cart, each turned as it was. Turning or flipping one keeps every other case aboard,
+  turned as it was. A turned case has its piece's size and weight, and its weight goes round with
+  it. That a move finds a place at all, and the right one, is only tested.
 - **The safe slope** (balance.stet). The pile stands at every slope between the two safe slopes, and
   at none outside them. The group that's named for a side is the weakest by exact comparison, and it
   tips at one percent more. The three sums that place its yellow mark are its cases' own. Dividing
@@ -86,8 +86,9 @@ given, since no claim says what a view draws.
   once. At most one group is tipping: the trip's latest fall, which is also the group that's
   outlined and the fall that the caption is made from. A ride, skipped or not, keeps its load and
   its route. Its timing is only tested: that it ends, and that one group lands before the next goes.
-- **Stars** (score.stet). They're given just for delivering half as many cases as the job has, as
-  many, and as many with 10% to spare. That only the job's own luggage gets aboard is only tested.
+- **Stars** (score.stet, progress.stet). They're given just for delivering half as many cases as the
+  job has, as many, and as many with 10% to spare. Whatever is saved, a job's pile holds only that
+  job's luggage. That the trip has ended is checked on every call.
 
 ## What's only tested
 

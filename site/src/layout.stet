@@ -17,6 +17,10 @@ pub Place is Json
 
 // Stacks the cases by the usual rules, and leaves out any that can't rest where the list says.
 pub fn stack(places: [Place]) -> Pile {
+  claim every case in result.cases {
+    any place in places { place.piece == case.piece() }
+  }
+
   var pile = Pile()
   for place in places {
     _ = pile.put(Case.posed(place.piece, place.turns, place.is_flipped), place.x, place.y)

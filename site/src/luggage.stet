@@ -47,6 +47,20 @@ pub type Case {
   claim @kg == @piece.kg
   claim (@width, @height)
     == if @turns % 2 == 0 { (@piece.width, @piece.height) } else { (@piece.height, @piece.width) }
+  // Its weight sits where the piece's own does, once that's been mirrored and turned.
+  claim (@across, @up) == weight_in_pose(@piece, @turns, @is_flipped)
+
+// Each quarter turn clockwise brings the next side to the bottom: right, top and then left.
+spec fn weight_in_pose(piece: Piece, turns: Turns, is_flipped: Bool) -> (Int, Int) {
+  left = if is_flipped { piece.width - piece.across } else { piece.across }
+  (right, bottom, top) = (piece.width - left, piece.up, piece.height - piece.up)
+  match turns {
+    0 => (left, bottom)
+    1 => (bottom, right)
+    2 => (right, top)
+    else => (top, left)
+  }
+}
 
 pub fn Case.new(piece: Piece) -> Case {
   Case {
@@ -69,6 +83,8 @@ pub fn Case.posed(piece: Piece, turns: Turns, is_flipped: Bool) -> Case {
 
 // Gives the case a quarter turn clockwise, so that its bottom becomes its left side.
 pub fn Case.turned(self) -> Case {
+  claim (result.piece, result.turns, result.is_flipped) == (@piece, (@turns + 1) % 4, @is_flipped)
+
   Case {
     ..self,
     turns: (@turns + 1) % 4,
@@ -81,6 +97,8 @@ pub fn Case.turned(self) -> Case {
 
 // Swings the case round, so that its left and right ends change places.
 pub fn Case.flipped(self) -> Case {
+  claim (result.piece, result.across, result.up) == (@piece, @width - @across, @up)
+
   Case { ..self, turns: (4 - @turns) % 4, is_flipped: not @is_flipped, across: @width - @across }
 }
 

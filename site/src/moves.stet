@@ -131,17 +131,34 @@ fn rank_of_step(from: Spot, to: Spot, direction: Direction) -> Int? {
 
 // Swaps a case for the same piece in another pose, and restacks what it carried on top of it.
 pub fn repose(pile: Pile, case: Case) -> Pile? {
+  spec others = pile.cases.filter(it => not it.is_in_group_of(case.piece))
+  spec carried = pile.cases.filter(it => it.beneath.has(case.piece))
+
+  claim if result is some(after) {
+    cases_of(after.cases) == cases_of(others) + [case] + cases_of(carried)
+  }
+
   before = try pile.find(case.piece)
   middle = Spot { x: before.x + (before.case.width - case.width) / 2, y: before.y }
-  var stacked = try carry(without(pile, case.piece), case, middle)
-  for rider in pile.group_of(case.piece)[1..] {
-    support = try rider.beneath.last()
-    (was, now) = (try pile.find(support), try stacked.find(support))
+  var stacked = try set_down(without(pile, case.piece), case, middle)
+  riders = pile.cases.filter(it => it.beneath.has(case.piece))
+  for done, rider in riders {
+    invariant cases_of(stacked.cases) == cases_of(others) + [case] + cases_of(riders[..done])
+
+    support = rider.beneath[rider.beneath.size - 1]
+    was = pile.find(support) else panic("a rider's support is in the pile")
+    now = stacked.find(support) else panic("a support is restacked before its riders")
     shift = (2 * (now.x - was.x) + now.case.width - was.case.width) / 2
-    stacked = try carry(stacked, rider.case, Spot { x: rider.x + shift, y: now.top() })
+    stacked = try set_down(stacked, rider.case, Spot { x: rider.x + shift, y: now.top() })
   }
 
   stacked
+}
+
+fn set_down(pile: Pile, case: Case, wanted: Spot) -> Pile? {
+  claim if result is some(after) { cases_of(after.cases) == cases_of(pile.cases) + [case] }
+
+  Armful.of_one(case).put_near(pile, wanted, _ => 0)
 }
 
 proof fn splits_in_two(pile: Pile, base: Piece) {

@@ -17,7 +17,10 @@ Progress is Json
 
 // What's saved may have been written by hand, so it's stacked again by the rules.
 fn Progress.pile_for(self, job: Job) -> Pile {
-  places = @piles.get(job.title) else return layout.stack(job.start)
+  // Stars go by the number of cases, so no other luggage may get aboard.
+  claim every case in result.cases { job.luggage.has(case.piece()) }
+
+  places = @piles.get(job.title) else job.start
   layout.stack(places.filter(place => job.luggage.has(place.piece)))
 }
 

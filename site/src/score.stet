@@ -38,6 +38,8 @@ pub fn stars(job: Job, finished: Trip) -> Stars {
   spec count = finished.aboard.cases.size
   spec wanted = job.luggage.size
 
+  require finished.has_arrived()
+
   claim if wanted > 0 {
     (result >= 1) == (2 * count >= wanted)
       and (result >= 2) == (count >= wanted)
