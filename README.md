@@ -12,6 +12,21 @@ in Chromium.
     stet prove          # proves the claims
     stet release        # writes the site to site/dist
 
+## Open questions
+
+The brief doesn't settle these. Each says what the page does today, and then the alternative.
+
+- A hint takes off, without a word, any case that's in its way or has lost what it rested on. Undo
+  brings them back. It could say so, or only point at the place.
+- A turn sends the case, and each that it carries, to the nearest place that fits, which may be on
+  something else. It could be refused unless they all stay on what they rested on.
+- A case that's flipped, or put back just where it was, counts as set down again. That's a step to
+  undo, and can change which group goes first in an exact tie. Putting it back could count as
+  nothing.
+- A group tips through any neighbor that's in its way, and the cart itself never tips. Either could
+  be modeled, but the safe slope would then be more than the brief's weakest group.
+- Cases from separate falls can land on one spot, and hide each other. They could be spread out.
+
 ## How to play
 
 - Drag a case onto the cart, or click it on the shelf. Dragging a case that's aboard brings along
@@ -22,8 +37,8 @@ in Chromium.
 - A black and white mark shows where a case's weight sits. The weakest group is outlined in yellow,
   with a plumb line from its combined weight. It tips when that line passes the corner of its foot.
   Point at a row of the chart, or reach it with **Tab**, to see that group in its place.
-- **Try a slope** tilts the cart where it stands. **Hint** places one case as the head porter would.
-  **Roll the cart** is the real thing.
+- **Try a slope** tilts the cart where it stands. **Hint** places one case as the head porter would,
+  and takes off any that can't stay. **Roll the cart** is the real thing.
 - Delivering half of a job's luggage earns a star, and all of it two. The third is for having 10% of
   slope to spare each way. Hints cost nothing.
 - Piles and stars are kept in the browser, and every tab shows the same ones. When one tab changes
@@ -98,13 +113,20 @@ given, since no claim says what a view draws.
   generated piles.
 - All that's worded. One ride with three falls is read back as it goes. In every job, the report is
   checked to open with the forecast's fall, and its sentences to account for every spilled case.
-- That a ride is of the pile and the route that the forecast was about, and that pointing at a row
-  can't change which group is shown going over. These are `tested claim`s, in rolling.stet and
-  focus.stet, which the page tests check after every event.
-- Turning, snapping, dragging by mouse and finger, undo, hints and saving.
+- That a ride is of the pile and the route that the forecast was about, that pointing at a row can't
+  change which group is shown going over, and that a drag keeps its case selected and the cart
+  level. These are `tested claim`s, in rolling.stet, focus.stet and hand.stet, which the page tests
+  check after every event.
+- Snapping, dragging by mouse and finger, undo and hints. On generated piles, the arrow keys are
+  checked to reach every place where a case can rest.
+- Saving, and two tabs that take turns at one job. The page draws each pile from what's saved, and
+  that it comes back unchanged is tested on generated piles. A browser can't lock its storage, so if
+  two tabs save within a few milliseconds, one change may be lost.
+- That the cart is in view in windows of five shapes, and that the camera keeps the load's marks in
+  view on trial slopes and on one ride. A steep trial slope can crop the top corner of a tall pile.
 - That every job can be done for three stars, and that none is done by loading its cases in order.
 
-No test listens to the sounds, or looks at the scenery, the porter or the camera.
+No test listens to the sounds, or looks at the scenery or the porter.
 
 ## The code
 
