@@ -18,13 +18,9 @@ The brief doesn't settle these. Each says what the page does today, and then the
 
 - A hint takes off, without a word, any case that's in its way or has lost what it rested on. Undo
   brings them back. It could say so, or only point at the place.
-- A turn sends the case, and each that it carries, to the nearest place that fits, which may be on
-  something else. It could be refused unless they all stay on what they rested on.
 - A case that's flipped, or put back just where it was, counts as set down again. That's a step to
   undo, and can change which group goes first in an exact tie. Putting it back could count as
   nothing.
-- A group tips through any neighbor that's in its way, and the cart itself never tips. Either could
-  be modeled, but the safe slope would then be more than the brief's weakest group.
 - Cases from separate falls can land on one spot, and hide each other. They could be spread out.
 
 ## How to play
@@ -53,17 +49,21 @@ A *group* is one case together with everything that it carries. A slope is in wh
 3. Only that group is shown falling first.
 4. The cases delivered and the cases spilled add up to the cases loaded.
 
-The brief leaves the rest open, and this page decides it like so:
+These go beyond the brief:
 
-- Cases only tip. Nothing slides or jolts, and neighbors don't hold each other up.
+- Cases only tip. Nothing slides or jolts, and the cart itself never tips. Neighbors don't hold each
+  other up, so a group tips through any that's in its way.
+- A turned case goes to the nearest place that fits, even if that's on something else. What it
+  carries follows it, and stays on top of it where there's room: each case keeps its distance from
+  the middle of the one under it, or else goes to the nearest place that fits.
 - The deck is 100 cm long. The load may overhang each end by 25 cm, and be 190 cm high.
 - A group whose weight is exactly over its corner still stands. Of two that are exactly as weak, the
   one that was set down first goes first.
 - You may build a pile that can't stand on the level, so that a counterweight can go on afterward.
   If you roll it like that, it falls at once.
 - After a fall, what's left is tested again on the spot, since it may have lost a counterweight. If
-  it would come apart both ways, the group that's further past its limit goes first, and if they're
-  as far, the one that tips backward.
+  it would come apart both ways, the group that's further past its limit goes first, and in an
+  exact tie between the two ways, the one that tips backward.
 
 ## What's proved
 
