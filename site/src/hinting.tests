@@ -1,0 +1,33 @@
+import test_tabs { BrowserTab, css, open_tab }
+import ./jobs
+import ./layout { Place }
+import ./page_helpers { aboard, drawn_pile, middle, tab_with }
+
+with test_tabs
+
+fn notices(tab: BrowserTab) -> List<Text> { tab.texts(css(".toast > span")) }
+
+const first_notice =
+  "The tan suitcase and the rose hatbox went back to the shelf. Undo brings them back."
+
+test "a hint names the cases that it takes off, until Undo brings them back" {
+  tab = open_tab("/")
+  before = drawn_pile(tab)
+  tab.click("Hint")
+  expect tab.texts(css(".aboard text")) == ["38 kg"] and notices(tab) == [first_notice]
+  tab.click("Undo")
+  expect drawn_pile(tab) == before and notices(tab) == []
+}
+
+test "a hint doesn't name a case that stays, and one that takes nothing off has no notice" {
+  tab = tab_with(jobs.all[0], [
+    Place { piece: :tan_suitcase, x: 10, y: 0 },
+    Place { piece: :mint_hatbox, x: 80, y: 0 },
+  ])
+  tab.click("Hint")
+  expect notices(tab) == ["The tan suitcase went back to the shelf. Undo brings it back."]
+  tab.click("Hint")
+  expect aboard(tab) == 2 and middle(tab, "mint_hatbox") == "42.5 -36.5"
+  expect tab.count(css("[data-piece=mint_hatbox] [transform^='rotate(0) scale(-1 1)']")) == 1
+  expect notices(tab) == []
+}
