@@ -1,4 +1,5 @@
 // Ways to build piles for the tests, and to read what's said of them.
+import random
 import ./luggage { Case, Piece, Turns }
 import ./pile { Pile }
 
@@ -26,6 +27,15 @@ pub fn dropped(drops: [Drop]) -> Pile {
   }
 
   pile
+}
+
+// A careless pile of this luggage. Each piece gets two tries at a place.
+pub fn jumbled(luggage: [Piece], seed: u64) -> Pile {
+  var rng = random.new(seed)
+  dropped((luggage + luggage).map(piece => {
+    (turns, is_flipped) = (Turns(rng.below(4)), rng.below(2) == 0)
+    Drop { piece, turns, is_flipped, column: u8(rng.below(20)) }
+  }))
 }
 
 // Reads how many cases a sentence is about, as a player would.

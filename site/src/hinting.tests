@@ -1,6 +1,8 @@
 import test_tabs { BrowserTab, css, open_tab }
+import ./helpers { jumbled }
 import ./jobs
 import ./layout { Place }
+import ./luggage { Piece }
 import ./page_helpers { aboard, drawn_pile, middle, tab_with }
 
 with test_tabs
@@ -30,4 +32,21 @@ test "a hint doesn't name a case that stays, and one that takes nothing off has 
   expect aboard(tab) == 2 and middle(tab, "mint_hatbox") == "42.5 -36.5"
   expect tab.count(css("[data-piece=mint_hatbox] [transform^='rotate(0) scale(-1 1)']")) == 1
   expect notices(tab) == []
+}
+
+fn is_drawn(tab: BrowserTab, piece: Piece) -> Bool {
+  tab.count(css("[data-piece={piece.name}]")) > 0
+}
+
+test "in every job, each hint names just the cases that leave the cart" {
+  job = jobs.all[each(0..jobs.all.size)]
+  tab = tab_with(job, layout.of(jumbled(job.luggage, 4)))
+  while not tab.is_disabled("Hint") {
+    before = job.luggage.filter(piece => is_drawn(tab, piece))
+    tab.click("Hint")
+    gone = before.filter(piece => not is_drawn(tab, piece))
+    said = notices(tab)
+    expect said.size == min(gone.size, 1)
+    expect job.luggage.filter(piece => said.join("").contains(piece.title.lower_ascii())) == gone
+  }
 }

@@ -1,8 +1,6 @@
-import random
 import test_tabs { BrowserTab, css }
-import ./helpers { Drop, cases_in, dropped, gist }
+import ./helpers { cases_in, gist, jumbled }
 import ./layout { Place }
-import ./luggage { Turns }
 import ./page_helpers { aboard, caption, roll_to_the_end, tab_with }
 
 with test_tabs
@@ -57,13 +55,7 @@ test "the last job has no next one" {
 
 test "in every job, the report opens with the forecast's fall, and accounts for every case" {
   job = jobs.all[each(0..jobs.all.size)]
-  var rng = random.new(each(1, 2, 3)), drops = List<Drop>()
-  for piece in job.luggage + job.luggage {
-    (turns, is_flipped) = (Turns(rng.below(4)), rng.below(2) == 0)
-    drops.push(Drop { piece, turns, is_flipped, column: u8(rng.below(20)) })
-  }
-
-  pile = dropped(drops)
+  pile = jumbled(job.luggage, each(1, 2, 3))
   tab = tab_with(job, layout.of(pile))
   foretold = caption(tab)
   roll_to_the_end(tab)
