@@ -16,8 +16,6 @@ in Chromium.
 
 The brief doesn't settle these. Each says what the page does today, and then the alternative.
 
-- A hint takes off, without a word, any case that's in its way or has lost what it rested on. Undo
-  brings them back. It could say so, or only point at the place.
 - A case that's flipped, or put back just where it was, counts as set down again. That's a step to
   undo, and can change which group goes first in an exact tie. Putting it back could count as
   nothing.
@@ -34,7 +32,8 @@ The brief doesn't settle these. Each says what the page does today, and then the
   with a plumb line from its combined weight. It tips when that line passes the corner of its foot.
   Point at a row of the chart, or reach it with **Tab**, to see that group in its place.
 - **Try a slope** tilts the cart where it stands. **Hint** places one case as the head porter would,
-  and takes off any that can't stay. **Roll the cart** is the real thing.
+  and takes off any that can't stay. A notice names those, with a button to undo the hint, until
+  the pile next changes or another job opens. **Roll the cart** is the real thing.
 - Delivering half of a job's luggage earns a star, and all of it two. The third is for having 10% of
   slope to spare each way. Hints cost nothing.
 - Piles and stars are kept in the browser, and every tab shows the same ones. When one tab changes
@@ -80,6 +79,8 @@ given, since no claim says what a view draws.
   cases on the cart, each turned as it was. Turning or flipping one keeps every other case aboard,
   turned as it was. A turned case has its piece's size and weight, and its weight goes round with
   it. That a move finds a place at all, and the right one, is only tested.
+- **Hints** (hint.stet). A hint lists every case that it takes off the cart, and no other. Putting
+  that list into a notice is only tested.
 - **The safe slope** (balance.stet). The pile stands at every slope between the two safe slopes, and
   at none outside them. The group that's named for a side is the weakest by exact comparison, and it
   tips at one percent more. The three sums that place its yellow mark are its cases' own. Dividing
@@ -136,7 +137,7 @@ site/src/proofs.
 - **Rules,** with no vars or views: luggage, pile, physics, balance, route, trip, moves, forecast,
   jobs, score, hint and layout.
 - **Motion and wording,** also plain functions: floor, frame, ride, tumble and words.
-- **State:** loading, hand, focus, rolling, progress and commands.
+- **State:** loading, hand, hinting, focus, rolling, progress and commands.
 - **Views:** app, and the rest.
 
 The page uses Stet's look, icons, dialogs, tabs, toasts, tooltips, shortcuts, undo, and the drag

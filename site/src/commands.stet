@@ -2,6 +2,7 @@
 import icons { Icon }
 import widgets/shortcuts
 import ./hand
+import ./hinting
 import ./loading
 import ./rolling
 
@@ -28,7 +29,7 @@ fn is_available(command: Command) -> Bool {
     :let_go => loading.selected is not none or loading.trial_slope != 0
     :undo => loading.can_undo
     :redo => loading.can_redo
-    :hint => loading.next_hint is not none
+    :hint => hinting.next is not none
     :clear | :roll => not loading.stacked.cases.is_empty()
     else => loading.selected is not none
   }
@@ -49,7 +50,7 @@ fn run(command: Command) {
     :undo => loading.step_back()
     :redo => loading.step_forward()
     :clear => loading.clear()
-    :hint => loading.take_hint()
+    :hint => hinting.take_next()
     :roll => rolling.start()
   }
 }

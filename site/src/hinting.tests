@@ -1,4 +1,5 @@
-import test_tabs { BrowserTab, css, open_tab }
+import json
+import test_tabs { BrowserTab, css, open_tab, wait }
 import ./helpers { jumbled }
 import ./jobs
 import ./layout { Place }
@@ -32,6 +33,65 @@ test "a hint doesn't name a case that stays, and one that takes nothing off has 
   expect aboard(tab) == 2 and middle(tab, "mint_hatbox") == "42.5 -36.5"
   expect tab.count(css("[data-piece=mint_hatbox] [transform^='rotate(0) scale(-1 1)']")) == 1
   expect notices(tab) == []
+}
+
+test "a hint's notice lists several cases in one sentence" {
+  tab = open_tab("/")
+  for step in ["Load Mint hatbox", "Hint"] { tab.click(step) }
+  expect notices(tab) == [
+    "The tan suitcase, the rose hatbox and the mint hatbox went back to the shelf. Undo brings them back.",
+  ]
+}
+
+test "a hint's notice stays for as long as the pile does" {
+  tab = open_tab("/")
+  tab.click("Hint")
+  for step in ["Select Steamer trunk", "Mute", "Roll the cart", "Stop"] { tab.click(step) }
+  tab.type("Try a slope", "20")
+  wait(10m)
+  expect notices(tab) == [first_notice]
+}
+
+test "a hint's notice goes for good once the pile changes or another job opens" {
+  tab = open_tab("/")
+  tab.click("Hint")
+  (away, back) = each(
+    ("Flip", "Undo"),
+    ("Undo", "Redo"),
+    ("Clear the cart", "Undo"),
+    (css("[role=tab]:nth-child(2)"), css("[role=tab]:nth-child(1)")),
+  )
+  tab.click(away)
+  expect notices(tab) == []
+  tab.click(back)
+  expect aboard(tab) == 1 and notices(tab) == []
+}
+
+test "a hint's notice goes when another tab changes the pile" {
+  (tab, other) = (open_tab("/"), open_tab("/"))
+  tab.click("Hint")
+  expect notices(tab) == [first_notice] and notices(other) == []
+  other.click("Load Mint hatbox")
+  expect notices(tab) == []
+}
+
+test "a hint that's refused for another tab's change offers nothing to undo" {
+  tab = open_tab("/")
+  newer = "\{\"piles\": \{\"First Day\": {json.encode(jobs.all[0].answer[..each(1, 4)])}}}"
+  tab.store(:local, "luggage-cart", newer, is_heard: false)
+  tab.click("Hint")
+  expect notices(tab) == ["This pile was changed in another tab. Here it is as it stands now."]
+}
+
+test "the notice's own button undoes the hint, even on a ride" {
+  tab = open_tab("/")
+  before = drawn_pile(tab)
+  tab.click("Hint")
+  if each(false, true) { tab.click("Roll the cart") }
+  tab.click("Undo hint")
+  expect drawn_pile(tab) == before and notices(tab) == [] and tab.count(css(".rolling")) == 0
+  tab.click("Hint")
+  expect notices(tab) == [first_notice]
 }
 
 fn is_drawn(tab: BrowserTab, piece: Piece) -> Bool {

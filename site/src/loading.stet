@@ -1,7 +1,6 @@
 // The job that's open, and the pile that the player is building for it.
 import extra/undo
 import widgets/toasts
-import ./hint
 import ./jobs
 import ./luggage { Case, Piece }
 import ./moves { Direction }
@@ -29,7 +28,6 @@ live trail = match @trail_by_job.get(@job_index) {
 
 // The case that the tools work on. Only one that's aboard can be selected.
 pub live selected = if @chosen is some(piece) { @stacked.find(piece) } else { none }
-pub live next_hint = hint.next(@stacked, @job)
 pub live can_undo = @trail.history.can_undo()
 pub live can_redo = @trail.history.can_redo()
 
@@ -122,9 +120,3 @@ pub fn unload() {
 }
 
 pub fn clear() { restack(Pile()) }
-
-pub fn take_hint() {
-  given = copy (@next_hint else return)
-  restack(given.pile)
-  select(given.piece)
-}

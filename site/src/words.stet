@@ -37,6 +37,15 @@ pub fn group_in(pile: Pile, footing: Footing) -> Text {
 
 pub fn capitalized(text: Str) -> Text { text.first_bytes(1).upper_ascii() + text[1..] }
 
+pub fn shelved(pieces: [Piece]) -> Text {
+  require not pieces.is_empty()
+
+  var names = pieces.map(piece => "the {name(piece)}")
+  last = names.remove(names.size - 1)
+  (list, them) = if names.is_empty() { (last, "it") } else { ("{names.join(", ")} and {last}", "them") }
+  "{capitalized(list)} went back to the shelf. Undo brings {them} back."
+}
+
 pub fn verdict(pile: Pile, outlook: Forecast) -> Text {
   match outlook {
     :empty => "The cart is empty. Load it from the shelf below."

@@ -1,0 +1,46 @@
+// Taking a hint, and the notice of the cases that it sent back to the shelf.
+import widgets/toasts
+import ./hand
+import ./hint { Hint }
+import ./loading
+import ./rolling
+import ./words
+
+data Notice { job_index: Int, given: Hint }
+
+var notice: Notice? = none
+
+pub live next = hint.next(loading.stacked, loading.job)
+
+pub fn take_next() {
+  given = copy (@next else return)
+  loading.restack(given.pile)
+  loading.select(given.piece)
+  @notice = if given.shelved.is_empty() {
+    none
+  } else {
+    Notice { job_index: loading.job_index, given }
+  }
+}
+
+// A toast with a button goes when the task that showed it is stopped, and no other kind does.
+task show_notice {
+  restart on @notice, loading.job_index, loading.stacked
+
+  it = copy (@notice else return)
+  is_last_step =
+    it.job_index == loading.job_index and it.given.pile == loading.stacked and loading.can_undo
+  if is_last_step
+      and await toasts.show_with_button(
+        words.shelved(it.given.shelved),
+        "Undo hint",
+        duration: 0s,
+      ) {
+    // The button can be pressed in the middle of a drag or a ride.
+    hand.let_go()
+    rolling.come_back()
+    loading.step_back()
+  }
+
+  @notice = none
+}
