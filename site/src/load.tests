@@ -1,4 +1,7 @@
 import test_tabs { BrowserTab, becomes_true, css, open_tab, wait }
+import ./jobs
+import ./layout { Place }
+import ./page_helpers { tab_with }
 
 with test_tabs
 
@@ -60,4 +63,23 @@ test "on a ride the plumb line swings with the floor, and then one group goes ov
   expect becomes_true(20s, () => tab.is_visible("Restack"))
   landed = tab.attribute(css(".spilled:has(.steamer_trunk)"), "transform") else ""
   expect 190.0 < degrees(landed.cut_text(") ").1?.replace(")", " ") else "") < 197.0
+}
+
+test "a falling group is drawn in front of its neighbor, whichever was set down first" {
+  places = [
+    Place { piece: :wardrobe, x: 0, y: 0 },
+    Place { piece: :steamer_trunk, x: 50, y: 0, turns: 3 },
+  ]
+  tab = tab_with(jobs.all[7], if each(false, true) { places.reversed() } else { places })
+
+  // The wardrobe trunk weighs 30 kg, and what's drawn last is in front.
+  tab.type("Try a slope", "40")
+  expect tab.texts(css(".tipping text")) == ["30 kg"]
+  expect tab.texts(css(".aboard text")) == ["38 kg", "30 kg"]
+
+  tab.set_frame_rate(5)
+  tab.click("Roll the cart")
+  expect becomes_true(30s, () => tab.count(css(".tipping")) > 0)
+  expect tab.is_visible("The wardrobe trunk tipped forward at 32% downhill.")
+  expect tab.texts(css(".aboard text")) == ["38 kg", "30 kg"]
 }
