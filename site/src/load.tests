@@ -1,4 +1,5 @@
 import test_tabs { BrowserTab, becomes_true, css, open_tab, wait }
+import ./helpers { jumbled }
 import ./jobs
 import ./layout { Place }
 import ./page_helpers { tab_with }
@@ -82,4 +83,29 @@ test "a falling group is drawn in front of its neighbor, whichever was set down 
   expect becomes_true(30s, () => tab.count(css(".tipping")) > 0)
   expect tab.is_visible("The wardrobe trunk tipped forward at 32% downhill.")
   expect tab.texts(css(".aboard text")) == ["38 kg", "30 kg"]
+}
+
+// Every piece has a different weight, so its label tells which it is.
+fn is_tipping_group_in_front(tab: BrowserTab) -> Bool {
+  (drawn, tipping) = (tab.texts(css(".aboard text")), tab.texts(css(".tipping text")))
+  drawn[drawn.size - tipping.size..] == tipping
+}
+
+test "in every job, no case that stays is drawn over one that's tipping on a trial slope" {
+  job = jobs.all[each(0..jobs.all.size)]
+  tab = tab_with(job, layout.of(jumbled(job.luggage, 5)))
+  for slope in -70..=70 by 35 {
+    tab.type("Try a slope", "{slope}")
+    expect is_tipping_group_in_front(tab)
+  }
+}
+
+test "in no frame of a ride is a case that stays drawn over one that's tipping" {
+  set_time_limit(120s)
+  job = jobs.all[each(2, 7)]
+  tab = tab_with(job, layout.of(jumbled(job.luggage, 5)))
+  tab.set_frame_rate(2)
+  tab.click("Roll the cart")
+  always(() => is_tipping_group_in_front(tab), () => wait(60s))
+  expect tab.count(css(".report li")) > 1
 }
