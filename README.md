@@ -45,7 +45,7 @@ A *group* is one case together with everything that it carries. A slope is in wh
 
 1. A case rests on the deck or on exactly one other case, and no two overlap.
 2. Each group is tested, and the weakest one on each side sets the safe slope for that side.
-3. Only that group is shown falling first.
+3. Only that group is shown falling first, and it's drawn in front of every case that stays.
 4. The cases delivered and the cases spilled add up to the cases loaded.
 
 These go beyond the brief:
@@ -109,7 +109,7 @@ given, since no claim says what a view draws.
 ## What's only tested
 
 - All that's drawn: the marks, the diagram, the chart, the map, the floor, the flight of a spilled
-  case, and that only the falling group is drawn going over. Page tests compare these with answers
+  case, and that only the falling group is drawn going over, in front of the rest. Page tests compare these with answers
   worked out by hand. Each group's limits and mark are also compared with a separate calculation on
   generated piles.
 - All that's worded. One ride with three falls is read back as it goes. In every job, the report is

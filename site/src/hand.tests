@@ -134,6 +134,23 @@ test "a case that's dragged too far is shown going over before the drop" {
   expect tab.texts(css(".tipping text")) == ["38 kg"]
 }
 
+test "a finger keeps hold of a case while a neighbor that's going over is drawn in front of it" {
+  tab = open_blank_tab()
+  tab.add_touch_screen()
+  tab.visit("/")
+  picture = css("#scene")
+
+  // The trunk can't stand once it's flipped, and the hatbox is loaded after it.
+  for step in ["Select Steamer trunk", "Flip", "Load Mint hatbox"] { tab.tap(step) }
+  tab.finger_down(picture, -2.5, -156.5)
+  tab.finger_move(picture, 60.0, -100.0)
+  tab.finger_move(picture, 43.0, -45.0)
+  expect tab.texts(css(".aboard text")) == ["14 kg", "3 kg", "4 kg", "38 kg"]
+  tab.finger_move(picture, 53.0, -45.0)
+  tab.finger_up()
+  expect middle(tab, "mint_hatbox") == "52.5 -36.5"
+}
+
 test "a case from the pile can be turned on the way too, and one undo takes back the whole drag" {
   tab = open_tab("/")
   point_at(tab, 15.0, -119.0)

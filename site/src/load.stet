@@ -9,11 +9,13 @@ import ./pile { Pile, Placed }
 
 // `tipped` is how many degrees the watched group has gone over its corner.
 pub view Load(pile: Pile, slope: Int, watched: Footing?, tipped: F64) {
-  live base = watched.map(it => it.base.piece())
   live tilt = watched.map(it => tilt_of(it, tipped)) else ""
 
-  for placed in pile.cases key placed.piece() {
-    is_watched = @base is some(piece) and placed.is_in_group_of(piece)
+  // A group that's going over is drawn last, so that it passes in front of its neighbors.
+  live back_to_front = pile.cases.sorted_by(it => tipped > 0.0 and is_member(it, watched))
+
+  for placed in @back_to_front key placed.piece() {
+    is_watched = is_member(placed, watched)
     <g class.tipping={is_watched and tipped > 0.0} transform={if is_watched { @tilt } else { "" }}>
       <Aboard placed={placed}/>
     </g>
@@ -24,6 +26,10 @@ pub view Load(pile: Pile, slope: Int, watched: Footing?, tipped: F64) {
     </g>
     <PlumbLine footing={footing} slope={slope} tipped={tipped}/>
   }
+}
+
+fn is_member(placed: Placed, group: Footing?) -> Bool {
+  group is some(footing) and placed.is_in_group_of(footing.base.piece())
 }
 
 fn tilt_of(footing: Footing, tipped: F64) -> Text {

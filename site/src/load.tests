@@ -104,8 +104,8 @@ test "in no frame of a ride is a case that stays drawn over one that's tipping" 
   set_time_limit(120s)
   job = jobs.all[each(2, 7)]
   tab = tab_with(job, layout.of(jumbled(job.luggage, 5)))
-  tab.set_frame_rate(2)
+  tab.set_frame_rate(10)
   tab.click("Roll the cart")
-  always(() => is_tipping_group_in_front(tab), () => wait(60s))
+  always(() => is_tipping_group_in_front(tab), () => wait(35s))
   expect tab.count(css(".report li")) > 1
 }
