@@ -133,3 +133,28 @@ test "a ride stops when another tab restacks its job, and goes on through any ot
   other.click("Load Mint hatbox")
   expect tab.count(css(".rolling")) == 0 and aboard(tab) == 4
 }
+
+test "two cases that fall one after the other lie side by side, ahead of the cart" {
+  tab = tab_with(jobs.all[0], [
+    Place { piece: :steamer_trunk, x: 0, y: 0 },
+    Place { piece: :rose_hatbox, x: 75, y: 50 },
+    Place { piece: :mint_hatbox, x: 90, y: 0 },
+  ])
+  tab.set_frame_rate(10)
+  tab.click("Roll the cart")
+  expect becomes_true(10s, () => tab.count(css(".spilled")) == 2)
+
+  // The second has landed by now, and the cart is just about to move.
+  wait(800ms)
+  [cart, mint, rose] = [".cart", ".mint_hatbox", ".rose_hatbox"].map(
+    it => tab.bounding_box(css("#scene {it}"))
+  ) else panic("there are three boxes")
+  expect cart.x + cart.width < mint.x and mint.x + mint.width < rose.x
+
+  tab.click("Skip")
+  expect tab.texts(css(".sum span")) == ["1 delivered", "2 spilled", "3 loaded"]
+  expect tab.texts(css(".report li")) == [
+    "The mint hatbox tipped forward on the level.",
+    "The rose hatbox tipped forward on the level.",
+  ]
+}
