@@ -1,0 +1,62 @@
+import ./helpers { jumbled }
+import ./jobs
+import ./luggage { Piece }
+import ./ride { Ride }
+import ./route
+
+// A case's corners as it's drawn, in order round it.
+fn corners(case: Case, stance: Stance) -> List<Point> {
+  (x, y) = (F64(case.width) / 2.0, F64(case.height) / 2.0)
+  [(-x, -y), (x, -y), (x, y), (-x, y)].map(it => {
+    Point { x: it.0, y: it.1 }.rotated(stance.degrees).plus(stance.at)
+  })
+}
+
+// Two rectangles are apart just when one of them lies wholly beyond a side of the other.
+fn is_beyond_a_side(it: Tumble, of: Tumble) -> Bool {
+  seen = corners(it.case, it.to).map(corner => corner.minus(of.to.at).rotated(-of.to.degrees))
+  (x, y) = (F64(of.case.width) / 2.0, F64(of.case.height) / 2.0)
+  seen.all(at => at.x >= x)
+    or seen.all(at => at.x <= -x)
+    or seen.all(at => at.y >= y)
+    or seen.all(at => at.y <= -y)
+}
+
+// The pile may hold any of the luggage, which makes for more falls than a job's own would.
+fn careless_ride(seed: u64) -> Ride {
+  job = jobs.all[Int(seed % 8)]
+  luggage = if seed / 8 % 2 == 0 { job.luggage } else { Piece.all.reversed() }
+  Ride(jumbled(luggage, seed), route.slopes(job.ramps))
+}
+
+test "no two spilled cases overlap where they land" (seed: u64) {
+  var ride = careless_ride(seed)
+  ride.finish()
+  for at, one in ride.tumbles {
+    for other in ride.tumbles[..at] {
+      expect is_beyond_a_side(one, other) or is_beyond_a_side(other, one)
+    }
+  }
+}
+
+test "each spilled case lands clear of the deck on the side that it tipped to, and stays there" (
+  seed: u64,
+) {
+  var ride = careless_ride(seed), landed = Map<Piece, Text>()
+  while not ride.is_over() {
+    ride.advance(0.3)
+    for it in ride.tumbles.filter(it => ride.now > it.started + seconds) {
+      place = it.stance(ride.now).transform()
+      expect landed.get_or_insert(it.case.piece, copy place) == place
+    }
+  }
+
+  expect landed.size == ride.trip.tally().spilled
+  for fall in ride.trip.falls {
+    rig = ride.ground.stance(F64(fall.pace))
+    for it in ride.tumbles.filter(it => fall.cases.any(placed => placed.case == it.case)) {
+      ahead = corners(it.case, it.to).map(corner => corner.minus(rig.at).rotated(-rig.degrees).x)
+      expect ahead.all(x => if fall.footing.side == :front { x > 50.0 } else { x < -50.0 })
+    }
+  }
+}
