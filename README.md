@@ -19,7 +19,6 @@ The brief doesn't settle these. Each says what the page does today, and then the
 - A case that's flipped, or put back just where it was, counts as set down again. That's a step to
   undo, and can change which group goes first in an exact tie. Putting it back could count as
   nothing.
-- Cases from separate falls can land on one spot, and hide each other. They could be spread out.
 
 ## How to play
 
@@ -63,6 +62,8 @@ These go beyond the brief:
 - After a fall, what's left is tested again on the spot, since it may have lost a counterweight. If
   it would come apart both ways, the group that's further past its limit goes first, and in an
   exact tie between the two ways, the one that tips backward.
+- A spilled case lands on the side that it tipped toward, and stays there. It flies over any that
+  are in its way, whichever fall they came from, so no two overlap.
 
 ## What's proved
 
@@ -102,6 +103,9 @@ given, since no claim says what a view draws.
   once. At most one group is tipping: the trip's latest fall, which is also the group that's
   outlined and the fall that the caption is made from. A ride, skipped or not, keeps its load and
   its route. Its timing is only tested: that it ends, and that one group lands before the next goes.
+- **The landing** (ride.stet, tumble.stet). Each spilled case is given a stretch of floor that's
+  longer than it is, and no two stretches overlap. That the cases are drawn apart, on the side that
+  they tipped toward, and stay put, is only tested, on generated piles.
 - **Stars** (score.stet, progress.stet). They're given just for delivering half as many cases as the
   job has, as many, and as many with 10% to spare. Whatever is saved, a job's pile holds only that
   job's luggage. That the trip has ended is checked on every call.

@@ -15,7 +15,7 @@ pub data Span { from: Int, to: Int }
 
 const deck = Span { from: 0, to: deck_length }
 
-fn Span.overlaps(self, other: Span) -> Bool { @from < other.to and other.from < @to }
+pub fn Span.overlaps(self, other: Span) -> Bool { @from < other.to and other.from < @to }
 
 fn Span.shared_with(self, other: Span) -> Span {
   Span { from: max(@from, other.from), to: min(@to, other.to) }

@@ -32,6 +32,8 @@ pub type Ride {
     cases_of(on_cart(@trip, @tipping).cases) + @tumbles.map(it => it.case),
     cases_of(@trip.loaded.cases),
   )
+  // No two spilled cases share any of the floor, whichever falls they came from.
+  claim tumble.lie_apart(@tumbles)
 
 spec fn cases_of(placed: [Placed]) -> [Case] { placed.map(it => it.case) }
 
@@ -121,7 +123,7 @@ fn Ride.let_go(edit self) {
   claim @trip == old @trip
 
   fall = @tipping?.fall else return
-  scattered = tumble.scatter(fall, tipping_degrees, @ground, @now)
+  scattered = tumble.scatter(fall, tipping_degrees, @ground, @tumbles, @now)
   proof splits_the_pile(fall, @trip)
   spec all_off = @tumbles.map(it => it.case) + scattered.map(it => it.case)
   @tumbles.append(scattered)

@@ -1,8 +1,9 @@
-import ./helpers { jumbled }
+import ./helpers { jumbled, pile_of }
 import ./jobs
 import ./luggage { Piece }
 import ./ride { Ride }
 import ./route
+import ./balance
 
 // A case's corners as it's drawn, in order round it.
 fn corners(case: Case, stance: Stance) -> List<Point> {
@@ -57,6 +58,20 @@ test "each spilled case lands clear of the deck on the side that it tipped to, a
     for it in ride.tumbles.filter(it => fall.cases.any(placed => placed.case == it.case)) {
       ahead = corners(it.case, it.to).map(corner => corner.minus(rig.at).rotated(-rig.degrees).x)
       expect ahead.all(x => if fall.footing.side == :front { x > 50.0 } else { x < -50.0 })
+    }
+  }
+}
+
+test "the two largest trunks lie apart, wherever the floor bends under them" {
+  pile = pile_of([(:steamer_trunk, 5, 0), (:wardrobe, 25, 50)])
+  slopes = route.slopes(jobs.all[5].ramps)
+  ground = Floor(slopes)
+  for side in Side.all {
+    footing = balance.footing(pile, pile.cases[0], side)
+    for pace in 0..slopes.size {
+      fall = Fall { pace, pile, footing, cases: pile.cases }
+      [low, high] = scatter(fall, 32.0, ground, [], 0.0) else panic("two cases fell")
+      expect is_beyond_a_side(low, high) or is_beyond_a_side(high, low)
     }
   }
 }
