@@ -5,12 +5,16 @@ import ./page_helpers { tab_with }
 
 with test_tabs
 
-fn shows_every_mark(tab: BrowserTab) -> Bool {
+fn are_in_picture(tab: BrowserTab, target: Str) -> List<Bool> {
   picture = tab.bounding_box(css("#scene"))
-  tab.bounding_boxes(css("#rig .weight-mark")).all(mark => {
-    picture.x <= mark.x <= picture.x + picture.width - mark.width
-      and picture.y <= mark.y <= picture.y + picture.height - mark.height
+  tab.bounding_boxes(target).map(box => {
+    picture.x <= box.x <= picture.x + picture.width - box.width
+      and picture.y <= box.y <= picture.y + picture.height - box.height
   })
+}
+
+fn shows_every_mark(tab: BrowserTab) -> Bool {
+  are_in_picture(tab, css("#rig .weight-mark")).all(it => it)
 }
 
 test "the camera keeps the fullest load in view on every trial slope" {
@@ -39,4 +43,19 @@ test "the camera follows a ride to its fall, and on to the end" {
   }
 
   expect tab.texts(css(".sum span")) == ["2 delivered", "1 spilled", "3 loaded"]
+}
+
+test "on a phone, a whole load that goes over backward is seen where it lands" {
+  tab = tab_with(jobs.all[0], [
+    Place { piece: :steamer_trunk, x: -25, y: 0 },
+    Place { piece: :tan_suitcase, x: -25, y: 50 },
+    Place { piece: :rose_hatbox, x: -25, y: 90 },
+    Place { piece: :mint_hatbox, x: -25, y: 120 },
+  ])
+  tab.resize(390, 800)
+  tab.set_frame_rate(10)
+  tab.click("Roll the cart")
+  expect becomes_true(20s, () => tab.count(css(".spilled")) > 0)
+  wait(900ms)
+  expect are_in_picture(tab, css(".spilled")) == [true, true, true, true]
 }
