@@ -1,4 +1,5 @@
 import test_tabs { BrowserTab, becomes_true, css, wait }
+import ./helpers { jumbled }
 import ./jobs
 import ./layout { Place }
 import ./page_helpers { tab_with }
@@ -58,4 +59,27 @@ test "on a phone, a whole load that goes over backward is seen where it lands" {
   expect becomes_true(20s, () => tab.count(css(".spilled")) > 0)
   wait(900ms)
   expect are_in_picture(tab, css(".spilled")) == [true, true, true, true]
+}
+
+test "in a window of any shape, each fall of a careless load is seen where it lands" {
+  set_time_limit(120s)
+  (number, width, height) = each((7, 390, 800), (6, 900, 1600), (4, 1280, 800))
+  job = jobs.all[number]
+  tab = tab_with(job, layout.of(jumbled(job.luggage, 6)))
+  tab.resize(width, height)
+  tab.set_frame_rate(10)
+  tab.click("Roll the cart")
+  var seen = 0
+  while tab.count(css(".report")) == 0 {
+    wait(200ms)
+    if tab.count(css(".spilled")) == seen { continue }
+
+    // A case is in the air for 600 ms, and the cart waits for 250 more.
+    wait(600ms)
+    landed = are_in_picture(tab, css(".spilled"))
+    expect landed[seen..].all(it => it) and are_in_picture(tab, css(".cart")) == [true]
+    seen = landed.size
+  }
+
+  expect seen > 3
 }
