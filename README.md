@@ -63,7 +63,8 @@ These go beyond the brief:
   it would come apart both ways, the group that's further past its limit goes first, and in an
   exact tie between the two ways, the one that tips backward.
 - A spilled case lands on the side that it tipped toward, and stays there. It flies over any that
-  are in its way, whichever fall they came from, so no two overlap.
+  are in its way, whichever fall they came from, so no two overlap. The picture widens for a
+  moment if that's what it takes to show the landing.
 
 ## What's proved
 
@@ -128,7 +129,7 @@ given, since no claim says what a view draws.
   that it comes back unchanged is tested on generated piles. A browser can't lock its storage, so if
   two tabs save within a few milliseconds, one change may be lost.
 - That the cart is in view in windows of five shapes, and that the camera keeps the load's marks in
-  view on trial slopes and on one ride. A steep trial slope can crop the top corner of a tall pile.
+  view on trial slopes and on one ride, and each spilled case as it lands. A steep trial slope can crop the top corner of a tall pile.
 - That every job can be done for three stars, and that none is done by loading its cases in order.
 
 No test listens to the sounds, or looks at the scenery or the porter.

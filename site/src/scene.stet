@@ -56,8 +56,12 @@ view Rolling(ride: Ride) {
   live pulled_back = min(ride.now, ride.paces_left() / 16.0).clamp(0.0, 1.0)
   live underfoot = ride.ground.stance(ride.paces() - cart.porter_distance / floor.pace_length).at
   live dip = @underfoot.minus(@stance.at).rotated(-@stance.degrees).y
+  live glances = ride.tumbles.map(it => it.glance(ride.now))
 
-  <g class="rolling" transform={frame.following(@stance, pulled_back: @pulled_back)}>
+  <g
+    class="rolling"
+    transform={frame.following(@stance, pulled_back: @pulled_back, glances: @glances)}
+  >
     <lobby.Lobby ramps={loading.job.ramps}/>
     <g id="rig" transform={@stance.transform()}>
       <cart.Cart rolled={@rolled}/>

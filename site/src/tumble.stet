@@ -2,6 +2,7 @@
 // falls.
 import ./cart
 import ./floor { Floor, Point, Stance, between }
+import ./frame { Glance }
 import ./luggage { Case }
 import ./physics { Side }
 import ./pile { Span }
@@ -102,5 +103,15 @@ pub fn Tumble.stance(self, now: F64) -> Stance {
   Stance {
     at: Point { x: between(@from.at.x, @to.at.x, flown), y },
     degrees: between(@from.degrees, @to.degrees, flown),
+  }
+}
+
+// The camera takes in the place while the case flies there. It stays for half a second, and then
+// takes a second to go back to the cart.
+pub fn Tumble.glance(self, now: F64) -> Glance {
+  Glance {
+    at: @to.at,
+    radius: F64(max(@case.width, @case.height)) / 2.0 + 20.0,
+    part: min((now - @started) / flight_seconds, @lands_at() + 1.5 - now).clamp(0.0, 1.0),
   }
 }

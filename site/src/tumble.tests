@@ -75,3 +75,34 @@ test "the two largest trunks lie apart, wherever the floor bends under them" {
     }
   }
 }
+
+// Whether the camera puts a point of the lobby in the part of the picture that every window shows.
+fn is_in_view(camera: Str, at: Point) -> Bool {
+  numbers =
+    camera.replace("(", " ").replace(")", " ").words().list().filter_map(it => it.to_float())
+  [scale, x, y] = numbers else panic("that isn't a scale and a shift")
+  (scale * (at.x + x)).abs() <= 140.0 and -242.0 <= scale * (at.y + y) <= 28.0
+}
+
+test "the camera has all of each case in view as it lands, along with the cart" (seed: u64) {
+  var ride = careless_ride(seed)
+  while not ride.is_over() {
+    ride.advance(0.2)
+    glances = ride.tumbles.map(it => it.glance(ride.now))
+    camera = frame.following(ride.stance(), pulled_back: 1.0, glances: glances)
+    expect is_in_view(camera, ride.stance().at)
+    for it in ride.tumbles.filter(it => it.lands_at() <= ride.now <= it.lands_at() + 0.5) {
+      expect corners(it.case, it.to).all(corner => is_in_view(camera, corner))
+    }
+  }
+}
+
+test "the camera doesn't pull back for a case that lands near the cart, or one that's long gone" {
+  var ride = Ride(pile_of([(:mint_hatbox, 90, 0)]), route.slopes([]))
+  while not ride.is_over() {
+    ride.advance(0.1)
+    glances = ride.tumbles.map(it => it.glance(ride.now))
+    expect frame.following(ride.stance(), pulled_back: 1.0, glances: glances)
+      .starts_with("scale(0.7)")
+  }
+}
