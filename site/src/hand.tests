@@ -1,5 +1,6 @@
 import test_tabs { BrowserTab, css, open_blank_tab, open_tab }
 import ./jobs
+import ./layout { Place }
 import ./page_helpers { aboard, caption, drawn_pile, middle, open_job, tab_with }
 
 with test_tabs
@@ -310,4 +311,44 @@ test "a case that's dropped on a cart with no room for it goes back, and the pag
   expect aboard(tab) == 4 and tab.count(css(".in-hand")) == 0
   tab.click("Undo")
   expect aboard(tab) == 3
+}
+
+// Each case takes exactly 35% downhill, so the one that was set down first goes first.
+fn tied_tab() -> BrowserTab {
+  tab_with(jobs.all[2], [
+    Place { piece: :tan_suitcase, x: 0, y: 0, turns: 1 },
+    Place { piece: :rose_hatbox, x: 75, y: 0, turns: 1 },
+  ])
+}
+
+const suitcase_goes = "The tan suitcase will tip forward on the Ballroom ramp, at 36% downhill."
+const hatbox_goes = "The rose hatbox will tip forward on the Ballroom ramp, at 36% downhill."
+
+test "a case that's dragged and put back changes neither the forecast nor what can be undone" {
+  tab = tied_tab()
+  expect caption(tab) == suitcase_goes
+  point_at(tab, -30.0, -54.0)
+  tab.pointer_down()
+  point_at(tab, -20.0, -54.0)
+  expect caption(tab) == hatbox_goes
+  point_at(tab, -30.0, -54.0)
+  expect caption(tab) == suitcase_goes
+  tab.pointer_up()
+  expect caption(tab) == suitcase_goes and tab.is_disabled("Undo")
+}
+
+test "a case that's really moved or flipped counts as set down again, even if it's then restored" {
+  tab = tied_tab()
+  if each(false, true) {
+    for (from, to) in [(-30.0, -20.0), (-20.0, -30.0)] {
+      point_at(tab, from, -54.0)
+      tab.pointer_down()
+      point_at(tab, to, -54.0)
+      tab.pointer_up()
+    }
+  } else {
+    for step in ["Select Tan suitcase", "Flip", "Flip"] { tab.click(step) }
+  }
+
+  expect middle(tab, "tan_suitcase") == "-30 -54" and caption(tab) == hatbox_goes
 }
