@@ -352,3 +352,23 @@ test "a case that's really moved or flipped counts as set down again, even if it
 
   expect middle(tab, "tan_suitcase") == "-30 -54" and caption(tab) == hatbox_goes
 }
+
+test "after any detour, putting any case back saves nothing and keeps what could be redone" {
+  set_time_limit(120s)
+  job = jobs.all[0]
+  tab = tab_with(job, job.answer)
+  for step in ["Clear the cart", "Undo"] { tab.click(step) }
+  saved = tab.stored(:local, "luggage-cart")
+  presses = each("", "f f", "r r r r", "r f r f")
+  for placed in layout.stack(job.answer).cases {
+    start = cart.middle_of(placed)
+    point_at(tab, start.x, start.y)
+    tab.pointer_down()
+    point_at(tab, 160.0, -100.0)
+    for key in presses.words() { tab.press(key) }
+    point_at(tab, start.x, start.y)
+    tab.pointer_up()
+    expect tab.stored(:local, "luggage-cart") == saved
+    expect tab.is_disabled("Undo") and not tab.is_disabled("Redo")
+  }
+}

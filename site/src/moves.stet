@@ -97,6 +97,18 @@ pub fn carry(pile: Pile, case: Case, wanted: Spot) -> Pile? {
     }
   }
 
+  // If every case is where it was, it's the same pile, so ties go as before. Otherwise the cases
+  // that were carried count as set down last.
+  claim if result is some(after) and pile.has(case.piece) {
+    if every it in after.cases { pile.cases.has(it) } {
+      after == pile
+    } else {
+      cases_of(after.cases)
+        == cases_of(pile.cases.filter(it => not it.is_in_group_of(case.piece)))
+          + cases_of(pile.group_of(case.piece))
+    }
+  }
+
   proof splits_in_two(pile, case.piece)
   armful = match pile.find(case.piece) {
     some(base) => Armful.of_group(pile.group_of(case.piece), base)
