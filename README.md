@@ -12,14 +12,6 @@ in Chromium.
     stet prove          # proves the claims
     stet release        # writes the site to site/dist
 
-## Open questions
-
-The brief doesn't settle these. Each says what the page does today, and then the alternative.
-
-- A case that's flipped, or put back just where it was, counts as set down again. That's a step to
-  undo, and can change which group goes first in an exact tie. Putting it back could count as
-  nothing.
-
 ## How to play
 
 - Drag a case onto the cart, or click it on the shelf. Dragging a case that's aboard brings along
@@ -57,6 +49,9 @@ These go beyond the brief:
 - The deck is 100 cm long. The load may overhang each end by 25 cm, and be 190 cm high.
 - A group whose weight is exactly over its corner still stands. Of two that are exactly as weak, the
   one that was set down first goes first.
+- A case that's moved, turned or flipped counts as set down again, with all that it carries. A drag
+  that ends with every case as it was changes nothing: it's no step to undo, it keeps what could be
+  redone, and ties go as before.
 - You may build a pile that can't stand on the level, so that a counterweight can go on afterward.
   If you roll it like that, it falls at once.
 - After a fall, what's left is tested again on the spot, since it may have lost a counterweight. If
@@ -78,7 +73,8 @@ given, since no claim says what a view draws.
   twice. A place is accepted just when it keeps those rules. A case's foot is the part that touches
   what it rests on, and a group is its base and whatever rests on a member.
 - **Moving** (moves.stet, luggage.stet). Carrying or nudging a case that's aboard leaves the same
-  cases on the cart, each turned as it was. Turning or flipping one keeps every other case aboard,
+  cases on the cart, each turned as it was. Carrying one back to where it was gives the very same
+  pile, and carrying it anywhere else sets its group down last. Turning or flipping one keeps every other case aboard,
   turned as it was. A turned case has its piece's size and weight, and its weight goes round with
   it. That a move finds a place at all, and the right one, is only tested.
 - **Hints** (hint.stet). A hint lists every case that it takes off the cart, and no other. Putting

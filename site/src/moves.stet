@@ -110,12 +110,10 @@ pub fn carry(pile: Pile, case: Case, wanted: Spot) -> Pile? {
   }
 
   proof splits_in_two(pile, case.piece)
-  armful = match pile.find(case.piece) {
-    some(base) => Armful.of_group(pile.group_of(case.piece), base)
-    none => Armful.of_one(case)
-  }
-
-  armful.put_near(without(pile, case.piece), wanted, _ => 0)
+  base = pile.find(case.piece) else return set_down(pile, case, wanted)
+  armful = Armful.of_group(pile.group_of(case.piece), base)
+  stacked = try armful.put_near(without(pile, case.piece), wanted, _ => 0)
+  if stacked.cases.all(it => pile.cases.has(it)) { pile } else { stacked }
 }
 
 // Moves a piece and what it carries to the next spot in that direction.
