@@ -21,7 +21,8 @@ in Chromium.
   Left and right keep to a level while it has room, and up and down go to the next level.
 - A black and white mark shows where a case's weight sits. The weakest group is outlined in yellow,
   with a plumb line from its combined weight. It tips when that line passes the corner of its foot.
-  Point at a row of the chart, or reach it with **Tab**, to see that group in its place.
+  Point at a row of the chart, or reach it with **Tab**, to see that group in its place. The row of
+  a group that can't stand on the level says how far its weight is past which corner.
 - **Try a slope** tilts the cart where it stands. **Hint** places one case as the head porter would,
   and takes off any that can't stay. A notice names those, with a button to undo the hint, until
   the pile next changes or another job opens. **Roll the cart** is the real thing.
@@ -84,7 +85,8 @@ given, since no claim says what a view draws.
   tips at one percent more. The three sums that place its yellow mark are its cases' own. Dividing
   them to draw the mark is only tested.
 - **The chart** (forecast.stet). There's one row for each case, with the size, the weight and the
-  exact limits of its group.
+  exact limits of its group. Just when a group can't stand on the level, the row has the corner that
+  its weight is past, and how far, rounded up to a whole centimeter.
 - **The route** (route.stet). It starts and ends level, and changes by at most one percent a pace.
   Each ramp has its own stretch, in order, which gets as steep as the ramp says and no steeper.
 - **What falls** (trip.stet). Every fall, and not just the first, comes at the first pace that's too

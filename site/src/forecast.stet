@@ -2,7 +2,7 @@
 import ./balance { Footing, Limits }
 import ./jobs { Job }
 import ./luggage { Piece }
-import ./physics
+import ./physics { Side }
 import ./pile { Pile, Placed }
 import ./route { Ramp }
 import ./score
@@ -83,8 +83,21 @@ pub fn Forecast.footing(self) -> Footing? {
   }
 }
 
-// One case together with all that it carries.
-pub data Group { key base: Piece, size: Int, limits: Limits }
+// How far a group's weight is past a corner of its foot, rounded up.
+pub data Overreach { side: Side, centimeters: Int }
+
+// One case together with all that it carries. Only one that can't stand on the level overreaches.
+pub data Group { key base: Piece, size: Int, limits: Limits, overreach: Overreach? }
+
+spec fn overreaches_by(pile: Pile, base: Placed, overreach: Overreach?) -> Bool {
+  match overreach {
+    none => not physics.tips(pile, base, :back, 0) and not physics.tips(pile, base, :front, 0)
+    some(it) => {
+      (kg, past) = (physics.weight(pile.cases, base), -physics.reach(pile.cases, base, it.side))
+      physics.tips(pile, base, it.side, 0) and (it.centimeters - 1) * kg < past <= it.centimeters * kg
+    }
+  }
+}
 
 // Both sides are about this one group, which tips just where its own limits say.
 spec fn Group.is_true_of(self, pile: Pile) -> Bool {
@@ -97,6 +110,7 @@ spec fn Group.is_true_of(self, pile: Pile) -> Bool {
     and @size == pile.cases.count(case => case.is_in_group_of(@base))
     and physics.tips_past(pile, back.base, :back, @limits.uphill)
     and physics.tips_past(pile, front.base, :front, @limits.downhill)
+    and overreaches_by(pile, back.base, @overreach)
 }
 
 // They're listed from the top of the pile down.
@@ -121,5 +135,11 @@ fn group_on(pile: Pile, base: Placed) -> Group {
   limits = Limits { back, front, uphill: back.safe_lean(), downhill: front.safe_lean() }
   proof physics.has_its_own_limit(pile, base, :back, limits.uphill)
   proof physics.has_its_own_limit(pile, base, :front, limits.downhill)
-  Group { base: base.piece(), size: pile.group_of(base.piece()).size, limits }
+  overreach = if back.reach < 0 { overreach_of(back) } else { overreach_of(front) }
+  Group { base: base.piece(), size: pile.group_of(base.piece()).size, limits, overreach }
+}
+
+fn overreach_of(footing: Footing) -> Overreach? {
+  if footing.reach >= 0 { return none }
+  Overreach { side: footing.side, centimeters: (-footing.reach).ceil_div(footing.kg) }
 }

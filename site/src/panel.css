@@ -126,7 +126,15 @@ li.short .bar { fill: #de6a5c; }
   text-align: center;
 }
 
-.lean.weakest { background: var(--warn); color: #23151a; font-weight: 700; }
+.overreach {
+  grid-column: 2 / -1;
+  border-radius: 0.25rem;
+  color: var(--bad);
+  line-height: 1.4rem;
+  text-align: center;
+}
+
+.weakest { background: var(--warn); color: #23151a; font-weight: 700; }
 
 /* The panel's parts join the page's own column, so that the footer can stick to the window. */
 @media (width < 56rem) {

@@ -100,9 +100,6 @@ fn across(slope: Int) -> F64 {
 
 view Row(group: Group) {
   live own = group.limits
-  live (from, to) = (across(-@own.uphill), across(@own.downhill))
-  live route_from = across(-route.steepest(loading.job.ramps, :back))
-  live route_to = across(route.steepest(loading.job.ramps, :front))
 
   // A tap doesn't give a row the focus, or it would hide the forecast through the next drag.
   <li
@@ -117,21 +114,35 @@ view Row(group: Group) {
     <span class="name">
       {group.base.title} if group.size > 1 { <small>" +{group.size - 1}"</small> }
     </span>
-    <Figure own={@own} side={:back}/>
-    <svg viewBox="0 0 100 20" preserveAspectRatio="none" aria-hidden="true">
-      <rect class="bar" x={@from} y="5" width={@to - @from} height="10"/>
-      <path class="level" d="M 50 0 V 20"/>
-      <path class="route" d="M {@route_from} 0 V 20 M {@route_to} 0 V 20"/>
-    </svg>
-    <Figure own={@own} side={:front}/>
+    if group.overreach is some(it) {
+      <span class="overreach" class.weakest={is_weakest(@own, it.side)}>{words.overreach(it)}</span>
+    } else {
+      <Figure own={@own} side={:back}/>
+      <Bar own={@own}/>
+      <Figure own={@own} side={:front}/>
+    }
   </li>
 }
 
-view Figure(own: Limits, side: Side) {
-  live weakest = @limits.map(it => it.weakest(side).base)
+fn is_weakest(own: Limits, side: Side) -> Bool {
+  @limits.map(it => it.weakest(side).base) == own.back.base
+}
 
-  <span class="lean {side.name}" class.weakest={@weakest == own.back.base}>
+view Bar(own: Limits) {
+  live (from, to) = (across(-own.uphill), across(own.downhill))
+  live route_from = across(-route.steepest(loading.job.ramps, :back))
+  live route_to = across(route.steepest(loading.job.ramps, :front))
+
+  <svg viewBox="0 0 100 20" preserveAspectRatio="none" aria-hidden="true">
+    <rect class="bar" x={@from} y="5" width={@to - @from} height="10"/>
+    <path class="level" d="M 50 0 V 20"/>
+    <path class="route" d="M {@route_from} 0 V 20 M {@route_to} 0 V 20"/>
+  </svg>
+}
+
+view Figure(own: Limits, side: Side) {
+  <span class="lean {side.name}" class.weakest={is_weakest(own, side)}>
     <span class="sr-only">"{words.hill(side)} "</span>
-    if own.stands_level() { "{own.safe_lean(side)}" } else { "–" }
+    "{own.safe_lean(side)}"
   </span>
 }

@@ -9,6 +9,11 @@ fn paces_too_steep(tab: BrowserTab) -> Int {
   (tab.attribute(css(".too-steep"), "d") else "").bytes.count(byte => byte == 'M')
 }
 
+// What each cell of a row says. A bar says nothing.
+fn row(tab: BrowserTab, number: Int) -> List<Text> {
+  tab.texts(css(".groups li:nth-child({number}) > *"))
+}
+
 // In the first job's pile, the trunk's weight is at 48, 87, the hatbox's at 35, 58 and the
 // suitcase's at 30, 26. The hatbox and trunk weigh 41 kg, at x = 47.05 and 44.9 above a foot that
 // runs from 15 to 55. All three weigh 55 kg, at x = 42.7 and 69.9 above a foot that runs from 10
@@ -39,9 +44,44 @@ test "a pile that can't stand on the level has no safe slope" {
   tab.click("Select Steamer trunk")
   tab.click("Flip")
   expect tab.texts(css(".figure")) == ["None", "None"] and tab.count(css(".limit.short")) == 2
-  expect tab.texts(css(".groups li:first-child .lean")) == ["uphill –", "downhill –"]
+
+  // The trunk's weight is now at 82, and its foot ends at 55.
+  expect row(tab, 1) == ["Steamer trunk", "27 cm past the front corner"]
   expect tab.texts(css(".caption"))
     == ["The steamer trunk will tip forward before the cart even moves."]
+}
+
+test "a group that can't stand says how far it's past its front corner, in place of its bar" {
+  tab = tab_with(jobs.all[0], [
+    Place { piece: :steamer_trunk, x: 0, y: 0 },
+    Place { piece: :rose_hatbox, x: 75, y: 50 },
+    Place { piece: :mint_hatbox, x: 90, y: 0 },
+  ])
+  expect row(tab, 1) == ["Rose hatbox", "5 cm past the front corner"]
+  expect row(tab, 2) == ["Steamer trunk +1", "uphill 158", "", "downhill 275"]
+  expect row(tab, 3) == ["Mint hatbox", "13 cm past the front corner"]
+  expect tab.count(css(".bar")) == 1
+  expect tab.texts(css(".overreach.weakest")) == ["13 cm past the front corner"]
+}
+
+test "the distance past the back corner is the whole group's, rounded up" {
+  // The suitcase and the hatbox have their weight 10.88 behind the suitcase's foot.
+  tab = tab_with(jobs.all[0], [
+    Place { piece: :steamer_trunk, x: 10, y: 0 },
+    Place { piece: :tan_suitcase, x: -20, y: 50 },
+    Place { piece: :rose_hatbox, x: -25, y: 90 },
+  ])
+  expect row(tab, 1) == ["Rose hatbox", "uphill 83", "", "downhill 111"]
+  expect row(tab, 2) == ["Tan suitcase +1", "11 cm past the back corner"]
+}
+
+test "a group that's past its corner by a hair is 1 cm past it, and not 0" {
+  // The suitcase's weight is at 100, right over the deck's end, and the hatbox's is at 101.
+  tab = tab_with(jobs.all[0], [
+    Place { piece: :tan_suitcase, x: 60, y: 0, is_flipped: true },
+    Place { piece: :rose_hatbox, x: 81, y: 40 },
+  ])
+  expect row(tab, 2) == ["Tan suitcase +1", "1 cm past the front corner"]
 }
 
 test "an empty cart has nothing to measure" {
@@ -99,6 +139,7 @@ test "a pile that's right over its back corner is safe to 0%, and one that's pas
   // The hatbox's weight is 23 from its back end, 12 from its front and 11 up.
   over = tab_with(jobs.all[0], [Place { piece: :mint_hatbox, x: -23, y: 0 }])
   expect over.texts(css(".figure")) == ["0%", "109%"]
+  expect row(over, 1) == ["Mint hatbox", "uphill 0", "", "downhill 109"]
   past = tab_with(jobs.all[0], [Place { piece: :mint_hatbox, x: -24, y: 0 }])
   expect past.texts(css(".figure")) == ["None", "None"]
 }

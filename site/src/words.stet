@@ -1,6 +1,6 @@
 // The sentences in which the page explains a pile.
 import ./balance { Footing }
-import ./forecast { Forecast, Group }
+import ./forecast { Forecast, Group, Overreach }
 import ./luggage { Piece }
 import ./physics { Side }
 import ./pile { Pile }
@@ -66,6 +66,8 @@ pub fn trial(pile: Pile, weakest: Footing, percent: Int, is_tipping: Bool) -> Te
 pub fn group_limits(it: Group) -> Text {
   "{capitalized(group(it.base, it.size))}: {it.limits.back.kg} kg, safe to {it.limits.uphill}% uphill and {it.limits.downhill}% downhill."
 }
+
+pub fn overreach(it: Overreach) -> Text { "{it.centimeters} cm past the {it.side.name} corner" }
 
 pub fn fall(it: Fall, trip: Trip) -> Text {
   percent = trip.slopes[it.pace]
