@@ -128,6 +128,8 @@ given, since no claim says what a view draws.
   two tabs save within a few milliseconds, one change may be lost.
 - That the cart is in view in windows of five shapes, and that the camera keeps the load's marks in
   view on trial slopes and on one ride, and each spilled case as it lands. A steep trial slope can crop the top corner of a tall pile.
+- That at 390 by 800 both safe slopes are in view with the cart, the tools and the shelf, all through
+  the hints of three jobs.
 - That every job can be done for three stars, and that none is done by loading its cases in order.
 
 No test listens to the sounds, or looks at the scenery or the porter.

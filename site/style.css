@@ -55,5 +55,8 @@ h1 {
   .hotel { height: auto; min-height: 100dvh; }
   .hotel > header { column-gap: 0.5rem; padding-inline: 0.75rem; }
   h1 { font-size: 1.25rem; }
-  .job-panel { display: block; }
+  .job-panel { display: flex; flex-direction: column; background: var(--paper); }
+
+  /* A hint's notice stays up while the player stacks, so it goes over the header. */
+  .toasts { --toasts-inset: 0.25rem auto auto 0.25rem; width: min(32rem, 100% - 0.5rem); max-width: none; }
 }

@@ -1,5 +1,6 @@
-import test_tabs { css, open_tab }
-import ./page_helpers { open_job }
+import test_tabs { BrowserTab, css, open_tab }
+import ./jobs
+import ./page_helpers { open_job, tab_with }
 
 with test_tabs
 
@@ -28,9 +29,35 @@ test "the fullest job fits a phone, with the roll button in reach" {
   open_job(tab, 8)
   for _ in 0..9 { tab.press("h") }
   expect not tab.overflows_horizontally(css("html"))
-    and not tab.overflows_horizontally(css(".sheet"))
+    and not tab.overflows_horizontally(css(".job-panel"))
+  expect not tab.overflows_horizontally(css("#safe-back"))
+    and not tab.overflows_horizontally(css("#safe-front"))
   button = tab.bounding_box("Roll the cart")
   expect button.y + button.height <= 760.0
+}
+
+// Each part is in the window, and clear of the others, the footer and any notice.
+fn shows_all_for_stacking(tab: BrowserTab) -> Bool {
+  covers = tab.bounding_boxes(css(".panel footer, .toast"))
+  parts = tab.bounding_boxes(css(".cart, #safe-back, #safe-front, .tools, .tile"))
+  parts.all(box => {
+    0.0 <= box.x <= 390.0 - box.width
+      and 0.0 <= box.y <= 800.0 - box.height
+      and not covers.any(cover => cover.overlaps(box))
+      and parts.count(other => other.overlaps(box)) == 1
+  })
+}
+
+test "on a phone, both safe slopes are in view with the cart, the tools and the shelf" {
+  set_time_limit(120s)
+  job = jobs.all[each(0, 3, 7)]
+  tab = tab_with(job, job.start)
+  tab.resize(390, 800)
+  expect tab.bounding_box(css("h1")).y >= 0.0 and shows_all_for_stacking(tab)
+  for _ in job.luggage {
+    tab.press("h")
+    expect tab.bounding_box(css("h1")).y >= 0.0 and shows_all_for_stacking(tab)
+  }
 }
 
 test "no run of clicks and keys breaks the page" {

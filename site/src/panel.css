@@ -136,12 +136,28 @@ li.short .bar { fill: #de6a5c; }
 
 .weakest { background: var(--warn); color: #23151a; font-weight: 700; }
 
-/* The panel's parts join the page's own column, so that the footer can stick to the window. */
+/* The panel's parts join the page's own column, so that the safe slopes can go right under the
+   picture, and the footer can stick to the window. */
 @media (width < 56rem) {
-  .panel { display: contents; }
-  .sheet, footer { background: var(--paper); }
+  .panel, .sheet { display: contents; }
+  .sheet > :global(*) { width: auto; margin: 0.75rem 1rem 0; }
+  .sheet > .advice { margin-bottom: 0.875rem; }
+  .sheet > .limits { order: -1; gap: 0.25rem; margin: 0.25rem 0.5rem; }
+
+  .limit {
+    display: grid;
+    grid-template-columns: 1fr auto;
+    align-items: center;
+    padding: 0.2rem 0.375rem;
+  }
+
+  .limit h3 { font-size: 0.65rem; letter-spacing: 0.02em; }
+  .figure { grid-area: 1 / 2 / 3; gap: 0.125rem; font-size: 1.05rem; }
+  .figure :global(svg) { width: 0.9rem; height: 0.9rem; }
+  .needed { font-size: 0.68rem; line-height: 1.2; }
 
   footer {
+    background: var(--paper);
     position: sticky;
     bottom: 0;
     grid-template-columns: auto auto 1fr;

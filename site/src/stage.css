@@ -45,7 +45,12 @@
 }
 
 @media (width < 56rem) {
-  .stage { display: grid; grid-template-rows: clamp(17rem, 44dvh, 120vw) minmax(3rem, auto); }
+  .stage {
+    order: -2;
+    display: grid;
+    grid-template-rows: clamp(17rem, 39dvh, 120vw) minmax(3rem, auto);
+  }
+
   .controls { inset: 0.25rem 0.5rem auto; }
   .plate { padding: 0.2rem 0.5rem; font-size: 0.78rem; }
 
