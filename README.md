@@ -122,7 +122,8 @@ given, since no claim says what a view draws.
   level. These are `tested claim`s, in rolling.stet, focus.stet and hand.stet, which the page tests
   check after every event.
 - Snapping, dragging by mouse and finger, undo and hints. On generated piles, the arrow keys are
-  checked to reach every place where a case can rest.
+  checked to reach every place where a case can rest, and a turn to leave each carried case at its
+  old place on the one under it, if there's room there.
 - Saving, and two tabs that take turns at one job. The page draws each pile from what's saved, and
   that it comes back unchanged is tested on generated piles. A browser can't lock its storage, so if
   two tabs save within a few milliseconds, one change may be lost.

@@ -1,5 +1,5 @@
 import random
-import ./helpers { Drop, dropped, pile_of }
+import ./helpers { Drop, dropped, jumbled, pile_of }
 import ./layout { Place }
 import ./luggage { Turns }
 
@@ -42,6 +42,54 @@ test "a case turns about its middle, and lifts what it carries" {
   pile = pile_of([(:sea_chest, 15, 0), (:valise, 30, 40), (:parrot, 35, 70)])
   turned = repose(pile, Case(:sea_chest).turned())
   expect places(turned) == [(:sea_chest, 30, 0), (:valise, 30, 70), (:parrot, 35, 100)]
+}
+
+test "what a turned case carries follows its middle" {
+  pile = layout.stack([
+    Place { piece: :steamer_trunk, x: -25, y: 0, turns: 1 },
+    Place { piece: :rose_hatbox, x: -20, y: 90 },
+  ])
+  expect places(repose(pile, pile.cases[0].case.turned()))
+    == [(:steamer_trunk, -25, 0), (:rose_hatbox, 0, 50)]
+}
+
+test "what a turned case carries stays on top of it, even when the deck is nearer" {
+  pile = layout.stack([
+    Place { piece: :clock, x: -5, y: 0, turns: 1 },
+    Place { piece: :valise, x: 30, y: 30 },
+  ])
+  expect places(repose(pile, pile.cases[0].case.turned())) == [(:clock, 35, 0), (:valise, 30, 110)]
+}
+
+// Twice the distance from one case's middle to another's, which is always a whole number.
+fn twice_offset(from: Placed, to: Placed) -> Int {
+  2 * (to.x - from.x) + to.case.width - from.case.width
+}
+
+test "after a turn, each carried case has its old place on the one under it, if there's room" (
+  seed: u64,
+) {
+  pile = jumbled(Piece.all.reversed(), seed)
+  for turned in pile.cases {
+    after = repose(pile, turned.case.turned()) else continue
+    for at, rider in after.cases {
+      before = pile.find(rider.piece()) else panic("a turn adds no case")
+      if not before.beneath.has(turned.piece()) { continue }
+      support = before.beneath[before.beneath.size - 1]
+      (some(was), some(now)) =
+        (pile.find(support), after.find(support)) else panic("a case is lost")
+
+      // Places are 5 cm apart, so the old one may be 2.5 cm from the nearest.
+      offset = twice_offset(was, before)
+      for x in -25..=125 by 5 {
+        if (twice_offset(now, Placed { ..rider, x }) - offset).abs() > 5 { continue }
+        var tried = layout.stack(layout.of(after)[..at])
+        if tried.put(rider.case, x, now.top()) {
+          expect rider.y == now.top() and (twice_offset(now, rider) - offset).abs() <= 5
+        }
+      }
+    }
+  }
 }
 
 test "a turn is refused if there's no room for what the case carries" {
