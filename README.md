@@ -74,10 +74,10 @@ given, since no claim says what a view draws.
   twice. A place is accepted just when it keeps those rules. A case's foot is the part that touches
   what it rests on, and a group is its base and whatever rests on a member.
 - **Moving** (moves.stet, luggage.stet). Carrying or nudging a case that's aboard leaves the same
-  cases on the cart, each turned as it was. Carrying one back to where it was gives the very same
-  pile, and carrying it anywhere else sets its group down last. Turning or flipping one keeps every other case aboard,
-  turned as it was. A turned case has its piece's size and weight, and its weight goes round with
-  it. That a move finds a place at all, and the right one, is only tested.
+  cases on the cart, each turned as it was. If carrying leaves every case where it was, it's the
+  very same pile, and otherwise the carried group is set down last. Turning or flipping one keeps
+  every other case aboard, turned as it was. A turned case has its piece's size and weight, and its
+  weight goes round with it. That a move finds a place at all, and the right one, is only tested.
 - **Hints** (hint.stet). A hint lists every case that it takes off the cart, and no other. Putting
   that list into a notice is only tested.
 - **The safe slope** (balance.stet). The pile stands at every slope between the two safe slopes, and
@@ -112,15 +112,16 @@ given, since no claim says what a view draws.
 ## What's only tested
 
 - All that's drawn: the marks, the diagram, the chart, the map, the floor, the flight of a spilled
-  case, and that only the falling group is drawn going over, in front of the rest. Page tests compare these with answers
-  worked out by hand. Each group's limits and mark are also compared with a separate calculation on
-  generated piles.
+  case, and that only the falling group is drawn going over, in front of the rest. Page tests
+  compare these with answers worked out by hand. Each group's limits and mark are also compared with
+  a separate calculation on generated piles.
 - All that's worded. One ride with three falls is read back as it goes. In every job, the report is
   checked to open with the forecast's fall, and its sentences to account for every spilled case.
 - That a ride is of the pile and the route that the forecast was about, that pointing at a row can't
   change which group is shown going over, and that a drag keeps its case selected and the cart
   level. These are `tested claim`s, in rolling.stet, focus.stet and hand.stet, which the page tests
   check after every event.
+- That a hint's notice names just the cases that left, in every job, and when the notice goes.
 - Snapping, dragging by mouse and finger, undo and hints. On generated piles, the arrow keys are
   checked to reach every place where a case can rest, and a turn to leave each carried case at its
   old place on the one under it, if there's room there.
@@ -128,9 +129,10 @@ given, since no claim says what a view draws.
   that it comes back unchanged is tested on generated piles. A browser can't lock its storage, so if
   two tabs save within a few milliseconds, one change may be lost.
 - That the cart is in view in windows of five shapes, and that the camera keeps the load's marks in
-  view on trial slopes and on one ride, and each spilled case as it lands. A steep trial slope can crop the top corner of a tall pile.
-- That at 390 by 800 both safe slopes are in view with the cart, the tools and the shelf, all through
-  the hints of three jobs.
+  view on trial slopes and on one ride, and each spilled case as it lands. A steep trial slope can
+  crop the top corner of a tall pile.
+- That at 390 by 800 both safe slopes are in view with the cart, the tools and the shelf, all
+  through the hints of three jobs.
 - That every job can be done for three stars, and that none is done by loading its cases in order.
 
 No test listens to the sounds, or looks at the scenery or the porter.

@@ -58,5 +58,9 @@ h1 {
   .job-panel { display: flex; flex-direction: column; background: var(--paper); }
 
   /* A hint's notice stays up while the player stacks, so it goes over the header. */
-  .toasts { --toasts-inset: 0.25rem auto auto 0.25rem; width: min(32rem, 100% - 0.5rem); max-width: none; }
+  .toasts {
+    --toasts-inset: 0.25rem auto auto 0.25rem;
+    width: min(32rem, 100% - 0.5rem);
+    max-width: none;
+  }
 }

@@ -28,19 +28,22 @@ task show_notice {
   restart on @notice, loading.job_index, loading.stacked
 
   it = copy (@notice else return)
-  is_last_step =
-    it.job_index == loading.job_index and it.given.pile == loading.stacked and loading.can_undo
-  if is_last_step
-      and await toasts.show_with_button(
-        words.shelved(it.given.shelved),
-        "Undo hint",
-        duration: 0s,
-      ) {
-    // The button can be pressed in the middle of a drag or a ride.
-    hand.let_go()
-    rolling.come_back()
-    loading.step_back()
+  if is_last_step(it) {
+    text = words.shelved(it.given.shelved)
+    if await toasts.show_with_button(text, "Undo hint", duration: 0s) { undo_hint() }
   }
 
   @notice = none
+}
+
+// A hint that was refused for another tab's change left nothing to undo.
+fn is_last_step(it: Notice) -> Bool {
+  it.job_index == loading.job_index and it.given.pile == loading.stacked and loading.can_undo
+}
+
+// The notice's button can be pressed in the middle of a drag or a ride.
+fn undo_hint() {
+  hand.let_go()
+  rolling.come_back()
+  loading.step_back()
 }
