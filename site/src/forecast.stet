@@ -94,7 +94,8 @@ spec fn overreaches_by(pile: Pile, base: Placed, overreach: Overreach?) -> Bool 
     none => not physics.tips(pile, base, :back, 0) and not physics.tips(pile, base, :front, 0)
     some(it) => {
       (kg, past) = (physics.weight(pile.cases, base), -physics.reach(pile.cases, base, it.side))
-      physics.tips(pile, base, it.side, 0) and (it.centimeters - 1) * kg < past <= it.centimeters * kg
+      physics.tips(pile, base, it.side, 0)
+        and (it.centimeters - 1) * kg < past <= it.centimeters * kg
     }
   }
 }

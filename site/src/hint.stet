@@ -12,7 +12,9 @@ pub data Hint { piece: Piece, pile: Pile, shelved: List<Piece> }
 pub fn next(pile: Pile, job: Job) -> Hint? {
   // It lists every piece that leaves the cart, and no other.
   claim if result is some(given) {
-    every piece: Piece { given.shelved.has(piece) == (pile.has(piece) and not given.pile.has(piece)) }
+    every piece: Piece {
+      given.shelved.has(piece) == (pile.has(piece) and not given.pile.has(piece))
+    }
   }
 
   places = layout.of(pile)

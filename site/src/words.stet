@@ -42,7 +42,12 @@ pub fn shelved(pieces: [Piece]) -> Text {
 
   var names = pieces.map(piece => "the {name(piece)}")
   last = names.remove(names.size - 1)
-  (list, them) = if names.is_empty() { (last, "it") } else { ("{names.join(", ")} and {last}", "them") }
+  (list, them) = if names.is_empty() {
+    (last, "it")
+  } else {
+    ("{names.join(", ")} and {last}", "them")
+  }
+
   "{capitalized(list)} went back to the shelf. Undo brings {them} back."
 }
 
