@@ -2,7 +2,8 @@
 
 A stacking puzzle in a web page. A porter has one cart, too much luggage and a ramp ahead. You stack
 the cases, the page works out which part of the pile will topple first and at what slope, and then
-the cart rolls through the lobby and delivers whatever stays aboard. There are eight jobs.
+the cart rolls through the lobby and delivers whatever stays aboard. There are ten jobs, and the
+last two are too big for one cart.
 
 It's HTML and SVG, written in Stet. Stet's pages are experimental, and this one has only been tried
 in Chromium.
@@ -23,13 +24,26 @@ in Chromium.
   with a plumb line from its combined weight. It tips when that line passes the corner of its foot.
   Point at a row of the chart, or reach it with **Tab**, to see that group in its place. The row of
   a group that can't stand on the level says how far its weight is past which corner.
-- **Try a slope** tilts the cart where it stands. **Hint** places one case as the head porter would,
-  and takes off any that can't stay. A notice names those, with a button to undo the hint, until
-  the pile next changes or another job opens. **Roll the cart** is the real thing.
-- Delivering half of a job's luggage earns a star, and all of it two. The third is for having 10% of
-  slope to spare each way. Hints cost nothing.
-- Piles and stars are kept in the browser, and every tab shows the same ones. When one tab changes
-  a pile, the others forget their steps to undo for it, and stop any ride of it.
+- **Try a slope** tilts the cart where it stands. **Roll the cart** is the real thing.
+- A job's *par* is the head porter's number of trips, and you may take one more, all by the same
+  route. If cases are waiting and a trip is left, the report offers **Go back for the rest**. That
+  settles the trip, and brings an empty cart. The trip's cases stay on the shelf, marked delivered
+  or spilled, and can't be loaded again. Nothing else settles a trip.
+- Once a trip is settled, **Start over** returns to trip 1, with its pile as it was rolled. Going
+  back and starting over are each one step to undo. **Clear the cart** touches only this trip.
+- **Hint** follows the head porter if the cases still to go are just those that he has at the start
+  of one of his trips. It places one case as he would, and takes off any that can't stay. Once all
+  of his are in place, a last hint takes off any that he leaves for later. A notice names what came
+  off, with a button to undo the hint, until the pile next changes or another job opens.
+- Otherwise a hint moves nothing. It adds the largest waiting case, by area and then in shelf order,
+  with which the pile arrives whole, in a pose and a place that leave the most slope to spare. If
+  there's no such case, or none is waiting, it says so.
+- Stars count the settled trips with the ride that just ended. Delivering half of a job's luggage
+  earns one, and all of it two. The third is for doing that within par, with 10% of slope to spare
+  each way on every trip. The best are kept, and hints cost nothing.
+- Piles, settled trips and stars are kept in the browser, and every tab shows the same ones. When
+  one tab changes a job, the others forget their steps to undo for it, and stop any ride of it. A
+  tab that hasn't heard of a change can't save over it, settle a trip or start over, and says so.
 
 ## The rules
 
@@ -39,6 +53,7 @@ A *group* is one case together with everything that it carries. A slope is in wh
 2. Each group is tested, and the weakest one on each side sets the safe slope for that side.
 3. Only that group is shown falling first, and it's drawn in front of every case that stays.
 4. The cases delivered and the cases spilled add up to the cases loaded.
+5. Each of a job's cases is in exactly one place: delivered, spilled, aboard or waiting.
 
 These go beyond the brief:
 
