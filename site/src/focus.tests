@@ -113,7 +113,7 @@ fn sight(tab: BrowserTab) -> (Text, Text?) {
 test "whatever pointing at the panel shows, the Tab key shows too, and then the forecast is back" {
   set_time_limit(120s)
   job = jobs.all[each(1, 7)]
-  tab = tab_with(job, job.answer)
+  tab = tab_with(job, job.answers[0])
   at_rest = sight(tab)
 
   var by_pointer = Set.of([at_rest]), by_keys = Set.of([at_rest])

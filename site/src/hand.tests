@@ -236,7 +236,7 @@ test "no second finger changes the pile, the selection or the slope during a dra
 }
 
 test "a case in hand with no room for a quarter turn gets a half turn, and the page says so" {
-  tab = tab_with(jobs.all[7], jobs.all[7].answer)
+  tab = tab_with(jobs.all[7], jobs.all[7].answers[0])
   point_at(tab, 15.0, -34.0)
   tab.pointer_down()
   point_at(tab, 5.0, -34.0)
@@ -249,7 +249,7 @@ test "a case in hand with no room for a quarter turn gets a half turn, and the p
 test "each case of a full cart turns and flips the same way in hand as it does when it's selected" {
   set_time_limit(120s)
   job = jobs.all[7]
-  tab = tab_with(job, job.answer)
+  tab = tab_with(job, job.answers[0])
   key = each("r", "f")
   for piece in job.luggage {
     (tile, picture) = ("Select {piece.title}", css("[data-piece={piece.name}] .picture"))
@@ -356,11 +356,11 @@ test "a case that's really moved or flipped counts as set down again, even if it
 test "after any detour, putting any case back saves nothing and keeps what could be redone" {
   set_time_limit(120s)
   job = jobs.all[0]
-  tab = tab_with(job, job.answer)
+  tab = tab_with(job, job.answers[0])
   for step in ["Clear the cart", "Undo"] { tab.click(step) }
   saved = tab.stored(:local, "luggage-cart")
   presses = each("", "f f", "r r r r", "r f r f")
-  for placed in layout.stack(job.answer).cases {
+  for placed in layout.stack(job.answers[0]).cases {
     start = cart.middle_of(placed)
     point_at(tab, start.x, start.y)
     tab.pointer_down()

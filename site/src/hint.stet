@@ -18,8 +18,8 @@ pub fn next(pile: Pile, job: Job) -> Hint? {
   }
 
   places = layout.of(pile)
-  at = try job.answer.find_where(place => not places.has(place))
-  hinted = layout.stack(job.answer[..at + 1] + places)
+  at = try job.answers[0].find_where(place => not places.has(place))
+  hinted = layout.stack(job.answers[0][..at + 1] + places)
   shelved = pile.cases.map(it => it.piece()).filter(piece => not hinted.has(piece))
-  Hint { piece: job.answer[at].piece, pile: hinted, shelved }
+  Hint { piece: job.answers[0][at].piece, pile: hinted, shelved }
 }

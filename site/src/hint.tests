@@ -9,11 +9,11 @@ test "hints lead from any start to the head porter's pile, in no more steps than
   }
 
   for _ in job.luggage { pile = next(pile, job)?.pile else pile }
-  expect next(pile, job) is none and pile == layout.stack(job.answer)
+  expect next(pile, job) is none and pile == layout.stack(job.answers[0])
 }
 
 test "a hint keeps a case that can stay where it is" {
   job = jobs.all[0]
   pile = layout.stack([layout.Place { piece: :rose_hatbox, x: 80, y: 0 }])
-  expect next(pile, job).map(hint => layout.of(hint.pile)) == job.answer[..1] + layout.of(pile)
+  expect next(pile, job).map(hint => layout.of(hint.pile)) == job.answers[0][..1] + layout.of(pile)
 }

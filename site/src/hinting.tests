@@ -77,7 +77,7 @@ test "a hint's notice goes when another tab changes the pile" {
 
 test "a hint that's refused for another tab's change offers nothing to undo" {
   tab = open_tab("/")
-  newer = "\{\"piles\": \{\"First Day\": {json.encode(jobs.all[0].answer[..each(1, 4)])}}}"
+  newer = "\{\"piles\": \{\"First Day\": {json.encode(jobs.all[0].answers[0][..each(1, 4)])}}}"
   tab.store(:local, "luggage-cart", newer, is_heard: false)
   tab.click("Hint")
   expect notices(tab) == ["This pile was changed in another tab. Here it is as it stands now."]

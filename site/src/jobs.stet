@@ -3,8 +3,8 @@ import ./layout { Place }
 import ./luggage { Piece }
 import ./route { Ramp }
 
-// `start` is what's on the cart when the job is first opened, and `answer` is the head porter's
-// pile.
+// `start` is what's on the cart when the job is first opened, and `answers` has the head
+// porter's pile for each of his trips.
 pub data Job {
   title: Text,
   story: Text,
@@ -12,8 +12,12 @@ pub data Job {
   luggage: List<Piece>,
   ramps: List<Ramp>,
   start: List<Place> = [],
-  answer: List<Place>,
+  answers: List<List<Place>>,
 }
+
+pub fn Job.par(self) -> Size { @answers.size }
+
+pub fn Job.trips_allowed(self) -> Int { @par() + 1 }
 
 pub const all: List<Job> = [
   Job {
@@ -27,12 +31,12 @@ pub const all: List<Job> = [
       Place { piece: :rose_hatbox, x: 15, y: 40 },
       Place { piece: :steamer_trunk, x: 20, y: 70 },
     ],
-    answer: [
+    answers: [[
       Place { piece: :steamer_trunk, x: -15, y: 0, is_flipped: true },
       Place { piece: :mint_hatbox, x: 75, y: 0, is_flipped: true },
       Place { piece: :tan_suitcase, x: -10, y: 50, turns: 2, is_flipped: true },
       Place { piece: :rose_hatbox, x: 15, y: 90, turns: 2, is_flipped: true },
-    ],
+    ]],
   },
   Job {
     title: "The Admiral",
@@ -40,13 +44,13 @@ pub const all: List<Job> = [
     advice: "Uphill, a pile leans back. Flip a case to put its weight toward the front.",
     luggage: [:top_hat_box, :wardrobe, :sea_chest, :red_suitcase, :valise],
     ramps: [Ramp { name: "Grand Ramp", slope: -50 }],
-    answer: [
+    answers: [[
       Place { piece: :wardrobe, x: 10, y: 0, turns: 1 },
       Place { piece: :sea_chest, x: 0, y: 50 },
       Place { piece: :red_suitcase, x: 70, y: 50, is_flipped: true },
       Place { piece: :valise, x: -5, y: 90, is_flipped: true },
       Place { piece: :top_hat_box, x: 40, y: 90, turns: 3 },
-    ],
+    ]],
   },
   Job {
     title: "The Milliner",
@@ -54,14 +58,14 @@ pub const all: List<Job> = [
     advice: "A bigger mark means a heavier case, whatever the size of the box.",
     luggage: [:cabin_trunk, :tan_suitcase, :rose_hatbox, :mint_hatbox, :top_hat_box, :black_hatbox],
     ramps: [Ramp { name: "Gallery ramp", slope: -42 }, Ramp { name: "Ballroom ramp", slope: 48 }],
-    answer: [
+    answers: [[
       Place { piece: :cabin_trunk, x: 0, y: 0, turns: 2, is_flipped: true },
       Place { piece: :black_hatbox, x: 75, y: 0 },
       Place { piece: :tan_suitcase, x: -10, y: 35, turns: 2 },
       Place { piece: :top_hat_box, x: 50, y: 35, turns: 3 },
       Place { piece: :mint_hatbox, x: -10, y: 75, turns: 1 },
       Place { piece: :rose_hatbox, x: 15, y: 75, turns: 2 },
-    ],
+    ]],
   },
   Job {
     title: "The Professor",
@@ -69,14 +73,14 @@ pub const all: List<Job> = [
     advice: "Nobody said that a clock has to stand up. A long case makes a good shelf.",
     luggage: [:steamer_trunk, :hamper, :red_suitcase, :valise, :parrot, :clock],
     ramps: [Ramp { name: "Library ramp", slope: 55 }, Ramp { name: "Mezzanine ramp", slope: -40 }],
-    answer: [
+    answers: [[
       Place { piece: :clock, x: -5, y: 0, turns: 3 },
       Place { piece: :valise, x: -20, y: 30, is_flipped: true },
       Place { piece: :steamer_trunk, x: 25, y: 30 },
       Place { piece: :red_suitcase, x: 5, y: 80 },
       Place { piece: :hamper, x: 60, y: 80 },
       Place { piece: :parrot, x: 70, y: 110, turns: 1 },
-    ],
+    ]],
   },
   Job {
     title: "The Band",
@@ -89,7 +93,7 @@ pub const all: List<Job> = [
       Ramp { name: "Bandstand ramp", slope: -50 },
       Ramp { name: "Stage door ramp", slope: 46 },
     ],
-    answer: [
+    answers: [[
       Place { piece: :trombone, x: 0, y: 0, turns: 2, is_flipped: true },
       Place { piece: :cabin_trunk, x: 0, y: 20, turns: 2 },
       Place { piece: :strongbox, x: 75, y: 20, is_flipped: true },
@@ -97,7 +101,7 @@ pub const all: List<Job> = [
       Place { piece: :red_suitcase, x: -25, y: 55 },
       Place { piece: :champagne, x: 30, y: 55, is_flipped: true },
       Place { piece: :tan_suitcase, x: 40, y: 90, turns: 2, is_flipped: true },
-    ],
+    ]],
   },
   Job {
     title: "The Duchess",
@@ -107,7 +111,7 @@ pub const all: List<Job> = [
       :steamer_trunk, :wardrobe, :tan_suitcase, :rose_hatbox, :top_hat_box, :parrot, :strongbox,
     ],
     ramps: [Ramp { name: "Cloakroom ramp", slope: -28 }, Ramp { name: "Royal ramp", slope: 60 }],
-    answer: [
+    answers: [[
       Place { piece: :steamer_trunk, x: 5, y: 0, is_flipped: true },
       Place { piece: :strongbox, x: -5, y: 50 },
       Place { piece: :wardrobe, x: 25, y: 50, turns: 3, is_flipped: true },
@@ -115,7 +119,7 @@ pub const all: List<Job> = [
       Place { piece: :tan_suitcase, x: 25, y: 100, turns: 2, is_flipped: true },
       Place { piece: :rose_hatbox, x: 85, y: 100, turns: 3, is_flipped: true },
       Place { piece: :parrot, x: 35, y: 140, turns: 3, is_flipped: true },
-    ],
+    ]],
   },
   Job {
     title: "The Wedding",
@@ -130,7 +134,7 @@ pub const all: List<Job> = [
       Ramp { name: "Chapel ramp", slope: -48 },
       Ramp { name: "Garden ramp", slope: 42 },
     ],
-    answer: [
+    answers: [[
       Place { piece: :clock, x: -10, y: 0, turns: 1, is_flipped: true },
       Place { piece: :black_hatbox, x: -20, y: 30, is_flipped: true },
       Place { piece: :cabin_trunk, x: 15, y: 30, turns: 2 },
@@ -139,7 +143,7 @@ pub const all: List<Job> = [
       Place { piece: :sea_chest, x: 55, y: 65, is_flipped: true },
       Place { piece: :hamper, x: 20, y: 100, turns: 3 },
       Place { piece: :red_suitcase, x: 55, y: 105, is_flipped: true },
-    ],
+    ]],
   },
   Job {
     title: "The Boat Train",
@@ -154,7 +158,7 @@ pub const all: List<Job> = [
       Ramp { name: "Footbridge", slope: -30 },
       Ramp { name: "Platform ramp", slope: 38 },
     ],
-    answer: [
+    answers: [[
       Place { piece: :trombone, x: 5, y: 0, turns: 2 },
       Place { piece: :strongbox, x: 0, y: 20, turns: 3, is_flipped: true },
       Place { piece: :wardrobe, x: 25, y: 20, turns: 3, is_flipped: true },
@@ -164,6 +168,6 @@ pub const all: List<Job> = [
       Place { piece: :tan_suitcase, x: 40, y: 120, turns: 1, is_flipped: true },
       Place { piece: :rose_hatbox, x: 80, y: 140, turns: 2, is_flipped: true },
       Place { piece: :parrot, x: -25, y: 150, turns: 1 },
-    ],
+    ]],
   },
 ]

@@ -29,6 +29,14 @@ h3 {
 
 p { margin: 0; }
 hgroup p { font-size: 0.9rem; }
+hgroup .par { margin-top: 0.25rem; font-size: 0.78rem; }
+
+.par strong {
+  padding: 0.1rem 0.4rem;
+  border-radius: 0.25rem;
+  background: var(--brass);
+  color: var(--night);
+}
 
 .advice {
   padding-left: 0.75rem;

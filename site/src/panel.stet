@@ -25,6 +25,10 @@ pub view Panel() {
       <hgroup>
         <h2>{loading.job.title}</h2>
         <p>{loading.job.story}</p>
+        <p class="par">
+          <strong>"Par {loading.job.par()}"</strong>
+          " The head porter takes {loading.job.par().with_noun("trip", "trips")}, and you may take {loading.job.trips_allowed()}."
+        </p>
       </hgroup>
       <route_map.RouteMap limits={@limits}/>
       <div class="limits">

@@ -156,3 +156,8 @@ test "the map marks a way up that's too steep" {
   // 9%.
   expect paces_too_steep(tab_with(jobs.all[0], [Place { piece: :mint_hatbox, x: -22, y: 0 }])) == 24
 }
+
+test "each of the first eight jobs has par 1, and allows one trip more" {
+  tab = tab_with(jobs.all[each(0..8)], [])
+  expect tab.texts(css(".par")) == ["Par 1 The head porter takes 1 trip, and you may take 2."]
+}

@@ -152,7 +152,7 @@ test "no step saves over a pile that its tab hasn't heard of" {
   for step in ["Load Mint hatbox", "Turn", "Undo"] { tab.click(step) }
 
   // A tab that's asleep, or was left by the Back button, misses what the others save.
-  newer = "\{\"piles\": \{\"First Day\": {json.encode(jobs.all[0].answer)}}}"
+  newer = "\{\"piles\": \{\"First Day\": {json.encode(jobs.all[0].answers[0])}}}"
   tab.store(:local, "luggage-cart", newer, is_heard: false)
   tab.click(each("Undo", "Redo", "Flip", "Move left", "Take off", "Clear the cart", "Hint"))
   expect tab.is_visible("This pile was changed in another tab. Here it is as it stands now.")

@@ -19,7 +19,7 @@ fn shows_every_mark(tab: BrowserTab) -> Bool {
 }
 
 test "the camera keeps the fullest load in view on every trial slope" {
-  tab = tab_with(jobs.all[7], jobs.all[7].answer)
+  tab = tab_with(jobs.all[7], jobs.all[7].answers[0])
   tab.resize(each(340, 1280), 760)
   for slope in -70..=70 by 35 {
     tab.type("Try a slope", "{slope}")

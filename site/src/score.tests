@@ -12,7 +12,7 @@ fn stars_for(job: Job, pile: Pile) -> Stars {
 
 test "the head porter's pile earns three stars in every job" {
   job = jobs.all[each(0..jobs.all.size)]
-  pile = layout.stack(job.answer)
+  pile = layout.stack(job.answers[0])
   expect job.luggage.all(piece => pile.has(piece)) and pile.cases.size == job.luggage.size
   expect stars_for(job, pile) == 3
 }
