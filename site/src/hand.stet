@@ -2,6 +2,7 @@
 // undo.
 import page
 import extra/sortable/dragging
+import ./attempt { Attempt }
 import ./cart
 import ./case_art
 import ./floor { Point }
@@ -46,8 +47,11 @@ live landing: Pile? = match (@held, @among, @wanted) {
   else => none
 }
 
-// The picture and the forecast both show this, so they follow the drag.
-pub live shown: Pile = @landing else loading.stacked
+// The picture, the forecast and the count all show this, so they follow the drag.
+pub live if_dropped: Attempt =
+  loading.so_far.with_pile(@landing else loading.stacked) else loading.so_far
+
+pub live shown: Pile = @if_dropped.pile
 pub live is_holding = @held is not none
 pub live is_pressed = @drag.is_pressed
 
@@ -100,6 +104,13 @@ fn drop() {
 pub fn let_go() {
   @drag.stop()
   @held = none
+}
+
+// Another tab can settle the case that's in hand.
+task give_way {
+  run while @held is some(it) and not loading.so_far.is_to_go(it.case.piece)
+
+  let_go()
 }
 
 pub fn turn() { hold_as(loading.turn_to_fit((@held else return).case)) }

@@ -4,11 +4,9 @@ import ./helpers { jumbled }
 import ./jobs
 import ./layout { Place }
 import ./luggage { Piece }
-import ./page_helpers { aboard, drawn_pile, middle, tab_with }
+import ./page_helpers { aboard, drawn_pile, middle, notices, tab_with }
 
 with test_tabs
-
-fn notices(tab: BrowserTab) -> List<Text> { tab.texts(css(".toast > span")) }
 
 const first_notice =
   "The tan suitcase and the rose hatbox went back to the shelf. Undo brings them back."

@@ -1,6 +1,7 @@
 // The job that's open, and the pile that the player is building for it.
 import extra/undo
 import widgets/toasts
+import ./attempt { Attempt }
 import ./jobs
 import ./luggage { Case, Piece }
 import ./moves { Direction }
@@ -10,20 +11,21 @@ import ./progress
 pub var job_index = progress.last_job_index()
 pub live job = jobs.all[@job_index]
 
-// This is the saved pile itself and not a copy, so every tab shows the same one.
-pub live stacked = progress.pile_for(@job)
+// This is what's saved and not a copy, so every tab shows the same trips and the same pile.
+pub live so_far = progress.attempt_at(@job)
+pub live stacked = @so_far.pile
 pub var chosen: Piece? = none
 pub var trial_slope = 0
 
-// The steps that this tab has taken in one job, and the pile that they've led to.
-data Trail { history: undo.History<Pile>, pile: Pile }
+// The steps that this tab has taken in one job, and where they've led.
+data Trail { history: undo.History<Attempt>, end: Attempt }
 
 var trail_by_job = Map<Int, Trail>()
 
-// Once another tab has changed the pile, Undo here would erase its work.
+// Once another tab has changed the job, Undo here would erase its work.
 live trail = match @trail_by_job.get(@job_index) {
-  some(it) if it.pile == @stacked => it
-  else => Trail { history: undo.History<Pile>.new(), pile: @stacked }
+  some(it) if it.end == @so_far => it
+  else => Trail { history: undo.History<Attempt>.new(), end: @so_far }
 }
 
 // The case that the tools work on. Only one that's aboard can be selected.
@@ -37,30 +39,38 @@ pub fn open(index: Int) {
   progress.note_open(@job)
 }
 
-// Changes the pile, as one step that can be undone.
 pub fn restack(next: Pile) {
-  if next == @stacked { return }
+  take_step(@so_far.with_pile(next) else panic("only a case that's still to go is offered"))
+}
+
+// Makes a change, as one step that can be undone.
+fn take_step(take next: Attempt) {
+  if next == @so_far { return }
   var history = @trail.history
-  history.record(copy @stacked)
-  save(Trail { history, pile: next })
+  history.record(copy @so_far)
+  save(Trail { history, end: next })
 }
 
 pub fn step_back() {
   var next = @trail
-  if next.history.undo(edit next.pile) { save(next) }
+  if next.history.undo(edit next.end) { save(next) }
 }
 
 pub fn step_forward() {
   var next = @trail
-  if next.history.redo(edit next.pile) { save(next) }
+  if next.history.redo(edit next.end) { save(next) }
 }
 
 fn save(take next: Trail) {
-  if progress.replace_pile(@job, @stacked, next.pile) {
+  seen = copy @so_far
+  if progress.replace_attempt(seen, next.end) {
     @trail_by_job[@job_index] = next
-  } else {
-    toasts.show("This pile was changed in another tab. Here it is as it stands now.")
+    return
   }
+
+  is_same_trip = seen.settled == next.end.settled and seen.settled == @so_far.settled
+  what = if is_same_trip { "pile" } else { "job" }
+  toasts.show("This {what} was changed in another tab. Here it is as it stands now.")
 }
 
 // Tilts the cart where it stands, to see how the pile takes it.

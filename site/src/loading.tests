@@ -1,6 +1,6 @@
 import random
 import test_tabs { BrowserTab, css, open_tab }
-import ./page_helpers { aboard, middle, open_job }
+import ./page_helpers { aboard, count, middle, open_job }
 
 with test_tabs
 
@@ -89,7 +89,7 @@ test "a case that won't fit anywhere stays on the shelf, and the page says so" {
   expect tab.is_visible(
     "There's no room for the steamer trunk. Try stacking the others differently."
   )
-  expect tab.texts(css("footer .loaded")) == ["4 of 9 cases aboard"]
+  expect count(tab) == "Trip 1 of 2: 0 delivered + 0 spilled + 4 aboard + 5 waiting = 9"
 }
 
 test "a pile that a hint took apart can be had back after a look at another job" {

@@ -32,15 +32,21 @@ pub fn outlined(tab: BrowserTab) -> List<Text> {
 
 pub fn open_job(tab: BrowserTab, number: Int) { tab.click(css("[role=tab]:nth-child({number})")) }
 
-// Opens the page on a job, with this pile saved from an earlier visit.
-pub fn tab_with(job: Job, places: [Place]) -> BrowserTab {
-  tab = open_tab("/")
+pub fn count(tab: BrowserTab) -> Text { tab.texts(css(".count")).join("") }
+
+pub fn notices(tab: BrowserTab) -> List<Text> { tab.texts(css(".toast > span")) }
+
+// What's saved for one job. With no settled trips, it's as it was before a job could have any.
+pub fn saved_text(job: Job, places: [Place], settled: [List<Place>] = []) -> Text {
   title = json.encode(job.title)
-  tab.store(
-    :local,
-    "luggage-cart",
-    "\{\"open_job\": {title}, \"piles\": \{{title}: {json.encode(places)}}}",
-  )
+  trips = if settled.is_empty() { "" } else { ", \"settled\": \{{title}: {json.encode(settled)}}" }
+  "\{\"open_job\": {title}, \"piles\": \{{title}: {json.encode(places)}}{trips}}"
+}
+
+// Opens the page on a job, with this pile and these settled trips saved from an earlier visit.
+pub fn tab_with(job: Job, places: [Place], settled: [List<Place>] = []) -> BrowserTab {
+  tab = open_tab("/")
+  tab.store(:local, "luggage-cart", saved_text(job, places, settled))
   tab.reload()
   tab
 }

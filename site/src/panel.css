@@ -50,15 +50,16 @@ hgroup .par { margin-top: 0.25rem; font-size: 0.78rem; }
   font: 0.75rem/1.6 var(--font-sans);
 }
 
-.loaded {
+.count {
   grid-column: 1 / -1;
   color: var(--good);
-  font-size: 0.85rem;
-  font-weight: 600;
+  font-size: 0.78rem;
+  line-height: 1.3;
   text-align: center;
 }
 
-.loaded.waiting { color: var(--muted-foreground); }
+.count span { display: inline-block; }
+.count.waiting { color: var(--foreground); }
 footer > :global(button) { min-height: 2.75rem; }
 
 footer {
@@ -168,10 +169,10 @@ li.short .bar { fill: #de6a5c; }
     background: var(--paper);
     position: sticky;
     bottom: 0;
-    grid-template-columns: auto auto 1fr;
-    align-items: center;
-    padding: 0.375rem 0.5rem;
+    row-gap: 0.125rem;
+    padding: 0.125rem 0.5rem 0.25rem;
   }
 
-  .loaded { grid-column: auto; max-width: 5.5rem; font-size: 0.78rem; line-height: 1.2; }
+  footer > :global(button) { min-height: 2.5rem; }
+  .count { font-size: min(0.78rem, 2.9vw); }
 }

@@ -7,6 +7,7 @@ import ./forecast { Group }
 import ./hand
 import ./loading
 import ./physics { Side }
+import ./rolling
 import ./route
 import ./route_map
 import ./score
@@ -18,8 +19,6 @@ const chart_reach = 80
 live limits = balance.limits(hand.shown)
 
 pub view Panel() {
-  live aboard = hand.shown.cases.size
-
   <aside class="panel">
     <div class="sheet">
       <hgroup>
@@ -38,13 +37,29 @@ pub view Panel() {
       <p class="advice">"“{loading.job.advice}”" <small>" The head porter"</small></p>
     </div>
     <footer>
-      <p class="loaded" class.waiting={@aboard < loading.job.luggage.size}>
-        "{@aboard} of {loading.job.luggage.size} cases aboard"
-      </p>
+      <JobCount/>
       <commands.Button command={:hint} has_text/>
       <commands.Button command={:roll} has_text class="primary roll"/>
     </footer>
   </aside>
+}
+
+// A ride has a count of its own, over the picture.
+view JobCount() {
+  live count = hand.if_dropped.count()
+  live trip = "Trip {loading.so_far.trip_number()} of {loading.job.trips_allowed()}"
+
+  <p class="count" class.waiting={@count.waiting > 0}>
+    if rolling.is_out {
+      <strong>{@trip}</strong>
+    } else {
+      <strong>"{@trip}:"</strong>
+      " "
+      <span>
+        "{@count.delivered} delivered + {@count.spilled} spilled + {@count.aboard} aboard + {@count.waiting} waiting = {@count.total}"
+      </span>
+    }
+  </p>
 }
 
 view SafeSlope(side: Side) {

@@ -1,27 +1,27 @@
 // What's kept in the browser between visits. It's filed by each job's title.
 import json { Json }
 import storage
+import ./attempt { Attempt }
 import ./jobs { Job }
 import ./layout { Place }
-import ./pile { Pile }
 import ./score { Stars }
 
+// `settled` has each settled trip's pile as it was rolled, since the rest follows from that.
 data Progress {
   open_job: Text = "",
   stars: Map<Text, Stars> = Map(),
   piles: Map<Text, List<Place>> = Map(),
   is_muted: Bool = false,
+  settled: Map<Text, List<List<Place>>> = Map(),
 }
 
 Progress is Json
 
-// What's saved may have been written by hand, so it's stacked again by the rules.
-fn Progress.pile_for(self, job: Job) -> Pile {
+fn Progress.attempt_at(self, job: Job) -> Attempt {
   // Stars go by the number of cases, so no other luggage may get aboard.
-  claim every case in result.cases { job.luggage.has(case.piece()) }
+  claim result.job == job and every case in result.pile.cases { job.luggage.has(case.piece()) }
 
-  places = @piles.get(job.title) else job.start
-  layout.stack(places.filter(place => job.luggage.has(place.piece)))
+  attempt.replay(job, @settled.get(job.title) else [], @piles.get(job.title) else job.start)
 }
 
 live saved = storage.slot("luggage-cart", Progress {})
@@ -34,19 +34,20 @@ pub fn last_job_index() -> Int {
 
 pub fn best_stars(job: Job) -> Stars { @saved.value.stars.get(job.title) else 0 }
 
-pub fn pile_for(job: Job) -> Pile { @saved.value.pile_for(job) }
+pub fn attempt_at(job: Job) -> Attempt { @saved.value.attempt_at(job) }
 
 pub fn note_muted(muted: Bool) { @saved.change(it => it.is_muted = muted) }
 
 pub fn note_open(job: Job) { @saved.change(it => it.open_job = copy job.title) }
 
-// Returns false, and keeps what's saved, if that's no longer the pile that the player has `seen`.
-// A tab that was asleep may not have heard of another's changes.
-pub fn replace_pile(job: Job, seen: Pile, next: Pile) -> Bool {
+// Returns false, and keeps what's saved, if that's no longer what the player has `seen`. A tab that
+// was asleep may not have heard of another's changes.
+pub fn replace_attempt(seen: Attempt, next: Attempt) -> Bool {
   @saved.change(it => {
-    is_current = it.pile_for(job) == seen
-    if is_current { it.piles[job.title] = layout.of(next) }
-    is_current
+    if it.attempt_at(next.job) != seen { return false }
+    it.piles[next.job.title] = layout.of(next.pile)
+    it.settled[next.job.title] = next.settled.map(trip => layout.of(trip.loaded))
+    true
   })
 }
 

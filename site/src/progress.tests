@@ -2,7 +2,10 @@ import json
 import random
 import test_tabs { BrowserTab, css, open_tab, wait }
 import ./jobs
-import ./page_helpers { aboard, drawn_pile, middle, open_job, roll_to_the_end, stack_sensibly }
+import ./page_helpers {
+  aboard, count, drawn_pile, middle, notices, open_job, roll_to_the_end, saved_text, stack_sensibly,
+  tab_with,
+}
 
 with test_tabs
 
@@ -178,4 +181,27 @@ test "Undo doesn't erase what another tab has done since, but outlasts its work 
   open_job(second, 1)
   second.click("Clear the cart")
   expect first.is_disabled("Undo") and aboard(first) == 0
+}
+
+test "what was saved before a job could take several trips opens as trip 1, with its stars" {
+  tab = open_tab("/")
+  written = `
+    {"open_job": "The Admiral", "stars": {"First Day": 3, "The Admiral": 1}, "is_muted": false,
+      "piles": {"The Admiral": [
+        {"piece": "sea_chest", "x": 15, "y": 0, "turns": 1, "is_flipped": false}]}}
+    `
+  tab.store(:local, "luggage-cart", written)
+  tab.reload()
+  expect count(tab) == "Trip 1 of 2: 0 delivered + 0 spilled + 1 aboard + 4 waiting = 5"
+  expect middle(tab, "sea_chest") == "-15 -59"
+  expect stars_of_job(tab, 1) == "3 of 3 stars" and stars_of_job(tab, 2) == "1 of 3 stars"
+}
+
+test "a tab with an empty cart can't load a case that's been settled without its hearing" {
+  job = jobs.all[0]
+  tab = tab_with(job, [])
+  tab.store(:local, "luggage-cart", saved_text(job, [], settled: [job.start]), is_heard: false)
+  tab.click("Load Tan suitcase")
+  expect notices(tab) == ["This job was changed in another tab. Here it is as it stands now."]
+  expect count(tab) == "Trip 2 of 2: 1 delivered + 2 spilled + 0 aboard + 1 waiting = 4"
 }

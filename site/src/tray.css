@@ -47,12 +47,28 @@
   user-select: none;
 }
 
-.tile:hover { border-color: var(--brass); }
+button.tile:hover { border-color: var(--brass); }
 .tile[aria-pressed="true"] { border-color: #fff; }
 .tile > svg:first-child { width: 100%; height: 3.2rem; }
 .tile :global(text) { display: none; }
 .tile.loaded { background: none; color: #b9a693; cursor: pointer; }
 .tile.loaded > svg:first-child { opacity: 0.3; }
+
+.gone { border-style: dashed; background: none; color: #b9a693; cursor: default; touch-action: auto; }
+.gone > svg:first-child { opacity: 0.3; filter: grayscale(1); }
+
+.gone strong {
+  position: absolute;
+  top: 0.75rem;
+  justify-self: center;
+  padding: 0.05rem 0.25rem;
+  border-radius: 0.2rem;
+  background: #8fd9ab;
+  color: var(--night);
+  rotate: -8deg;
+}
+
+.gone.lost strong { background: #ff9a8f; }
 
 .tile > :global(svg:last-child) {
   position: absolute;
@@ -62,7 +78,7 @@
 }
 
 @media (width < 56rem) {
-  .tray { padding-inline: 0.5rem; }
+  .tray { gap: 0.375rem; padding: 0.375rem 0.5rem 0.5rem; }
   .tag { font-size: 0.9rem; }
   .buttons { flex: 1 1 auto; gap: 0.2rem; }
   .buttons > :global(button) { flex: 1 1 auto; width: auto; min-width: 0; padding-inline: 0.25rem; }

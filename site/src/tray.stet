@@ -6,6 +6,7 @@ import ./hand
 import ./loading
 import ./luggage { Case, Piece }
 import ./rolling
+import ./words
 
 pub view Tray() {
   live named = if hand.is_holding { loading.chosen } else { loading.selected?.case.piece }
@@ -32,16 +33,15 @@ pub view Tray() {
       </div>
     </div>
     <div class="shelf">
-      for piece in loading.job.luggage { <Tile piece={piece}/> }
+      for piece in loading.job.luggage {
+        if loading.so_far.is_to_go(piece) { <Tile piece={piece}/> } else { <Gone piece={piece}/> }
+      }
     </div>
   </section>
 }
 
 view Tile(piece: Piece) {
   live is_aboard = loading.stacked.has(piece)
-
-  // Large cases are shrunk to fit, but small ones aren't blown up to match them.
-  live (width, height) = (F64(max(piece.width, 70)) + 6.0, F64(max(piece.height, 46)))
 
   <button
     class="plain tile"
@@ -51,10 +51,27 @@ view Tile(piece: Piece) {
     on.pointerdown={hand.press(event, loading.stacked.find(piece)?.case else Case(piece))}
     on.click={if not hand.is_part_of_drag(event) { loading.pick(piece) }}
   >
-    <svg viewBox="{-@width / 2.0} {-@height / 2.0} {@width} {@height}" aria-hidden="true">
-      <case_art.Marked case={Case(piece)}/>
-    </svg>
-    <span>{piece.title}</span>
+    <Portrait piece={piece}/>
     if @is_aboard { <Icon name={icons.check}/> }
   </button>
+}
+
+// A case that went on a settled trip.
+view Gone(piece: Piece) {
+  live fate = loading.so_far.whereabouts(piece)
+
+  <div class="tile gone" class.lost={@fate == :spilled}>
+    <Portrait piece={piece}/>
+    <strong>{words.capitalized(@fate.name)}</strong>
+  </div>
+}
+
+view Portrait(piece: Piece) {
+  // Large cases are shrunk to fit, but small ones aren't blown up to match them.
+  live (width, height) = (F64(max(piece.width, 70)) + 6.0, F64(max(piece.height, 46)))
+
+  <svg viewBox="{-@width / 2.0} {-@height / 2.0} {@width} {@height}" aria-hidden="true">
+    <case_art.Marked case={Case(piece)}/>
+  </svg>
+  <span>{piece.title}</span>
 }
