@@ -11,7 +11,7 @@ import ./words
 pub view Report(trip: Trip) {
   live tally = trip.tally()
   live left_behind = loading.job.luggage.size - @tally.loaded
-  live stars = score.stars(loading.job, trip)
+  live stars = score.stars(loading.job, loading.so_far.trips())
   live has_next = loading.job_index + 1 < jobs.all.size
   live moves_on = @has_next and @stars >= 2
 

@@ -45,7 +45,7 @@ fn advance(seconds: F64) {
 
 fn award_if_over() {
   if @current is some(it) and it.is_over() {
-    progress.note_stars(loading.job, score.stars(loading.job, it.trip))
+    progress.note_stars(loading.job, score.stars(loading.job, loading.so_far.trips()))
     sound.ring()
   }
 }

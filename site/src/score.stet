@@ -33,27 +33,38 @@ pub fn tighter_side(limits: Limits, job: Job) -> Side {
   if spare_on(limits, job, :back) == spare(limits, job) { :back } else { :front }
 }
 
-// Half of the job's luggage earns one star, all of it two, and all of it with slope to spare three.
-pub fn stars(job: Job, finished: Trip) -> Stars {
-  spec count = finished.aboard.cases.size
+// The load would still have stood on a route that was 10% steeper each way.
+pub fn has_margin(job: Job, trip: Trip) -> Bool {
+  claim result == has_spare(trip.loaded, job, 10)
+
+  limits = balance.limits(trip.loaded) else return true
+  prove if has_spare(trip.loaded, job, 10) {
+    physics.stands(trip.loaded, -route.steepest(job.ramps, :back) - 10)
+      and physics.stands(trip.loaded, route.steepest(job.ramps, :front) + 10)
+  }
+
+  spare(limits, job) >= spare_for_three_stars
+}
+
+// Half of the job's luggage earns one star, and all of it two. The third is for all of it within
+// par, with slope to spare on every trip.
+pub fn stars(job: Job, finished: [Trip]) -> Stars {
+  spec count = finished.sum(trip => trip.aboard.cases.size)
   spec wanted = job.luggage.size
 
-  require finished.has_arrived()
+  require finished.all(trip => trip.has_arrived())
 
   claim if wanted > 0 {
     (result >= 1) == (2 * count >= wanted)
       and (result >= 2) == (count >= wanted)
-      and (result == 3) == (count >= wanted and has_spare(finished.loaded, job, 10))
+      and (result == 3)
+        == (count >= wanted
+          and finished.size <= job.answers.size
+          and (every trip in finished { has_spare(trip.loaded, job, 10) }))
   }
 
-  delivered = finished.tally().aboard
+  delivered = finished.sum(trip => trip.aboard.cases.size)
   if 2 * delivered < job.luggage.size { return 0 }
   if delivered < job.luggage.size { return 1 }
-  limits = balance.limits(finished.loaded) else return 0
-  prove if has_spare(finished.loaded, job, 10) {
-    physics.stands(finished.loaded, -route.steepest(job.ramps, :back) - 10)
-      and physics.stands(finished.loaded, route.steepest(job.ramps, :front) + 10)
-  }
-
-  if spare(limits, job) < spare_for_three_stars { 2 } else { 3 }
+  if finished.size <= job.par() and finished.all(trip => has_margin(job, trip)) { 3 } else { 2 }
 }

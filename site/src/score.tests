@@ -4,11 +4,15 @@ import ./moves
 import ./pile { Pile }
 import ./route { Ramp, Slope }
 
-fn stars_for(job: Job, pile: Pile) -> Stars {
-  var trip = Trip(pile, route.slopes(job.ramps))
-  trip.finish()
-  stars(job, trip)
+fn stars_for_trips(job: Job, piles: [Pile]) -> Stars {
+  stars(job, piles.map(pile => {
+    var trip = Trip(pile, route.slopes(job.ramps))
+    trip.finish()
+    trip
+  }))
 }
+
+fn stars_for(job: Job, pile: Pile) -> Stars { stars_for_trips(job, [pile]) }
 
 test "the head porter's pile earns three stars in every job" {
   job = jobs.all[each(0..jobs.all.size)]
@@ -38,4 +42,21 @@ test "stars are for half, all, and all with ten to spare" {
 
   expect stars_for(Job { ..jobs.all[0], luggage: [:wardrobe, :valise] }, pile) == 1
   expect stars_for(Job { ..jobs.all[0], luggage: [:wardrobe, :valise, :parrot] }, pile) == 0
+}
+
+test "stars count every trip, and the third needs par and ten to spare on each" {
+  // The wardrobe alone takes 31% downhill, and the valise far more.
+  (tall, low) = (pile_of([(:wardrobe, 20, 0)]), pile_of([(:valise, 20, 0)]))
+  cases: List<(Slope, Int, Int)> = [(21, 2, 3), (21, 3, 3), (21, 1, 2), (22, 2, 2), (32, 2, 1)]
+  for (slope, par, expected) in cases {
+    job = Job {
+      ..jobs.all[0],
+      luggage: [:wardrobe, :valise],
+      ramps: [Ramp { name: "Ramp", slope }],
+      answers: List.filled(par, List<layout.Place>()),
+    }
+
+    expect stars_for_trips(job, [tall, low]) == expected
+    expect stars_for_trips(job, [low, tall]) == expected
+  }
 }
