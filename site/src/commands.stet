@@ -46,7 +46,7 @@ fn run(command: Command) {
     :unload => loading.unload()
     :let_go if rolling.is_out => rolling.come_back()
     :let_go if hand.is_holding => hand.let_go()
-    :let_go => loading.settle()
+    :let_go => loading.relax()
     :undo => loading.step_back()
     :redo => loading.step_forward()
     :clear => loading.clear()

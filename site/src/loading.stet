@@ -35,13 +35,15 @@ pub live can_redo = @trail.history.can_redo()
 
 pub fn open(index: Int) {
   @job_index = index
-  settle()
+  relax()
   progress.note_open(@job)
 }
 
 pub fn restack(next: Pile) {
   take_step(@so_far.with_pile(next) else panic("only a case that's still to go is offered"))
 }
+
+pub fn go_back() { take_step(@so_far.gone_back() else return) }
 
 // Makes a change, as one step that can be undone.
 fn take_step(take next: Attempt) {
@@ -77,7 +79,7 @@ fn save(take next: Trail) {
 pub fn try_slope(slope: Int) { @trial_slope = slope }
 
 // Levels the cart and drops the selection.
-pub fn settle() {
+pub fn relax() {
   @chosen = none
   @trial_slope = 0
 }

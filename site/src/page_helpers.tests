@@ -56,6 +56,11 @@ pub fn roll_to_the_end(tab: BrowserTab) {
   tab.click("Skip")
 }
 
+pub fn roll_and_go_back(tab: BrowserTab) {
+  roll_to_the_end(tab)
+  tab.click("Go back for the rest")
+}
+
 // Restacks the first job with the heaviest case at the bottom.
 pub fn stack_sensibly(tab: BrowserTab) {
   tab.click("Clear the cart")

@@ -3,8 +3,8 @@ import random
 import test_tabs { BrowserTab, css, open_tab, wait }
 import ./jobs
 import ./page_helpers {
-  aboard, count, drawn_pile, middle, notices, open_job, roll_to_the_end, saved_text, stack_sensibly,
-  tab_with,
+  aboard, count, drawn_pile, middle, notices, open_job, roll_and_go_back, roll_to_the_end,
+  saved_text, stack_sensibly, tab_with,
 }
 
 with test_tabs
@@ -197,11 +197,43 @@ test "what was saved before a job could take several trips opens as trip 1, with
   expect stars_of_job(tab, 1) == "3 of 3 stars" and stars_of_job(tab, 2) == "1 of 3 stars"
 }
 
+const job_changed = "This job was changed in another tab. Here it is as it stands now."
+const on_second_trip = "Trip 2 of 2: 1 delivered + 2 spilled + 0 aboard + 1 waiting = 4"
+
 test "a tab with an empty cart can't load a case that's been settled without its hearing" {
   job = jobs.all[0]
   tab = tab_with(job, [])
   tab.store(:local, "luggage-cart", saved_text(job, [], settled: [job.start]), is_heard: false)
   tab.click("Load Tan suitcase")
-  expect notices(tab) == ["This job was changed in another tab. Here it is as it stands now."]
-  expect count(tab) == "Trip 2 of 2: 1 delivered + 2 spilled + 0 aboard + 1 waiting = 4"
+  expect notices(tab) == [job_changed] and count(tab) == on_second_trip
+}
+
+test "when one tab goes back, another's report closes, and it shows the same trip" {
+  (first, second) = (open_tab("/"), open_tab("/"))
+  roll_to_the_end(second)
+  expect second.count(css(".report")) == 1
+  roll_and_go_back(first)
+  expect second.count(css(".report")) == 0 and notices(second) == []
+  expect count(first) == on_second_trip and count(second) == on_second_trip
+}
+
+test "a tab that hasn't heard that a trip is settled doesn't settle it again" {
+  (tab, elsewhere) = (open_tab("/"), open_tab("/", browser: "another"))
+  roll_to_the_end(tab)
+  roll_and_go_back(elsewhere)
+  newer = elsewhere.stored(:local, "luggage-cart") else panic("going back is saved")
+  tab.store(:local, "luggage-cart", newer, is_heard: false)
+  tab.click("Go back for the rest")
+  expect notices(tab) == [job_changed] and count(tab) == on_second_trip
+  expect tab.count(css(".report")) == 0 and tab.is_disabled("Undo")
+  expect tab.stored(:local, "luggage-cart") == newer
+}
+
+test "a report closes when the earlier trips change, even though the pile is the same" {
+  (job, mint) = (jobs.all[0], [jobs.all[0].answers[0][1]])
+  tab = tab_with(job, mint)
+  roll_to_the_end(tab)
+  tab.store(:local, "luggage-cart", saved_text(job, mint, settled: [job.start]))
+  expect tab.count(css(".report")) == 0
+  expect count(tab) == "Trip 2 of 2: 1 delivered + 2 spilled + 1 aboard + 0 waiting = 4"
 }

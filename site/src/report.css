@@ -14,7 +14,9 @@ h2 { font: 700 1.7rem var(--font-heading); }
 ol { padding-left: 1.25rem; font-size: 0.9rem; text-align: start; }
 .report > :global(svg) { margin-inline: auto; }
 .next-star { font-style: italic; }
-footer { justify-content: center; }
+.whole-job { font-size: 0.85rem; font-weight: 600; }
+footer { flex-wrap: wrap; justify-content: center; }
+.go-back { flex-basis: 100%; }
 
 /* Beside the picture, the report leaves the cart in view. */
 @media (width >= 56rem) {

@@ -1,5 +1,6 @@
 // The ride that's under way or has just ended. The player's pile is kept as it was, to come back
 // to.
+import ./attempt { Attempt }
 import ./hand
 import ./loading
 import ./ride { Ride }
@@ -9,6 +10,9 @@ import ./score
 import ./sound
 
 pub var current: Ride? = none
+
+// How the job stood when the ride began.
+var began_with: Attempt? = none
 
 pub live is_out = @current is not none
 pub live is_rolling = @current is some(it) and not it.is_over()
@@ -21,8 +25,9 @@ tested claim if @current is some(it) {
 pub fn start() {
   // A press that hasn't become a drag yet mustn't become one on the way.
   hand.let_go()
-  loading.settle()
+  loading.relax()
   @current = Ride(loading.stacked, route.slopes(loading.job.ramps))
+  @began_with = loading.so_far
   sound.ring()
   Window.scroll_into_view("scene")
 }
@@ -52,9 +57,14 @@ fn award_if_over() {
 
 pub fn come_back() { @current = none }
 
-// Another tab can restack the job in the middle of a ride, or while its report is up.
+pub fn go_back_for_the_rest() {
+  come_back()
+  loading.go_back()
+}
+
+// Another tab can change the job in the middle of a ride, or while its report is up.
 task give_way {
-  run while @current is some(it) and it.trip.loaded != loading.stacked
+  run while @is_out and @began_with != loading.so_far
 
   come_back()
 }
