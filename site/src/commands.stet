@@ -18,6 +18,7 @@ pub table Command | label: Str       | keys: shortcuts.Keys {
   undo            | "Undo"           | "mod+z"
   redo            | "Redo"           | "mod+shift+z"
   clear           | "Clear the cart" | ""
+  start_over      | "Start over"     | ""
   hint            | "Hint"           | "h"
   roll            | "Roll the cart"  | "g"
 }
@@ -29,6 +30,7 @@ fn is_available(command: Command) -> Bool {
     :let_go => loading.selected is not none or loading.trial_slope != 0
     :undo => loading.can_undo
     :redo => loading.can_redo
+    :start_over => not loading.so_far.settled.is_empty()
     :hint => hinting.next is not none
     :clear | :roll => not loading.stacked.cases.is_empty()
     else => loading.selected is not none
@@ -50,6 +52,7 @@ fn run(command: Command) {
     :undo => loading.step_back()
     :redo => loading.step_forward()
     :clear => loading.clear()
+    :start_over => loading.start_over()
     :hint => hinting.take_next()
     :roll => rolling.start()
   }
@@ -79,6 +82,7 @@ pub view Button(command: Command, has_text: Bool = false, ...button) {
     :undo => icons.undo_2
     :redo => icons.redo_2
     :clear => icons.eraser
+    :start_over => icons.skip_back
     :hint => icons.lightbulb
     :roll => icons.concierge_bell
   }

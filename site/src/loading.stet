@@ -45,6 +45,8 @@ pub fn restack(next: Pile) {
 
 pub fn go_back() { take_step(@so_far.gone_back() else return) }
 
+pub fn start_over() { take_step(@so_far.started_over() else return) }
+
 // Makes a change, as one step that can be undone.
 fn take_step(take next: Attempt) {
   if next == @so_far { return }

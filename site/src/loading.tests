@@ -1,6 +1,6 @@
 import random
 import test_tabs { BrowserTab, css, open_tab }
-import ./page_helpers { aboard, count, middle, open_job }
+import ./page_helpers { aboard, count, drawn_pile, middle, open_job, roll_and_go_back }
 
 with test_tabs
 
@@ -126,4 +126,53 @@ test "however the work is spread over the jobs, Undo retraces each one's piles a
       }
     }
   }
+}
+
+const first_trip = "Trip 1 of 2: 0 delivered + 0 spilled + 3 aboard + 1 waiting = 4"
+const second_trip = "Trip 2 of 2: 1 delivered + 2 spilled + 0 aboard + 1 waiting = 4"
+const second_trip_loaded = "Trip 2 of 2: 1 delivered + 2 spilled + 1 aboard + 0 waiting = 4"
+
+test "going back and starting over are each one step for Undo and Redo" {
+  tab = open_tab("/")
+  opening = drawn_pile(tab)
+  expect not tab.is_visible("Start over")
+  roll_and_go_back(tab)
+  tab.press("ctrl+z")
+  expect count(tab) == first_trip and drawn_pile(tab) == opening and tab.is_disabled("Undo")
+  tab.click("Redo")
+  expect count(tab) == second_trip
+
+  tab.click("Load Mint hatbox")
+  tab.reload()
+  expect count(tab) == second_trip_loaded
+  tab.click("Start over")
+  expect count(tab) == first_trip and drawn_pile(tab) == opening
+  expect tab.is_visible("Load Mint hatbox") and tab.count(css(".gone")) == 0
+  tab.press("ctrl+z")
+  expect count(tab) == second_trip_loaded and tab.texts(css(".aboard text")) == ["4 kg"]
+  tab.click("Redo")
+  expect count(tab) == first_trip
+}
+
+test "clearing the cart touches only this trip" {
+  tab = open_tab("/")
+  roll_and_go_back(tab)
+  for step in ["Load Mint hatbox", "Clear the cart"] { tab.click(step) }
+  expect count(tab) == second_trip
+}
+
+test "Stop, Restack, closing the report and reloading all keep the earlier trips, and no more" {
+  tab = open_tab("/")
+  roll_and_go_back(tab)
+  for step in ["Load Mint hatbox", "Roll the cart"] { tab.click(step) }
+  expect tab.is_disabled("Start over")
+  way = each("Stop", "Restack", "escape", "reload")
+  if way != "Stop" { tab.click("Skip") }
+  match way {
+    "escape" => tab.press(way)
+    "reload" => tab.reload()
+    else => tab.click(way)
+  }
+
+  expect count(tab) == second_trip_loaded
 }

@@ -51,7 +51,7 @@ hgroup .par { margin-top: 0.25rem; font-size: 0.78rem; }
 }
 
 .count {
-  grid-column: 1 / -1;
+  flex-basis: 100%;
   color: var(--good);
   font-size: 0.78rem;
   line-height: 1.3;
@@ -63,14 +63,18 @@ hgroup .par { margin-top: 0.25rem; font-size: 0.78rem; }
 footer > :global(button) { min-height: 2.75rem; }
 
 footer {
-  display: grid;
-  grid-template-columns: auto 1fr;
-  gap: 0.25rem 0.5rem;
+  display: flex;
+  flex-wrap: wrap;
+  gap: 0.25rem 0.375rem;
   padding: 0.375rem 1rem 0.75rem;
   border-top: 1px solid var(--border);
 }
 
-.roll { font-size: 1.1rem; }
+.roll { flex: 1; font-size: 1.1rem; }
+
+/* Three buttons have to share the row. */
+footer:has(> :nth-child(4)) > :global(button) { gap: 0.25rem; padding-inline: 0.4rem; }
+footer:has(> :nth-child(4)) > .roll { font-size: 1rem; }
 
 .limits { display: grid; grid-template-columns: 1fr 1fr; gap: 0.5rem; }
 
@@ -174,5 +178,5 @@ li.short .bar { fill: #de6a5c; }
   }
 
   footer > :global(button) { min-height: 2.5rem; }
-  .count { font-size: min(0.78rem, 2.9vw); }
+  .count { font-size: min(0.78rem, 3.1vw); }
 }

@@ -38,6 +38,7 @@ pub view Panel() {
     </div>
     <footer>
       <JobCount/>
+      if loading.so_far.trip_number() > 1 { <commands.Button command={:start_over} has_text/> }
       <commands.Button command={:hint} has_text/>
       <commands.Button command={:roll} has_text class="primary roll"/>
     </footer>

@@ -237,3 +237,13 @@ test "a report closes when the earlier trips change, even though the pile is the
   expect tab.count(css(".report")) == 0
   expect count(tab) == "Trip 2 of 2: 1 delivered + 2 spilled + 1 aboard + 0 waiting = 4"
 }
+
+test "a tab that's out of date can't start over" {
+  (job, mint) = (jobs.all[0], [jobs.all[0].answers[0][1]])
+  tab = tab_with(job, [], settled: [job.start])
+  tab.store(:local, "luggage-cart", saved_text(job, mint, settled: [job.start]), is_heard: false)
+  tab.click("Start over")
+  expect notices(tab) == [job_changed]
+  tab.reload()
+  expect count(tab) == "Trip 2 of 2: 1 delivered + 2 spilled + 1 aboard + 0 waiting = 4"
+}
