@@ -31,7 +31,7 @@ fn is_available(command: Command) -> Bool {
     :undo => loading.can_undo
     :redo => loading.can_redo
     :start_over => not loading.so_far.settled.is_empty()
-    :hint => hinting.next is not none
+    :hint => hinting.is_offered
     :clear | :roll => not loading.stacked.cases.is_empty()
     else => loading.selected is not none
   }

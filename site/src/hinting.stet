@@ -10,10 +10,15 @@ data Notice { job_index: Int, given: Hint }
 
 var notice: Notice? = none
 
-pub live next = hint.next(loading.stacked, loading.job)
+// Finding a case to add is a search, so that waits until a hint is asked for.
+pub live is_offered = not hint.is_finished(loading.so_far)
 
 pub fn take_next() {
-  given = copy (@next else return)
+  given = hint.next(loading.so_far) else {
+    toasts.show("No case can be added so that the pile arrives whole.")
+    return
+  }
+
   loading.restack(given.pile)
   loading.select(given.piece)
   @notice = if given.shelved.is_empty() {

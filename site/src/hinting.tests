@@ -4,7 +4,7 @@ import ./helpers { jumbled }
 import ./jobs
 import ./layout { Place }
 import ./luggage { Piece }
-import ./page_helpers { aboard, drawn_pile, middle, notices, tab_with }
+import ./page_helpers { aboard, caption, drawn_pile, middle, notices, tab_with }
 
 with test_tabs
 
@@ -107,4 +107,50 @@ test "in every job, each hint names just the cases that leave the cart" {
     expect said.size == min(gone.size, 1)
     expect job.luggage.filter(piece => said.join("").contains(piece.title.lower_ascii())) == gone
   }
+}
+
+// The Professor's red suitcase has been delivered, so the head porter is no guide.
+fn second_trip_with(place: Place) -> BrowserTab {
+  tab_with(jobs.all[3], [place], settled: [[Place { piece: :red_suitcase, x: 20, y: 0 }]])
+}
+
+fn pose(tab: BrowserTab, piece: Str) -> Text {
+  (tab.attribute(css("[data-piece={piece}] .picture"), "transform") else "").cut_text(
+    " translate"
+  ).0
+}
+
+test "without the head porter, a hint adds the largest case where it leaves the most to spare" {
+  tab = second_trip_with(Place { piece: :clock, x: -5, y: 0, turns: 1 })
+  tab.click("Hint")
+  expect aboard(tab) == 2 and middle(tab, "clock") == "0 -39" and notices(tab) == []
+  expect middle(tab, "steamer_trunk") == "-5 -79"
+    and pose(tab, "steamer_trunk") == "rotate(0) scale(1 1)"
+  expect caption(tab).starts_with("This pile will make it, with 95% to spare.")
+  tab.click("Undo")
+  expect aboard(tab) == 1
+}
+
+test "a hint passes over larger cases for one that's a counterweight" {
+  tab = second_trip_with(Place { piece: :valise, x: -15, y: 0 })
+  expect caption(tab).starts_with("The valise will tip backward")
+  tab.click("Hint")
+  expect aboard(tab) == 2 and middle(tab, "valise") == "-42.5 -39"
+  expect middle(tab, "hamper") == "-37.5 -69" and pose(tab, "hamper") == "rotate(0) scale(-1 1)"
+  expect caption(tab).starts_with("This pile will make it, with 1% to spare.")
+}
+
+const no_case = "No case can be added so that the pile arrives whole."
+
+test "a hint that can add no case says so, and changes nothing" {
+  tab = second_trip_with(Place { piece: :clock, x: 35, y: 0 })
+  tab.click("Hint")
+  expect notices(tab) == [no_case] and tab.is_disabled("Undo")
+  expect aboard(tab) == 1 and middle(tab, "clock") == "0 -79"
+}
+
+test "a hint says the same once no case is waiting" {
+  tab = tab_with(jobs.all[0], [], settled: [jobs.all[0].start])
+  for _ in 0..2 { tab.click("Hint") }
+  expect notices(tab) == [no_case] and aboard(tab) == 1
 }

@@ -87,6 +87,32 @@ pub fn load(pile: Pile, piece: Piece) -> Pile? {
   none
 }
 
+// Every pile that the player could make by setting this piece down, in any pose and any spot.
+pub fn ways_to_add(pile: Pile, piece: Piece) -> List<Pile> {
+  claim every after in result { is_one_more(pile, after, piece) }
+
+  var ways = List<Pile>()
+  spots = spots_on(pile)
+  for is_flipped in [false, true] {
+    for turns in 0..4 {
+      case = Case.posed(piece, turns, is_flipped)
+      for spot in spots {
+        var after = copy pile
+        if after.put(case, spot.x, spot.y) { ways.push(after) }
+      }
+    }
+  }
+
+  ways
+}
+
+// The piece has been set down, and nothing else has moved.
+pub spec fn is_one_more(before: Pile, after: Pile, piece: Piece) -> Bool {
+  after.cases.last() is some(added)
+    and after.cases == before.cases + [added]
+    and added.piece() == piece
+}
+
 // Brings a case as near to `wanted` as it can go. If it's aboard already, what it carries goes too.
 pub fn carry(pile: Pile, case: Case, wanted: Spot) -> Pile? {
   claim if result is some(after) {
