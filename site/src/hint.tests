@@ -113,3 +113,19 @@ test "without the head porter, a hint does as well as trying everything, and not
   trip.finish()
   expect trip.falls.is_empty()
 }
+
+test "from any careless pile, hints end with just the head porter's cases, each in his place" (
+  seed: u64,
+) {
+  job = jobs.all[Int(seed % u64(jobs.all.size))]
+  trips_done = Int(seed / 16 % u64(job.par()))
+  start = attempt.replay(job, job.answers[..trips_done], [])
+
+  // The careless cases go on top of some of his, where they may be able to stay.
+  his = job.answers[trips_done][..Int(seed / 64 % 5)]
+  var pile = layout.stack(his + layout.of(jumbled(start.waiting(), seed)))
+  for _ in start.waiting() { pile = next(loaded(start, pile))?.pile else pile }
+  expect is_finished(loaded(start, pile))
+  expect layout.of(pile).sorted_by(it => Int(it.piece))
+    == job.answers[trips_done].sorted_by(it => Int(it.piece))
+}

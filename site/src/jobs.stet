@@ -1,4 +1,4 @@
-// The porter's eight jobs.
+// The porter's ten jobs.
 import ./layout { Place }
 import ./luggage { Piece }
 import ./route { Ramp }
@@ -31,12 +31,14 @@ pub const all: List<Job> = [
       Place { piece: :rose_hatbox, x: 15, y: 40 },
       Place { piece: :steamer_trunk, x: 20, y: 70 },
     ],
-    answers: [[
-      Place { piece: :steamer_trunk, x: -15, y: 0, is_flipped: true },
-      Place { piece: :mint_hatbox, x: 75, y: 0, is_flipped: true },
-      Place { piece: :tan_suitcase, x: -10, y: 50, turns: 2, is_flipped: true },
-      Place { piece: :rose_hatbox, x: 15, y: 90, turns: 2, is_flipped: true },
-    ]],
+    answers: [
+      [
+        Place { piece: :steamer_trunk, x: -15, y: 0, is_flipped: true },
+        Place { piece: :mint_hatbox, x: 75, y: 0, is_flipped: true },
+        Place { piece: :tan_suitcase, x: -10, y: 50, turns: 2, is_flipped: true },
+        Place { piece: :rose_hatbox, x: 15, y: 90, turns: 2, is_flipped: true },
+      ],
+    ],
   },
   Job {
     title: "The Admiral",
@@ -44,13 +46,15 @@ pub const all: List<Job> = [
     advice: "Uphill, a pile leans back. Flip a case to put its weight toward the front.",
     luggage: [:top_hat_box, :wardrobe, :sea_chest, :red_suitcase, :valise],
     ramps: [Ramp { name: "Grand Ramp", slope: -50 }],
-    answers: [[
-      Place { piece: :wardrobe, x: 10, y: 0, turns: 1 },
-      Place { piece: :sea_chest, x: 0, y: 50 },
-      Place { piece: :red_suitcase, x: 70, y: 50, is_flipped: true },
-      Place { piece: :valise, x: -5, y: 90, is_flipped: true },
-      Place { piece: :top_hat_box, x: 40, y: 90, turns: 3 },
-    ]],
+    answers: [
+      [
+        Place { piece: :wardrobe, x: 10, y: 0, turns: 1 },
+        Place { piece: :sea_chest, x: 0, y: 50 },
+        Place { piece: :red_suitcase, x: 70, y: 50, is_flipped: true },
+        Place { piece: :valise, x: -5, y: 90, is_flipped: true },
+        Place { piece: :top_hat_box, x: 40, y: 90, turns: 3 },
+      ],
+    ],
   },
   Job {
     title: "The Milliner",
@@ -58,14 +62,16 @@ pub const all: List<Job> = [
     advice: "A bigger mark means a heavier case, whatever the size of the box.",
     luggage: [:cabin_trunk, :tan_suitcase, :rose_hatbox, :mint_hatbox, :top_hat_box, :black_hatbox],
     ramps: [Ramp { name: "Gallery ramp", slope: -42 }, Ramp { name: "Ballroom ramp", slope: 48 }],
-    answers: [[
-      Place { piece: :cabin_trunk, x: 0, y: 0, turns: 2, is_flipped: true },
-      Place { piece: :black_hatbox, x: 75, y: 0 },
-      Place { piece: :tan_suitcase, x: -10, y: 35, turns: 2 },
-      Place { piece: :top_hat_box, x: 50, y: 35, turns: 3 },
-      Place { piece: :mint_hatbox, x: -10, y: 75, turns: 1 },
-      Place { piece: :rose_hatbox, x: 15, y: 75, turns: 2 },
-    ]],
+    answers: [
+      [
+        Place { piece: :cabin_trunk, x: 0, y: 0, turns: 2, is_flipped: true },
+        Place { piece: :black_hatbox, x: 75, y: 0 },
+        Place { piece: :tan_suitcase, x: -10, y: 35, turns: 2 },
+        Place { piece: :top_hat_box, x: 50, y: 35, turns: 3 },
+        Place { piece: :mint_hatbox, x: -10, y: 75, turns: 1 },
+        Place { piece: :rose_hatbox, x: 15, y: 75, turns: 2 },
+      ],
+    ],
   },
   Job {
     title: "The Professor",
@@ -73,14 +79,16 @@ pub const all: List<Job> = [
     advice: "Nobody said that a clock has to stand up. A long case makes a good shelf.",
     luggage: [:steamer_trunk, :hamper, :red_suitcase, :valise, :parrot, :clock],
     ramps: [Ramp { name: "Library ramp", slope: 55 }, Ramp { name: "Mezzanine ramp", slope: -40 }],
-    answers: [[
-      Place { piece: :clock, x: -5, y: 0, turns: 3 },
-      Place { piece: :valise, x: -20, y: 30, is_flipped: true },
-      Place { piece: :steamer_trunk, x: 25, y: 30 },
-      Place { piece: :red_suitcase, x: 5, y: 80 },
-      Place { piece: :hamper, x: 60, y: 80 },
-      Place { piece: :parrot, x: 70, y: 110, turns: 1 },
-    ]],
+    answers: [
+      [
+        Place { piece: :clock, x: -5, y: 0, turns: 3 },
+        Place { piece: :valise, x: -20, y: 30, is_flipped: true },
+        Place { piece: :steamer_trunk, x: 25, y: 30 },
+        Place { piece: :red_suitcase, x: 5, y: 80 },
+        Place { piece: :hamper, x: 60, y: 80 },
+        Place { piece: :parrot, x: 70, y: 110, turns: 1 },
+      ],
+    ],
   },
   Job {
     title: "The Band",
@@ -93,15 +101,17 @@ pub const all: List<Job> = [
       Ramp { name: "Bandstand ramp", slope: -50 },
       Ramp { name: "Stage door ramp", slope: 46 },
     ],
-    answers: [[
-      Place { piece: :trombone, x: 0, y: 0, turns: 2, is_flipped: true },
-      Place { piece: :cabin_trunk, x: 0, y: 20, turns: 2 },
-      Place { piece: :strongbox, x: 75, y: 20, is_flipped: true },
-      Place { piece: :mint_hatbox, x: 80, y: 45, turns: 1 },
-      Place { piece: :red_suitcase, x: -25, y: 55 },
-      Place { piece: :champagne, x: 30, y: 55, is_flipped: true },
-      Place { piece: :tan_suitcase, x: 40, y: 90, turns: 2, is_flipped: true },
-    ]],
+    answers: [
+      [
+        Place { piece: :trombone, x: 0, y: 0, turns: 2, is_flipped: true },
+        Place { piece: :cabin_trunk, x: 0, y: 20, turns: 2 },
+        Place { piece: :strongbox, x: 75, y: 20, is_flipped: true },
+        Place { piece: :mint_hatbox, x: 80, y: 45, turns: 1 },
+        Place { piece: :red_suitcase, x: -25, y: 55 },
+        Place { piece: :champagne, x: 30, y: 55, is_flipped: true },
+        Place { piece: :tan_suitcase, x: 40, y: 90, turns: 2, is_flipped: true },
+      ],
+    ],
   },
   Job {
     title: "The Duchess",
@@ -111,15 +121,17 @@ pub const all: List<Job> = [
       :steamer_trunk, :wardrobe, :tan_suitcase, :rose_hatbox, :top_hat_box, :parrot, :strongbox,
     ],
     ramps: [Ramp { name: "Cloakroom ramp", slope: -28 }, Ramp { name: "Royal ramp", slope: 60 }],
-    answers: [[
-      Place { piece: :steamer_trunk, x: 5, y: 0, is_flipped: true },
-      Place { piece: :strongbox, x: -5, y: 50 },
-      Place { piece: :wardrobe, x: 25, y: 50, turns: 3, is_flipped: true },
-      Place { piece: :top_hat_box, x: -20, y: 75, turns: 1, is_flipped: true },
-      Place { piece: :tan_suitcase, x: 25, y: 100, turns: 2, is_flipped: true },
-      Place { piece: :rose_hatbox, x: 85, y: 100, turns: 3, is_flipped: true },
-      Place { piece: :parrot, x: 35, y: 140, turns: 3, is_flipped: true },
-    ]],
+    answers: [
+      [
+        Place { piece: :steamer_trunk, x: 5, y: 0, is_flipped: true },
+        Place { piece: :strongbox, x: -5, y: 50 },
+        Place { piece: :wardrobe, x: 25, y: 50, turns: 3, is_flipped: true },
+        Place { piece: :top_hat_box, x: -20, y: 75, turns: 1, is_flipped: true },
+        Place { piece: :tan_suitcase, x: 25, y: 100, turns: 2, is_flipped: true },
+        Place { piece: :rose_hatbox, x: 85, y: 100, turns: 3, is_flipped: true },
+        Place { piece: :parrot, x: 35, y: 140, turns: 3, is_flipped: true },
+      ],
+    ],
   },
   Job {
     title: "The Wedding",
@@ -134,16 +146,18 @@ pub const all: List<Job> = [
       Ramp { name: "Chapel ramp", slope: -48 },
       Ramp { name: "Garden ramp", slope: 42 },
     ],
-    answers: [[
-      Place { piece: :clock, x: -10, y: 0, turns: 1, is_flipped: true },
-      Place { piece: :black_hatbox, x: -20, y: 30, is_flipped: true },
-      Place { piece: :cabin_trunk, x: 15, y: 30, turns: 2 },
-      Place { piece: :top_hat_box, x: -20, y: 60, turns: 2 },
-      Place { piece: :champagne, x: 5, y: 65 },
-      Place { piece: :sea_chest, x: 55, y: 65, is_flipped: true },
-      Place { piece: :hamper, x: 20, y: 100, turns: 3 },
-      Place { piece: :red_suitcase, x: 55, y: 105, is_flipped: true },
-    ]],
+    answers: [
+      [
+        Place { piece: :clock, x: -10, y: 0, turns: 1, is_flipped: true },
+        Place { piece: :black_hatbox, x: -20, y: 30, is_flipped: true },
+        Place { piece: :cabin_trunk, x: 15, y: 30, turns: 2 },
+        Place { piece: :top_hat_box, x: -20, y: 60, turns: 2 },
+        Place { piece: :champagne, x: 5, y: 65 },
+        Place { piece: :sea_chest, x: 55, y: 65, is_flipped: true },
+        Place { piece: :hamper, x: 20, y: 100, turns: 3 },
+        Place { piece: :red_suitcase, x: 55, y: 105, is_flipped: true },
+      ],
+    ],
   },
   Job {
     title: "The Boat Train",
@@ -158,16 +172,86 @@ pub const all: List<Job> = [
       Ramp { name: "Footbridge", slope: -30 },
       Ramp { name: "Platform ramp", slope: 38 },
     ],
-    answers: [[
-      Place { piece: :trombone, x: 5, y: 0, turns: 2 },
-      Place { piece: :strongbox, x: 0, y: 20, turns: 3, is_flipped: true },
-      Place { piece: :wardrobe, x: 25, y: 20, turns: 3, is_flipped: true },
-      Place { piece: :steamer_trunk, x: -10, y: 70, is_flipped: true },
-      Place { piece: :sea_chest, x: 85, y: 70, turns: 1 },
-      Place { piece: :valise, x: -10, y: 120, is_flipped: true },
-      Place { piece: :tan_suitcase, x: 40, y: 120, turns: 1, is_flipped: true },
-      Place { piece: :rose_hatbox, x: 80, y: 140, turns: 2, is_flipped: true },
-      Place { piece: :parrot, x: -25, y: 150, turns: 1 },
-    ]],
+    answers: [
+      [
+        Place { piece: :trombone, x: 5, y: 0, turns: 2 },
+        Place { piece: :strongbox, x: 0, y: 20, turns: 3, is_flipped: true },
+        Place { piece: :wardrobe, x: 25, y: 20, turns: 3, is_flipped: true },
+        Place { piece: :steamer_trunk, x: -10, y: 70, is_flipped: true },
+        Place { piece: :sea_chest, x: 85, y: 70, turns: 1 },
+        Place { piece: :valise, x: -10, y: 120, is_flipped: true },
+        Place { piece: :tan_suitcase, x: 40, y: 120, turns: 1, is_flipped: true },
+        Place { piece: :rose_hatbox, x: 80, y: 140, turns: 2, is_flipped: true },
+        Place { piece: :parrot, x: -25, y: 150, turns: 1 },
+      ],
+    ],
+  },
+  Job {
+    title: "The Opera Company",
+    story: "They've brought the costumes, the props and the soprano's parrot. It won't all go at once.",
+    advice: "Every trip needs something long at the bottom, so don't send them all together.",
+    luggage: [
+      :steamer_trunk, :wardrobe, :sea_chest, :cabin_trunk, :tan_suitcase, :red_suitcase, :valise,
+      :champagne, :clock, :trombone, :hamper, :parrot,
+    ],
+    ramps: [Ramp { name: "Foyer ramp", slope: -42 }, Ramp { name: "Orchestra ramp", slope: 46 }],
+    answers: [
+      [
+        Place { piece: :trombone, x: -10, y: 0, turns: 2 },
+        Place { piece: :steamer_trunk, x: 30, y: 20 },
+        Place { piece: :wardrobe, x: -20, y: 20, turns: 2, is_flipped: true },
+        Place { piece: :hamper, x: 35, y: 70, is_flipped: true },
+        Place { piece: :red_suitcase, x: 40, y: 100, turns: 2 },
+      ],
+      [
+        Place { piece: :clock, x: 0, y: 0, turns: 1 },
+        Place { piece: :sea_chest, x: -20, y: 30 },
+        Place { piece: :cabin_trunk, x: 50, y: 30, turns: 2 },
+        Place { piece: :tan_suitcase, x: -15, y: 70, turns: 2, is_flipped: true },
+        Place { piece: :champagne, x: 60, y: 65, is_flipped: true },
+        Place { piece: :parrot, x: 5, y: 110, turns: 3 },
+        Place { piece: :valise, x: 75, y: 100, turns: 1, is_flipped: true },
+      ],
+    ],
+  },
+  Job {
+    title: "Closing for the Winter",
+    story: "The guests have gone, and everything that they left is going to the storeroom.",
+    advice: "Think of the last trip while you load the first. Leave it something to build on.",
+    luggage: [
+      :steamer_trunk, :wardrobe, :sea_chest, :cabin_trunk, :tan_suitcase, :red_suitcase, :valise,
+      :rose_hatbox, :mint_hatbox, :top_hat_box, :black_hatbox, :champagne, :clock, :trombone,
+      :hamper, :strongbox, :parrot,
+    ],
+    ramps: [
+      Ramp { name: "Kitchen ramp", slope: 30 },
+      Ramp { name: "Service ramp", slope: -56 },
+      Ramp { name: "Cellar ramp", slope: 54 },
+    ],
+    answers: [
+      [
+        Place { piece: :trombone, x: -5, y: 0, turns: 2, is_flipped: true },
+        Place { piece: :black_hatbox, x: -10, y: 20, turns: 3 },
+        Place { piece: :steamer_trunk, x: 20, y: 20 },
+        Place { piece: :valise, x: 15, y: 70, is_flipped: true },
+        Place { piece: :tan_suitcase, x: 60, y: 70, turns: 2, is_flipped: true },
+        Place { piece: :rose_hatbox, x: 80, y: 110, turns: 2 },
+      ],
+      [
+        Place { piece: :wardrobe, x: 5, y: 0, turns: 1 },
+        Place { piece: :sea_chest, x: -25, y: 50 },
+        Place { piece: :red_suitcase, x: 45, y: 50, is_flipped: true },
+        Place { piece: :parrot, x: 60, y: 85, turns: 3, is_flipped: true },
+        Place { piece: :mint_hatbox, x: 10, y: 90, turns: 3, is_flipped: true },
+      ],
+      [
+        Place { piece: :clock, x: -5, y: 0, turns: 1, is_flipped: true },
+        Place { piece: :cabin_trunk, x: 0, y: 30, turns: 2, is_flipped: true },
+        Place { piece: :strongbox, x: 75, y: 30, is_flipped: true },
+        Place { piece: :champagne, x: -10, y: 65 },
+        Place { piece: :hamper, x: 45, y: 65 },
+        Place { piece: :top_hat_box, x: -15, y: 100, turns: 1 },
+      ],
+    ],
   },
 ]

@@ -48,7 +48,7 @@ test "one spilled case costs the second star" {
 
 test "the last job has no next one" {
   last = jobs.all[jobs.all.size - 1]
-  tab = tab_with(last, last.answers[0])
+  tab = tab_with(last, last.answers[2], settled: last.answers[..2])
   roll_to_the_end(tab)
   expect summary(tab) == ["All delivered", "The head porter almost smiled."]
   expect caption(tab) == "Not a scratch."

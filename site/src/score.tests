@@ -14,21 +14,30 @@ fn stars_for_trips(job: Job, piles: [Pile]) -> Stars {
 
 fn stars_for(job: Job, pile: Pile) -> Stars { stars_for_trips(job, [pile]) }
 
-test "the head porter's pile earns three stars in every job" {
+test "the head porter's trips earn three stars in every job" {
   job = jobs.all[each(0..jobs.all.size)]
-  pile = layout.stack(job.answers[0])
-  expect job.luggage.all(piece => pile.has(piece)) and pile.cases.size == job.luggage.size
-  expect stars_for(job, pile) == 3
+  piles = job.answers.map(answer => layout.stack(answer))
+  expect piles.map(pile => layout.of(pile)) == job.answers
+  expect job.luggage.all(piece => piles.count(pile => pile.has(piece)) == 1)
+  expect piles.sum(pile => pile.cases.size) == job.luggage.size
+  expect stars_for_trips(job, piles) == 3
 }
 
 test "no job is done just by loading its cases in order" {
   job = jobs.all[each(0..jobs.all.size)]
-  var pile = layout.stack(job.start)
-  for piece in job.luggage.filter(piece => not pile.has(piece)) {
-    pile = moves.load(pile, piece) else pile
+  var piles = List<Pile>()
+  for _ in 0..job.par() {
+    var pile = if piles.is_empty() { layout.stack(job.start) } else { Pile() }
+    for piece in job.luggage.filter(
+      it => not pile.has(it) and not piles.any(gone => gone.has(it))
+    ) {
+      pile = moves.load(pile, piece) else pile
+    }
+
+    piles.push(pile)
   }
 
-  expect stars_for(job, pile) < 2
+  expect stars_for_trips(job, piles) < 2
 }
 
 test "stars are for half, all, and all with ten to spare" {

@@ -25,8 +25,8 @@ fn is_beyond_a_side(it: Tumble, of: Tumble) -> Bool {
 
 // The pile may hold any of the luggage, which makes for more falls than a job's own would.
 fn careless_ride(seed: u64) -> Ride {
-  job = jobs.all[Int(seed % 8)]
-  luggage = if seed / 8 % 2 == 0 { job.luggage } else { Piece.all.reversed() }
+  job = jobs.all[Int(seed % 10)]
+  luggage = if seed / 10 % 2 == 0 { job.luggage } else { Piece.all.reversed() }
   Ride(jumbled(luggage, seed), route.slopes(job.ramps))
 }
 
