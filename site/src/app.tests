@@ -1,6 +1,8 @@
 import test_tabs { BrowserTab, css, open_tab }
+import ./helpers { jumbled }
 import ./jobs
-import ./page_helpers { open_job, tab_with }
+import ./layout
+import ./page_helpers { open_job, saved_text, tab_with }
 
 with test_tabs
 
@@ -26,7 +28,7 @@ test "each ramp has a sign, whose wedge is mirrored for a way down" {
 test "the fullest job fits a phone, with the roll button in reach" {
   tab = open_tab("/")
   tab.resize(each(340, 390), 760)
-  open_job(tab, 8)
+  open_job(tab, each(8, 10))
   for _ in 0..9 { tab.press("h") }
   expect not tab.overflows_horizontally(css("html"))
     and not tab.overflows_horizontally(css(".job-panel"))
@@ -37,12 +39,12 @@ test "the fullest job fits a phone, with the roll button in reach" {
 }
 
 // Each part is in the window, and clear of the others, the footer and any notice.
-fn shows_all_for_stacking(tab: BrowserTab) -> Bool {
+fn shows_all_for_stacking(tab: BrowserTab, width: Int, height: Int) -> Bool {
   covers = tab.bounding_boxes(css(".panel footer, .toast"))
-  parts = tab.bounding_boxes(css(".cart, #safe-back, #safe-front, .tools, .tile"))
-  parts.all(box => {
-    0.0 <= box.x <= 390.0 - box.width
-      and 0.0 <= box.y <= 800.0 - box.height
+  parts = tab.bounding_boxes(css("h1, .cart, #safe-back, #safe-front, .tools, .tile"))
+  parts[0].y >= 0.0 and parts[1..].all(box => {
+    0.0 <= box.x <= F64(width) - box.width
+      and 0.0 <= box.y <= F64(height) - box.height
       and not covers.any(cover => cover.overlaps(box))
       and parts.count(other => other.overlaps(box)) == 1
   })
@@ -50,13 +52,32 @@ fn shows_all_for_stacking(tab: BrowserTab) -> Bool {
 
 test "on a phone, both safe slopes are in view with the cart, the tools and the shelf" {
   set_time_limit(120s)
-  job = jobs.all[each(0, 3, 7)]
+  job = jobs.all[each(0, 3, 7, 8, 9)]
   tab = tab_with(job, job.start)
   tab.resize(390, 800)
-  expect tab.bounding_box(css("h1")).y >= 0.0 and shows_all_for_stacking(tab)
-  for _ in job.luggage {
+  expect shows_all_for_stacking(tab, 390, 800)
+  for _ in job.answers[0] {
     tab.press("h")
-    expect tab.bounding_box(css("h1")).y >= 0.0 and shows_all_for_stacking(tab)
+    expect shows_all_for_stacking(tab, 390, 800)
+  }
+}
+
+test "in every job, all that stacking needs is in view on a phone and on a laptop" {
+  set_time_limit(120s)
+  job = jobs.all[each(0..jobs.all.size)]
+  tab = tab_with(job, job.answers[0])
+  later = layout.of(jumbled(job.luggage, 3))
+  for is_later in [false, true] {
+    if is_later {
+      tab.store(:local, "luggage-cart", saved_text(job, later, settled: [later[..1]]))
+    }
+
+    expect tab.is_visible("Start over") == is_later
+    for (width, height) in [(390, 800), (1366, 768)] {
+      tab.resize(width, height)
+      expect shows_all_for_stacking(tab, width, height)
+      expect not tab.overflows_horizontally(css("html"))
+    }
   }
 }
 

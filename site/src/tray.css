@@ -77,6 +77,9 @@ button.tile:hover { border-color: var(--brass); }
   color: #8fd9ab;
 }
 
+/* Smaller tiles leave more of the window for the picture. */
+.crowded .tile > svg:first-child { height: 2.4rem; }
+
 @media (width < 56rem) {
   .tray { gap: 0.375rem; padding: 0.375rem 0.5rem 0.5rem; }
   .tag { font-size: 0.9rem; }
@@ -84,4 +87,18 @@ button.tile:hover { border-color: var(--brass); }
   .buttons > :global(button) { flex: 1 1 auto; width: auto; min-width: 0; padding-inline: 0.25rem; }
   .shelf { grid-template-columns: repeat(auto-fill, minmax(4.2rem, 1fr)); gap: 0.25rem; }
   .tile > svg:first-child { height: 2.4rem; }
+
+  /* The whole shelf has to fit under the cart, since a finger on a tile drags and can't scroll. */
+  .crowded { grid-template-columns: repeat(auto-fill, minmax(3.6rem, 1fr)); gap: 0.2rem; }
+
+  .crowded .tile {
+    grid-template-columns: minmax(0, 1fr);
+    gap: 0;
+    padding: 0.15rem 0.1rem;
+    font-size: 0.6rem;
+  }
+
+  .crowded .tile > svg:first-child { height: 1.8rem; }
+  .crowded span { max-width: 100%; overflow: hidden; text-overflow: ellipsis; white-space: nowrap; }
+  .crowded .gone strong { top: 0.5rem; }
 }

@@ -8,6 +8,9 @@ import ./luggage { Case, Piece }
 import ./rolling
 import ./words
 
+// A phone has room for this many tiles at their full size.
+const roomy_shelf = 10
+
 pub view Tray() {
   live named = if hand.is_holding { loading.chosen } else { loading.selected?.case.piece }
 
@@ -32,7 +35,7 @@ pub view Tray() {
         <Button command={:unload}/>
       </div>
     </div>
-    <div class="shelf">
+    <div class="shelf" class.crowded={loading.job.luggage.size > roomy_shelf}>
       for piece in loading.job.luggage {
         if loading.so_far.is_to_go(piece) { <Tile piece={piece}/> } else { <Gone piece={piece}/> }
       }
