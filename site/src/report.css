@@ -14,7 +14,7 @@ h2 { font: 700 1.7rem var(--font-heading); }
 ol { padding-left: 1.25rem; font-size: 0.9rem; text-align: start; }
 .report > :global(svg) { margin-inline: auto; }
 .next-star { font-style: italic; }
-.whole-job { font-size: 0.85rem; font-weight: 600; }
+.whole-job span { display: inline-block; }
 footer { flex-wrap: wrap; justify-content: center; }
 .go-back { flex-basis: 100%; }
 

@@ -35,7 +35,9 @@ pub view Report(trip: Trip) {
     }
     if loading.so_far.trip_number() > 1 {
       <p class="whole-job">
-        "Whole job: {@whole.delivered} delivered + {@whole.spilled} spilled + {@whole.waiting} waiting = {@whole.total}"
+        <strong>"Whole job:"</strong>
+        " "
+        <span>"{@whole.delivered} delivered + {@whole.spilled} spilled + {@whole.waiting} waiting = {@whole.total}"</span>
       </p>
     }
     if @whole.waiting > 0 {
