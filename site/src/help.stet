@@ -7,6 +7,7 @@ import ./commands { Command }
 import ./floor
 import ./layout { Place }
 import ./load
+import ./score
 
 pub view Help() {
   var is_open = false
@@ -28,7 +29,7 @@ pub view Help() {
 view Explanation() {
   <h2 tabindex="-1" autofocus>"How to play"</h2>
   <p>
-    "Get all the luggage to the elevator in one trip. Drag each case onto the cart, turn it as you like, and roll. A case rests on the deck or on one other case, and never across two."
+    "Get all the luggage to the elevator. Drag each case onto the cart, turn it as you like, and roll. A case rests on the deck or on one other case, and never across two."
   </p>
   <div class="examples">
     <Example slope={0} caption="The yellow mark is the weight of a case and all that it carries."/>
@@ -39,6 +40,16 @@ view Explanation() {
     "Every case is tested like that, and the weakest group sets the safe slope. It's the one that's outlined in yellow. Nothing slides, and neighbors don't hold each other up."
   </p>
   <p>"A slope of 20% rises or drops 20 cm in each meter."</p>
+  <h3>"Trips and stars"</h3>
+  <p>
+    "A job's par is the head porter's number of trips, and you may take one more. After a ride, “Go back for the rest” settles the trip: its cases stay delivered or spilled, and you get an empty cart. “Start over” returns to the first trip, and both can be undone."
+  </p>
+  <p>
+    "Delivering half of a job's luggage earns a star, and all of it two. The third is for doing that within par, with {score.spare_for_three_stars}% of slope to spare each way on every trip."
+  </p>
+  <p>
+    "A hint follows the head porter's plan. If your trips have left it, a hint adds the largest case that can go safely."
+  </p>
   <details>
     <summary>"Keys"</summary>
     <shortcuts.Sheet commands={Command.all.map(command => commands.shortcut(command))}/>
