@@ -6,6 +6,8 @@ import ./pile { Pile }
 import ./route
 import ./trip { Trip }
 
+part proofs/attempt
+
 pub type Attempt {
   pub readonly job: Job,
   pub readonly settled: List<Trip>,
@@ -40,7 +42,7 @@ pub fn Attempt.is_to_go(self, piece: Piece) -> Bool {
 
 // They're in shelf order.
 pub fn Attempt.waiting(self) -> List<Piece> {
-  @job.luggage.filter(piece => @is_to_go(piece) and not @pile.has(piece))
+  @job.luggage.filter(piece => @whereabouts(piece) == :waiting)
 }
 
 // Puts another pile on the cart. It's none if that holds a case that isn't still to go.
@@ -105,6 +107,18 @@ pub fn Attempt.whereabouts(self, piece: Piece) -> Whereabouts {
   claim (result == :spilled) == any trip in @settled { has_spilled(trip, piece) }
   claim (result == :aboard) == @pile.has(piece)
 
+  // One that's been delivered or spilled can't be loaded again.
+  claim @is_to_go(piece) == (@job.luggage.has(piece) and result is :aboard | :waiting)
+
+  prove every trip in @settled {
+    trip.loaded.has(piece) == (trip.aboard.has(piece) or has_spilled(trip, piece))
+      and not (trip.aboard.has(piece) and has_spilled(trip, piece))
+  } by {
+    arrives_or_spills(trip, piece)
+  }
+
+  prove @settled.count(trip => trip.loaded.has(piece)) + Int(@pile.has(piece)) <= 1
+  proof only_one_took_it(@settled, piece)
   locate(piece, @settled, @pile)
 }
 
@@ -135,6 +149,9 @@ fn count_of(job: Job, ended: [Trip], pile: Pile) -> Count {
 pub fn Attempt.count(self) -> Count {
   claim result.delivered + result.spilled + result.aboard + result.waiting == result.total
   claim result.total == @job.luggage.size
+  claim result.delivered == @job.luggage.count(piece => @whereabouts(piece) == :delivered)
+  claim result.spilled == @job.luggage.count(piece => @whereabouts(piece) == :spilled)
+  claim result.aboard == @job.luggage.count(piece => @whereabouts(piece) == :aboard)
 
   count_of(@job, @settled, @pile)
 }

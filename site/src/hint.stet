@@ -20,14 +20,17 @@ pub fn next(so_far: Attempt) -> Hint? {
   }
 
   // Without him, it adds one waiting case and moves no other, and the pile then arrives whole.
-  claim if answer_for(so_far) is none and result is some(given) {
-    given.piece is some(piece)
-      and so_far.waiting().has(piece)
-      and moves.is_one_more(so_far.pile, given.pile, piece)
-      and forecast.of(given.pile, so_far.job) is :arrives(_, _)
-  }
+  claim if answer_for(so_far) is none and result is some(given) { adds_safely(so_far, given) }
 
   if answer_for(so_far) is some(answer) { follow(so_far.pile, answer) } else { add_largest(so_far) }
+}
+
+spec fn adds_safely(so_far: Attempt, given: Hint) -> Bool {
+  given.piece is some(piece)
+    and so_far.waiting().has(piece)
+    and moves.is_one_more(so_far.pile, given.pile, piece)
+    and given.shelved.is_empty()
+    and forecast.of(given.pile, so_far.job) is :arrives(_, _)
 }
 
 // The pile is just the head porter's for this trip.
@@ -58,6 +61,8 @@ fn follow(pile: Pile, answer: [Place]) -> Hint? {
 
 // The sort is stable, so equal areas stay in shelf order.
 fn add_largest(so_far: Attempt) -> Hint? {
+  claim if result is some(given) { adds_safely(so_far, given) }
+
   for piece in so_far.waiting().sorted_by(it => -Int(it.width) * it.height) {
     if safest(moves.ways_to_add(so_far.pile, piece), so_far.job) is some(pile) {
       return Hint { piece, pile, shelved: [] }
@@ -69,6 +74,8 @@ fn add_largest(so_far: Attempt) -> Hint? {
 
 // Of the piles that arrive whole, the first that has the most slope to spare.
 fn safest(piles: [Pile], job: Job) -> Pile? {
+  claim if result is some(best) { piles.has(best) and forecast.of(best, job) is :arrives(_, _) }
+
   var best: Pile? = none, most = -1
   for pile in piles {
     if forecast.of(pile, job) is :arrives(_, spare) and spare > most {

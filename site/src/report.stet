@@ -37,7 +37,9 @@ pub view Report(trip: Trip) {
       <p class="whole-job">
         <strong>"Whole job:"</strong>
         " "
-        <span>"{@whole.delivered} delivered + {@whole.spilled} spilled + {@whole.waiting} waiting = {@whole.total}"</span>
+        <span>
+          "{@whole.delivered} delivered + {@whole.spilled} spilled + {@whole.waiting} waiting = {@whole.total}"
+        </span>
       </p>
     }
     if @whole.waiting > 0 {
