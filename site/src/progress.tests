@@ -247,3 +247,46 @@ test "a tab that's out of date can't start over" {
   tab.reload()
   expect count(tab) == "Trip 2 of 2: 1 delivered + 2 spilled + 1 aboard + 0 waiting = 4"
 }
+
+// Reads the shelf and the picture, and says what the count should be. A case that's drawn on the
+// cart has to have a tile that's ticked, and so not one that's marked as gone.
+fn count_by_eye(tab: BrowserTab, job: Job) -> Text {
+  stamps = tab.texts(css(".gone strong"))
+  (delivered, spilled) =
+    (stamps.count(it => it == "Delivered"), stamps.count(it => it == "Spilled"))
+  drawn = job.luggage.filter(piece => tab.count(css("[data-piece={piece.name}]")) > 0)
+  expect tab.texts(css(".tile.loaded > span")) == drawn.map(piece => Text(piece.title))
+  waiting = tab.count(css("button.tile:not(.loaded)"))
+  expect delivered + spilled + drawn.size + waiting == job.luggage.size
+  "{delivered} delivered + {spilled} spilled + {drawn.size} aboard + {waiting} waiting = {job.luggage.size}"
+}
+
+test "whatever two tabs do and undo, each case is in just one place, and both show the same" {
+  set_time_limit(120s)
+  job = jobs.all[8]
+  tabs = [tab_with(job, []), open_tab("/")]
+  var rng = random.new(each(1, 2)), trips_seen = Set<Text>()
+  for _ in 0..30 {
+    tab = tabs[rng.below(2)]
+    match rng.below(8) {
+      0 => tab.press("ctrl+z")
+      1 => for key in ["ctrl+z", "ctrl+shift+z"] { tab.press(key) }
+      2 => if tab.is_visible("Start over") { tab.click("Start over") } else { tab.reload() }
+      3 | 4 if not tab.is_disabled("Roll the cart") => {
+        roll_to_the_end(tab)
+        way_on = "Go back for the rest"
+        tab.click(if tab.is_visible(way_on) { way_on } else { "Restack" })
+      }
+      else => tab.click(css(".tile:nth-child({1 + rng.below(job.luggage.size)})"))
+    }
+
+    expect count(tabs[0]) == count(tabs[1])
+    for it in tabs {
+      expect it.texts(css(".count span")) == [count_by_eye(it, job)]
+    }
+
+    trips_seen.add(count(tab).cut(':').0)
+  }
+
+  expect trips_seen.size == 3
+}

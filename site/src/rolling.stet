@@ -17,9 +17,12 @@ var began_with: Attempt? = none
 pub live is_out = @current is not none
 pub live is_rolling = @current is some(it) and not it.is_over()
 
-// A ride is of the pile and the route that the forecast was about.
+// A ride is of the pile and the route that the forecast was about, and ends as the trip that's
+// scored and settled does.
 tested claim if @current is some(it) {
-  it.trip.loaded == loading.stacked and it.trip.slopes == route.slopes(loading.job.ramps)
+  it.trip.loaded == loading.stacked
+    and it.trip.slopes == route.slopes(loading.job.ramps)
+    and (not it.is_over() or loading.so_far.trips().last() == it.trip)
 }
 
 pub fn start() {
