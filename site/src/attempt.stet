@@ -117,7 +117,6 @@ pub fn Attempt.whereabouts(self, piece: Piece) -> Whereabouts {
     arrives_or_spills(trip, piece)
   }
 
-  prove @settled.count(trip => trip.loaded.has(piece)) + Int(@pile.has(piece)) <= 1
   proof only_one_took_it(@settled, piece)
   locate(piece, @settled, @pile)
 }
