@@ -1,5 +1,6 @@
 // Taking a hint, and the notice of the cases that it sent back to the shelf.
 import widgets/toasts
+import ./attempt { Attempt }
 import ./hand
 import ./hint { Hint }
 import ./loading
@@ -10,12 +11,15 @@ data Notice { job_index: Int, given: Hint }
 
 var notice: Notice? = none
 
+// How the job stood when a hint found no case to add.
+var stuck_at: Attempt? = none
+
 // Finding a case to add is a search, so that waits until a hint is asked for.
 pub live is_offered = not hint.is_finished(loading.so_far)
 
 pub fn take_next() {
   given = hint.next(loading.so_far) else {
-    toasts.show("No case can be added so that the pile arrives whole.")
+    @stuck_at = loading.so_far
     return
   }
 
@@ -39,6 +43,17 @@ task show_notice {
   }
 
   @notice = none
+}
+
+// It's said just once however often it's asked, and only for as long as it's true.
+task say_none_fits {
+  restart on @stuck_at, loading.so_far
+
+  if @stuck_at == loading.so_far {
+    _ = await toasts.show_with_button("No case can be added so that the pile arrives whole.", "OK")
+  }
+
+  @stuck_at = none
 }
 
 // A hint that was refused for another tab's change left nothing to undo.

@@ -154,3 +154,20 @@ test "a hint says the same once no case is waiting" {
   for _ in 0..2 { tab.click("Hint") }
   expect notices(tab) == [no_case] and aboard(tab) == 1
 }
+
+test "that no case can be added is said once, until the pile changes or another job opens" {
+  tab = second_trip_with(Place { piece: :clock, x: 35, y: 0 })
+  for _ in 0..3 { tab.click("Hint") }
+  expect notices(tab) == [no_case]
+  tab.click(each("Clear the cart", css("[role=tab]:nth-child(2)"), "OK"))
+  expect notices(tab) == []
+}
+
+test "that no case can be added is said again once it has faded" {
+  tab = second_trip_with(Place { piece: :clock, x: 35, y: 0 })
+  tab.click("Hint")
+  wait(1m)
+  expect notices(tab) == []
+  tab.click("Hint")
+  expect notices(tab) == [no_case]
+}
