@@ -6,7 +6,7 @@
 }
 
 h2 { outline: none; font: 700 1.6rem var(--font-heading); }
-h3 { margin-bottom: 0; font: 700 1.1rem var(--font-heading); }
+h3 { margin-block: 0; font: 700 1.1rem var(--font-heading); }
 .examples { display: grid; grid-template-columns: repeat(3, 1fr); gap: 0.625rem; }
 figure { margin: 0; }
 figure svg { width: 100%; border-radius: 0.5rem; background: #16454a; pointer-events: none; }

@@ -45,10 +45,7 @@ view Explanation() {
     "A job's par is the head porter's number of trips, and you may take one more. After a ride, “Go back for the rest” settles the trip: its cases stay delivered or spilled, and you get an empty cart. “Start over” returns to the first trip, and both can be undone."
   </p>
   <p>
-    "Delivering half of a job's luggage earns a star, and all of it two. The third is for doing that within par, with {score.spare_for_three_stars}% of slope to spare each way on every trip."
-  </p>
-  <p>
-    "A hint follows the head porter's plan. If your trips have left it, a hint adds the largest case that can go safely."
+    "Delivering half of a job's luggage earns a star, and all of it two. The third is for doing that within par, with {score.spare_for_three_stars}% of slope to spare each way on every trip. Hints follow the head porter's plan, and if your trips have left it, they add the largest case that can go safely."
   </p>
   <details>
     <summary>"Keys"</summary>
