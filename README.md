@@ -37,7 +37,7 @@ in Chromium.
   off, with a button to undo the hint, until the pile next changes or another job opens.
 - Otherwise a hint moves nothing. It adds the largest waiting case, by area and then in shelf order,
   with which the pile arrives whole, in a pose and a place that leave the most slope to spare. If
-  there's no such case, or none is waiting, it says so.
+  there's no such case, or none is waiting, it says so, until the pile changes or ten seconds pass.
 - Stars count the settled trips with the ride that just ended. Delivering half of a job's luggage
   earns one, and all of it two. The third is for doing that within par, with 10% of slope to spare
   each way on every trip. The best are kept, and hints cost nothing.
@@ -94,7 +94,10 @@ given, since no claim says what a view draws.
   every other case aboard, turned as it was. A turned case has its piece's size and weight, and its
   weight goes round with it. That a move finds a place at all, and the right one, is only tested.
 - **Hints** (hint.stet). A hint lists every case that it takes off the cart, and no other. Putting
-  that list into a notice is only tested.
+  that list into a notice is only tested. A hint that doesn't follow the head porter adds one
+  waiting case and moves no other, and the forecast has that pile arriving whole. That it finds a
+  case when there is one, and the right case and place, is only tested, and so is when it follows
+  him.
 - **The safe slope** (balance.stet). The pile stands at every slope between the two safe slopes, and
   at none outside them. The group that's named for a side is the weakest by exact comparison, and it
   tips at one percent more. The three sums that place its yellow mark are its cases' own. Dividing
@@ -120,9 +123,16 @@ given, since no claim says what a view draws.
 - **The landing** (ride.stet, tumble.stet). Each spilled case is given a stretch of floor that's
   longer than it is, and no two stretches overlap. That the cases are drawn apart, on the side that
   they tipped toward, and stay put, is only tested, on generated piles.
-- **Stars** (score.stet, progress.stet). They're given just for delivering half as many cases as the
-  job has, as many, and as many with 10% to spare. Whatever is saved, a job's pile holds only that
-  job's luggage. That the trip has ended is checked on every call.
+- **Several trips** (attempt.stet, proofs/attempt.stet). Whatever is saved or undone, each of a
+  job's cases is delivered, spilled, aboard or waiting, and only one of those. No case is on two
+  trips, and no other luggage is on any. The count's four figures are those cases, and add up to the
+  job's. Every settled trip took the job's route to its end. Going back is allowed just when the
+  cart is loaded, a case is waiting and a trip is left. It settles that pile, keeps the earlier
+  trips and empties the cart. Starting over gives the first trip's pile, with nothing settled. The
+  report's figures for the whole job add up too, but that each is the right one is only tested.
+- **Stars** (score.stet). They're given just for trips that together deliver half as many cases as
+  the job has, as many, and as many within par with 10% to spare on each. That the trips have ended
+  is checked on every call, and that the page scores the right trips is only tested.
 
 ## What's only tested
 
@@ -132,23 +142,28 @@ given, since no claim says what a view draws.
   a separate calculation on generated piles.
 - All that's worded. One ride with three falls is read back as it goes. In every job, the report is
   checked to open with the forecast's fall, and its sentences to account for every spilled case.
-- That a ride is of the pile and the route that the forecast was about, that pointing at a row can't
-  change which group is shown going over, and that a drag keeps its case selected and the cart
-  level. These are `tested claim`s, in rolling.stet, focus.stet and hand.stet, which the page tests
-  check after every event.
+- That a ride is of the pile and the route that the forecast was about, and ends as the trip that's
+  scored and settled does, that pointing at a row can't change which group is shown going over, and
+  that a drag keeps its case selected and the cart level. These are `tested claim`s, in
+  rolling.stet, focus.stet and hand.stet, which the page tests check after every event.
 - That a hint's notice names just the cases that left, in every job, and when the notice goes.
+- That hints end with just the head porter's pile on each of his trips, and that without him a hint
+  does as well as trying every case, pose and place. Both are tested on generated piles.
 - Snapping, dragging by mouse and finger, undo and hints. On generated piles, the arrow keys are
   checked to reach every place where a case can rest, and a turn to leave each carried case at its
   old place on the one under it, if there's room there.
 - Saving, and two tabs that take turns at one job. The page draws each pile from what's saved, and
-  that it comes back unchanged is tested on generated piles. A browser can't lock its storage, so if
-  two tabs save within a few milliseconds, one change may be lost.
+  works out each settled trip again from its pile. That both come back unchanged is tested on
+  generated piles. A browser can't lock its storage, so if two tabs save within a few milliseconds,
+  one change may be lost.
 - That the cart is in view in windows of five shapes, and that the camera keeps the load's marks in
   view on trial slopes and on one ride, and each spilled case as it lands. A steep trial slope can
   crop the top corner of a tall pile.
-- That at 390 by 800 both safe slopes are in view with the cart, the tools and the shelf, all
-  through the hints of three jobs.
-- That every job can be done for three stars, and that none is done by loading its cases in order.
+- That at 390 by 800 and at 1366 by 768, both safe slopes are in view with the cart, the tools and
+  the shelf, on two piles in every job. At 390 by 800 it's also tested through the first trip's
+  hints in five jobs. There, the two biggest jobs have smaller tiles, with long names cut short.
+- That the head porter's trips earn three stars in every job, and that none is done within par by
+  loading its cases in order.
 
 No test listens to the sounds, or looks at the scenery or the porter.
 
@@ -158,7 +173,7 @@ It's all in site/src, with each file's tests and styles beside it. The longer pr
 site/src/proofs.
 
 - **Rules,** with no vars or views: luggage, pile, physics, balance, route, trip, moves, forecast,
-  jobs, score, hint and layout.
+  jobs, attempt, score, hint and layout.
 - **Motion and wording,** also plain functions: floor, frame, ride, tumble and words.
 - **State:** loading, hand, hinting, focus, rolling, progress and commands.
 - **Views:** app, and the rest.
