@@ -20,6 +20,9 @@ in Chromium.
 - **R** turns the selected case, **F** flips it, the arrow keys move it and **Backspace** takes it
   off. Each has a button too, and every change can be undone until the page is reloaded.
   Left and right keep to a level while it has room, and up and down go to the next level.
+- **Take off** removes a case with all that it carries. **Pull out**, or **P**, sends just that case
+  back to the shelf. Each case that rested on it comes straight down, with all that it carries, onto
+  the case or the deck below. The pile may be left weaker, or unable to stand.
 - A black and white mark shows where a case's weight sits. The weakest group is outlined in yellow,
   with a plumb line from its combined weight. It tips when that line passes the corner of its foot.
   Point at a row of the chart, or reach it with **Tab**, to see that group in its place. The row of
@@ -68,6 +71,11 @@ These go beyond the brief:
 - A case that's moved, turned or flipped counts as set down again, with all that it carries. A drag
   that ends with every case as it was changes nothing: it's no step to undo, it keeps what could be
   redone, and ties go as before.
+- Pulling a case out takes no other off the cart, turns or flips none, and moves none that it wasn't
+  carrying. Those that it carried count as set down again, in the order that they had.
+- Rule 1 outranks pulling out. If a case would land across two others or miss the deck, or one that
+  it carries would meet another case on the way down, the pile stays as it is and the case stays
+  selected. That's no step to undo, and a notice says so until the pile changes or ten seconds pass.
 - You may build a pile that can't stand on the level, so that a counterweight can go on afterward.
   If you roll it like that, it falls at once.
 - After a fall, what's left is tested again on the spot, since it may have lost a counterweight. If
