@@ -1,5 +1,5 @@
-// The player's ways of rearranging a pile. Each finds the nearest place where the cases can really
-// rest, and returns the new pile, or none if there's no such place.
+// The player's ways of rearranging a pile. Each finds a place where the cases can really rest, and
+// returns the new pile, or none if there's no such place.
 import ./luggage { Case, Piece }
 import ./pile { Pile, Placed, deck_length, overhang }
 
@@ -73,6 +73,42 @@ pub fn without(pile: Pile, piece: Piece) -> Pile {
   var rest = copy pile
   _ = rest.take_group(piece)
   rest
+}
+
+// Takes off one case alone, and lets what it carried come straight down. It's none if that would
+// leave a case where it can't rest, or take one through another.
+pub fn pull_out(pile: Pile, piece: Piece) -> Pile? {
+  rest = without(pile, piece)
+  var stacked = copy rest
+  for rider in pile.cases.filter(it => it.beneath.has(piece)) {
+    support = rider.beneath[rider.beneath.size - 1]
+    y = if support == piece {
+      level_below(rest, rider)
+    } else {
+      stacked.find(support)?.top() else panic("a support is restacked before its riders")
+    }
+
+    if not stacked.put(rider.case, rider.x, y) { return none }
+  }
+
+  if any_passed_through(pile, stacked) { none } else { stacked }
+}
+
+// The height of the first case straight below this one, or else of the deck.
+fn level_below(pile: Pile, placed: Placed) -> Int {
+  below = pile.cases.filter(it => it.top() <= placed.y and it.span().overlaps(placed.span()))
+  below.map(it => it.top()).max() else 0
+}
+
+// After a long drop, a case could have room under one that was in its way.
+fn any_passed_through(before: Pile, after: Pile) -> Bool {
+  after.cases.any(low => after.cases.any(high => {
+    low.y < high.y
+      and low.span().overlaps(high.span())
+      and before.find(low.piece()) is some(was_low)
+      and before.find(high.piece()) is some(was_high)
+      and was_low.y > was_high.y
+  }))
 }
 
 // Puts a piece on top of the pile, toward the middle. It's laid on its side if it won't fit

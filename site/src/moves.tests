@@ -1,5 +1,6 @@
 import random
 import ./helpers { Drop, dropped, jumbled, pile_of }
+import ./jobs
 import ./layout { Place }
 import ./luggage { Turns }
 
@@ -196,5 +197,112 @@ test "the arrow keys reach every place where a case can rest" (seed: u64) {
     }
 
     expect reached_by_keys(pile, placed.piece()) == places
+  }
+}
+
+test "what a pulled case carried comes straight down, each onto what's below it" {
+  pile = pile_of([
+    (:tan_suitcase, 0, 0), (:steamer_trunk, 10, 40), (:rose_hatbox, 15, 90), (:mint_hatbox, 65, 90),
+  ])
+  expect places(pull_out(pile, :steamer_trunk))
+    == [(:tan_suitcase, 0, 0), (:rose_hatbox, 15, 40), (:mint_hatbox, 65, 0)]
+}
+
+test "what a pulled case carried counts as set down last, in the order that it had" {
+  pile = pile_of([
+    (:steamer_trunk, -20, 0), (:valise, 25, 50), (:rose_hatbox, -20, 50), (:parrot, 30, 80),
+    (:strongbox, -20, 80), (:top_hat_box, 80, 0),
+  ])
+  expect places(pull_out(pile, :steamer_trunk)) == [
+    (:top_hat_box, 80, 0), (:valise, 25, 0), (:rose_hatbox, -20, 0), (:parrot, 30, 30),
+    (:strongbox, -20, 30),
+  ]
+}
+
+test "a case comes down from under an overhang, and isn't put on top of it" {
+  pile = pile_of([(:wardrobe, 0, 0), (:trombone, 0, 90), (:sea_chest, 50, 0), (:valise, 55, 40)])
+  expect places(pull_out(pile, :sea_chest))
+    == [(:wardrobe, 0, 0), (:trombone, 0, 90), (:valise, 55, 0)]
+}
+
+test "a case isn't pulled out if what it carries would land across two others" {
+  pile =
+    pile_of([(:valise, 0, 0), (:rose_hatbox, 45, 0), (:mint_hatbox, 5, 30), (:cabin_trunk, 5, 55)])
+  expect pull_out(pile, :mint_hatbox) is none
+}
+
+test "a case isn't pulled out if what it carries would miss the deck" {
+  (x, is_over_deck) = each((-25, false), (-20, true), (95, true), (100, false))
+  pile = pile_of([(:sea_chest, if x < 0 { -25 } else { 55 }, 0), (:top_hat_box, x, 40)])
+  expect pull_out(pile, :sea_chest)
+    == if is_over_deck { pile_of([(:top_hat_box, x, 0)]) } else { none }
+}
+
+test "a case isn't pulled out if one further up would run into a neighbor, or come to lie on it" {
+  // The trombone would come down to 30, which is the valise's height and less than the parrot's.
+  pile = pile_of([
+    (:sea_chest, 0, 0), (:rose_hatbox, 10, 40), (:trombone, 10, 70),
+    (each(:parrot, :valise), 75, 0),
+  ])
+  expect pull_out(pile, :sea_chest) is none
+}
+
+test "a case isn't pulled out if one would have to pass through another to reach a nook" {
+  // The valise would come down to 25, under the cabin trunk that it's now above.
+  pile = pile_of([
+    (:wardrobe, -10, 0), (:mint_hatbox, 0, 90), (:valise, 20, 115), (:top_hat_box, 90, 0),
+    (:strongbox, 90, 45), (:cabin_trunk, 45, 70),
+  ])
+  expect pull_out(pile, :wardrobe) is none
+  expect places(pull_out(without(pile, :cabin_trunk), :wardrobe)).last() == (:valise, 20, 25)
+}
+
+// Pulls a case out as the ticket tells it. Each group that rested on it sinks a centimeter at a
+// time until its own base lands, and no two cases may overlap at any moment.
+fn slowly_pulled_out(pile: Pile, piece: Piece) -> Pile? {
+  var cases = pile.cases.filter(it => it.piece() != piece)
+  var sinking = cases.filter(it => it.beneath.last() == piece).map(it => it.piece())
+  while not sinking.is_empty() {
+    for edit it in cases {
+      if sinking.any(base => it.is_in_group_of(base)) { it.y -= 1 }
+    }
+
+    for it in cases {
+      others =
+        cases.filter(other => other.piece() != it.piece() and other.span().overlaps(it.span()))
+      if others.any(other => other.y < it.top() and it.y < other.top()) { return none }
+      if it.y == 0 or others.any(other => other.top() == it.y) {
+        sinking.retain(base => base != it.piece())
+      }
+    }
+  }
+
+  var after = Pile()
+  for it in cases.sorted_by(it => it.beneath.has(piece)) {
+    if not after.put(it.case, it.x, it.y) { return none }
+  }
+
+  after
+}
+
+test "pulling out a case does the same as lowering what it carried bit by bit" (
+  drops: List<Drop>,
+  seed: u64,
+) {
+  for pile in [dropped(drops), jumbled(Piece.all, seed), jumbled(Piece.all.reversed(), seed)] {
+    for placed in pile.cases {
+      piece = placed.piece()
+      expect pull_out(pile, piece) == slowly_pulled_out(pile, piece)
+      if pile.group_of(piece).size == 1 { expect pull_out(pile, piece) == without(pile, piece) }
+    }
+  }
+}
+
+test "the same goes for every case in the head porter's piles" {
+  for answer in jobs.all.flat_map(job => job.answers) {
+    pile = layout.stack(answer)
+    for place in answer {
+      expect pull_out(pile, place.piece) == slowly_pulled_out(pile, place.piece)
+    }
   }
 }
