@@ -81,6 +81,19 @@ test "in every job, all that stacking needs is in view on a phone and on a lapto
   }
 }
 
+test "the tools are on one row, with Take off and Pull out named in full" {
+  tab = open_tab("/")
+  width = each(340, 390, 900, 1366)
+  tab.resize(width, 800)
+  expect tab.texts(css(".tools button:not(.icon)")) == ["Turn", "Flip", "Take off", "Pull out"]
+  tools = tab.bounding_boxes(css(".tools button"))
+  expect tools.size == 8
+  expect tools.all(box => box.y == tools[0].y and box.height == 32.0 and box.width >= 28.0)
+  for target in [css(".tools"), "Take off", "Pull out"] {
+    expect not tab.overflows_horizontally(target)
+  }
+}
+
 test "no run of clicks and keys breaks the page" {
   set_time_limit(120s)
   open_tab("/").run_random_steps(60)

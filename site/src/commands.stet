@@ -14,6 +14,7 @@ pub table Command | label: Str       | keys: shortcuts.Keys {
   up              | "Move up"        | "up"
   down            | "Move down"      | "down"
   unload          | "Take off"       | "backspace"
+  pull_out        | "Pull out"       | "p"
   let_go          | "Let go"         | "escape"
   undo            | "Undo"           | "mod+z"
   redo            | "Redo"           | "mod+shift+z"
@@ -46,6 +47,7 @@ fn run(command: Command) {
     :up => loading.nudge(:up)
     :down => loading.nudge(:down)
     :unload => loading.unload()
+    :pull_out => loading.pull_out()
     :let_go if rolling.is_out => rolling.come_back()
     :let_go if hand.is_holding => hand.let_go()
     :let_go => loading.relax()
@@ -78,6 +80,7 @@ pub view Button(command: Command, has_text: Bool = false, ...button) {
     :up => icons.chevron_up
     :down => icons.chevron_down
     :unload => icons.package_minus
+    :pull_out => icons.arrow_right_from_line
     :let_go => icons.x
     :undo => icons.undo_2
     :redo => icons.redo_2

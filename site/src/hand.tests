@@ -199,7 +199,7 @@ test "a second finger on the pile doesn't take the selection from the case in ha
 
 const keys: List<Text> = [
   "space", "enter", "r", "f", "left", "right", "up", "down", "backspace", "ctrl+z", "ctrl+shift+z",
-  "h", "g",
+  "h", "g", "p",
 ]
 
 test "no key changes the pile during a drag, so Escape leaves it as it was" {

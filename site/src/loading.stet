@@ -133,4 +133,9 @@ pub fn unload() {
   restack(moves.without(@stacked, placed.piece()))
 }
 
+pub fn pull_out() {
+  placed = @selected else return
+  restack(moves.pull_out(@stacked, placed.piece()) else return)
+}
+
 pub fn clear() { restack(Pile()) }

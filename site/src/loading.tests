@@ -1,6 +1,10 @@
 import random
 import test_tabs { BrowserTab, css, open_tab }
-import ./page_helpers { aboard, count, drawn_pile, middle, open_job, roll_and_go_back }
+import ./jobs
+import ./layout { Place }
+import ./page_helpers {
+  aboard, caption, count, drawn_pile, middle, open_job, roll_and_go_back, roll_to_the_end, tab_with,
+}
 
 with test_tabs
 
@@ -175,4 +179,133 @@ test "Stop, Restack, closing the report and reloading all keep the earlier trips
   }
 
   expect count(tab) == second_trip_loaded
+}
+
+// A case's bottom left corner on the deck, read back from where its middle is drawn.
+fn place(tab: BrowserTab, piece: Piece) -> (F64, F64) {
+  [x, y] = middle(tab, piece.name).split(' ').list().filter_map(it => it.to_float())
+    else panic("the case isn't drawn")
+  is_upright =
+    pose(tab, piece).starts_with("rotate(0)") or pose(tab, piece).starts_with("rotate(180)")
+  (width, height) = if is_upright {
+    (piece.width, piece.height)
+  } else {
+    (piece.height, piece.width)
+  }
+
+  (x + 50.0 - F64(width) / 2.0, -y - 24.0 - F64(height) / 2.0)
+}
+
+fn pose(tab: BrowserTab, piece: Piece) -> Text {
+  tab.attribute(css("[data-piece={piece.name}] .picture"), "transform")
+    else panic("the case isn't drawn")
+}
+
+fn safe_slopes(tab: BrowserTab) -> List<Text> { tab.texts(css(".figure")) }
+
+fn pull_out_by_button(tab: BrowserTab, piece: Piece) {
+  tab.click("Select {piece.title}")
+  tab.click("Pull out")
+}
+
+fn take_every_hint(tab: BrowserTab) {
+  while not tab.is_disabled("Hint") { tab.click("Hint") }
+}
+
+test "pulling out a case lowers what it carried, and is one step for Undo and Redo" {
+  tab = open_tab("/")
+  opening = drawn_pile(tab)
+  pull_out_by_button(tab, :rose_hatbox)
+  pulled = drawn_pile(tab)
+  expect place(tab, :tan_suitcase) == (10.0, 0.0) and place(tab, :steamer_trunk) == (20.0, 40.0)
+  expect safe_slopes(tab) == ["68%", "55%"] and tab.is_visible("Load Rose hatbox")
+  expect count(tab) == "Trip 1 of 2: 0 delivered + 0 spilled + 2 aboard + 2 waiting = 4"
+  tab.click("Undo")
+  expect drawn_pile(tab) == opening
+    and safe_slopes(tab) == ["46%", "17%"]
+    and tab.is_disabled("Undo")
+  tab.click("Redo")
+  expect drawn_pile(tab) == pulled and tab.is_disabled("Redo")
+}
+
+test "P pulls out the selected case, and does nothing once none is selected" {
+  tab = open_tab("/")
+  expect tab.is_disabled("Pull out")
+  tab.click("Select Tan suitcase")
+  for _ in 0..2 {
+    tab.press("p")
+    expect place(tab, :rose_hatbox) == (15.0, 0.0) and place(tab, :steamer_trunk) == (20.0, 30.0)
+    expect aboard(tab) == 2 and safe_slopes(tab) == ["71%", "17%"]
+    expect tab.is_disabled("Pull out")
+      and tab.texts(css(".tag strong")) == ["Drag a case onto the cart"]
+  }
+
+  tab.click("Undo")
+  expect aboard(tab) == 3 and tab.is_disabled("Undo")
+}
+
+test "pulling out a case that carries nothing is the same as taking it off" {
+  tab = open_tab("/")
+  pull_out_by_button(tab, :steamer_trunk)
+  pulled = drawn_pile(tab)
+  expect safe_slopes(tab) == ["65%", "111%"]
+  for step in ["Undo", "Select Steamer trunk", "Take off"] { tab.click(step) }
+  expect drawn_pile(tab) == pulled
+  for step in ["Undo", "Select Rose hatbox", "Take off"] { tab.click(step) }
+  expect aboard(tab) == 1 and place(tab, :tan_suitcase) == (10.0, 0.0)
+}
+
+test "two cases that rested on a pulled one can settle at different heights" {
+  tab = tab_with(jobs.all[0], [
+    Place { piece: :tan_suitcase, x: 0, y: 0 },
+    Place { piece: :steamer_trunk, x: 10, y: 40 },
+    Place { piece: :rose_hatbox, x: 15, y: 90 },
+    Place { piece: :mint_hatbox, x: 65, y: 90 },
+  ])
+  pull_out_by_button(tab, :steamer_trunk)
+  expect place(tab, :rose_hatbox) == (15.0, 40.0) and place(tab, :mint_hatbox) == (65.0, 0.0)
+  expect caption(tab).starts_with("This pile will make it, with 57% to spare.")
+}
+
+test "pulling out a case may leave a pile that can't stand, and the forecast says so" {
+  tab = tab_with(jobs.all[0], [
+    Place { piece: :steamer_trunk, x: -20, y: 0 },
+    Place { piece: :mint_hatbox, x: 70, y: 0 },
+    Place { piece: :tan_suitcase, x: 40, y: 50 },
+  ])
+  pull_out_by_button(tab, :steamer_trunk)
+  expect place(tab, :tan_suitcase) == (40.0, 25.0)
+  expect tab.texts(css(".groups li:first-child > span"))
+    == ["Tan suitcase", "10 cm past the back corner"]
+  expect caption(tab) == "The tan suitcase will tip backward before the cart even moves."
+}
+
+test "pulling out the bottom of a pile leaves every other case turned as it was" {
+  tab = open_tab("/")
+  open_job(tab, 9)
+  take_every_hint(tab)
+  others: List<Piece> = [:wardrobe, :steamer_trunk, :hamper, :red_suitcase]
+  poses = others.map(piece => pose(tab, piece))
+  pull_out_by_button(tab, :trombone)
+  expect others.map(piece => place(tab, piece))
+    == [(-20.0, 0.0), (30.0, 0.0), (35.0, 50.0), (40.0, 80.0)]
+  expect aboard(tab) == 4 and others.map(piece => pose(tab, piece)) == poses
+  expect caption(tab) == "The wardrobe trunk will tip backward on the Foyer ramp, at 39% uphill."
+}
+
+test "a case that's pulled out on a later trip is still waiting after a reload, and can be gone back for" {
+  tab = open_tab("/")
+  open_job(tab, 9)
+  take_every_hint(tab)
+  roll_and_go_back(tab)
+  take_every_hint(tab)
+  others: List<Piece> = [:clock, :sea_chest, :tan_suitcase, :parrot]
+  before = others.map(piece => place(tab, piece))
+  pull_out_by_button(tab, :cabin_trunk)
+  tab.reload()
+  expect place(tab, :champagne) == (60.0, 30.0) and place(tab, :valise) == (75.0, 65.0)
+  expect others.map(piece => place(tab, piece)) == before
+  expect count(tab) == "Trip 2 of 3: 5 delivered + 0 spilled + 6 aboard + 1 waiting = 12"
+  roll_to_the_end(tab)
+  expect tab.is_visible("Go back for the rest")
 }

@@ -157,7 +157,9 @@ test "no step saves over a pile that its tab hasn't heard of" {
   // A tab that's asleep, or was left by the Back button, misses what the others save.
   newer = "\{\"piles\": \{\"First Day\": {json.encode(jobs.all[0].answers[0])}}}"
   tab.store(:local, "luggage-cart", newer, is_heard: false)
-  tab.click(each("Undo", "Redo", "Flip", "Move left", "Take off", "Clear the cart", "Hint"))
+  tab.click(
+    each("Undo", "Redo", "Flip", "Move left", "Take off", "Pull out", "Clear the cart", "Hint")
+  )
   expect tab.is_visible("This pile was changed in another tab. Here it is as it stands now.")
   tab.reload()
   expect tab.texts(css(".figure")) == ["109%", "113%"]

@@ -110,7 +110,7 @@ test "the pile can't be changed on the way, and an empty cart doesn't roll" {
   tab.click("Load Mint hatbox")
   tab.click("Roll the cart")
   expect tab.is_disabled("Roll the cart")
-  for key in ["ctrl+z", "backspace", "r"] { tab.press(key) }
+  for key in ["ctrl+z", "backspace", "p", "r"] { tab.press(key) }
   tab.click("Stop")
   expect middle(tab, "mint_hatbox") == "-2.5 -156.5"
   tab.click("Clear the cart")

@@ -80,6 +80,17 @@ button.tile:hover { border-color: var(--brass); }
 /* Smaller tiles leave more of the window for the picture. */
 .crowded .tile > svg:first-child { height: 2.4rem; }
 
+/* With each word under its icon, the tools fit on one row. */
+@media (width < 72rem) {
+  .buttons > :global(button:not(.icon)) {
+    flex-direction: column;
+    gap: 0;
+    padding: 0 0.375rem;
+    font-size: 0.7rem;
+    line-height: 1.1;
+  }
+}
+
 @media (width < 56rem) {
   .tray { gap: 0.375rem; padding: 0.375rem 0.5rem 0.5rem; }
   .tag { font-size: 0.9rem; }

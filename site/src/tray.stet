@@ -32,7 +32,8 @@ pub view Tray() {
         <Button command={:right}/>
         <Button command={:up}/>
         <Button command={:down}/>
-        <Button command={:unload}/>
+        <Button command={:unload} has_text/>
+        <Button command={:pull_out} has_text/>
       </div>
     </div>
     <div class="shelf" class.crowded={loading.job.luggage.size > roomy_shelf}>
