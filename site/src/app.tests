@@ -81,6 +81,13 @@ test "in every job, all that stacking needs is in view on a phone and on a lapto
   }
 }
 
+test "on a phone, the notice that a case can't be pulled out hides nothing that stacking needs" {
+  tab = tab_with(jobs.all[2], jobs.all[2].answers[0])
+  tab.resize(390, 800)
+  for step in ["Select Cabin trunk", "Pull out"] { tab.click(step) }
+  expect tab.count(css(".toast")) == 1 and shows_all_for_stacking(tab, 390, 800)
+}
+
 test "the tools are on one row, with Take off and Pull out named in full" {
   tab = open_tab("/")
   width = each(340, 390, 900, 1366)

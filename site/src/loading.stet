@@ -133,9 +133,33 @@ pub fn unload() {
   restack(moves.without(@stacked, placed.piece()))
 }
 
+// A case that couldn't be pulled out, and how the job stood then.
+data Wedged { piece: Piece, at: Attempt }
+
+var wedged: Wedged? = none
+
 pub fn pull_out() {
-  placed = @selected else return
-  restack(moves.pull_out(@stacked, placed.piece()) else return)
+  piece = @selected?.piece() else return
+  if moves.pull_out(@stacked, piece) is some(next) {
+    restack(next)
+  } else {
+    @wedged = Wedged { piece, at: @so_far }
+  }
+}
+
+// It's said just once however often it's tried, and only for as long as it's true. A toast with a
+// button goes when the task that showed it is stopped.
+task say_it_is_wedged {
+  restart on @wedged, @so_far
+
+  it = copy (@wedged else return)
+  if it.at == @so_far {
+    name = it.piece.title.lower_ascii()
+    text = "The {name} can't be pulled out. What it carries has no clear place to land."
+    _ = await toasts.show_with_button(text, "OK")
+  }
+
+  @wedged = none
 }
 
 pub fn clear() { restack(Pile()) }

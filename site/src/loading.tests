@@ -1,9 +1,10 @@
 import random
-import test_tabs { BrowserTab, css, open_tab }
+import test_tabs { BrowserTab, css, open_tab, wait }
 import ./jobs
 import ./layout { Place }
 import ./page_helpers {
-  aboard, caption, count, drawn_pile, middle, open_job, roll_and_go_back, roll_to_the_end, tab_with,
+  aboard, caption, count, drawn_pile, middle, notices, open_job, roll_and_go_back, roll_to_the_end,
+  tab_with,
 }
 
 with test_tabs
@@ -308,4 +309,41 @@ test "a case that's pulled out on a later trip is still waiting after a reload, 
   expect count(tab) == "Trip 2 of 3: 5 delivered + 0 spilled + 6 aboard + 1 waiting = 12"
   roll_to_the_end(tab)
   expect tab.is_visible("Go back for the rest")
+}
+
+const wedged_notice =
+  "The cabin trunk can't be pulled out. What it carries has no clear place to land."
+
+// Without the cabin trunk, the rose hatbox would come down into the top hat box.
+fn milliners_pile() -> BrowserTab { tab_with(jobs.all[2], jobs.all[2].answers[0]) }
+
+test "a case that can't be pulled out stays selected, and the press is no step" {
+  tab = milliners_pile()
+  for step in ["Select Rose hatbox", "Flip", "Undo"] { tab.click(step) }
+  saved = tab.stored(:local, "luggage-cart")
+  pull_out_by_button(tab, :cabin_trunk)
+  expect notices(tab) == [wedged_notice] and tab.stored(:local, "luggage-cart") == saved
+  expect aboard(tab) == 6 and tab.texts(css(".tag strong")) == ["Cabin trunk, 18 kg"]
+  expect tab.is_disabled("Undo") and not tab.is_disabled("Redo")
+
+  for piece in [Piece.rose_hatbox, Piece.cabin_trunk] { pull_out_by_button(tab, piece) }
+  expect aboard(tab) == 4 and place(tab, :top_hat_box) == (50.0, 30.0)
+}
+
+test "that a case can't be pulled out is said once, until the pile changes or another job opens" {
+  tab = milliners_pile()
+  tab.click("Select Cabin trunk")
+  for _ in 0..3 { tab.press("p") }
+  expect notices(tab) == [wedged_notice]
+  tab.click(each("Flip", css("[role=tab]:nth-child(2)"), "OK"))
+  expect notices(tab) == []
+}
+
+test "that a case can't be pulled out is said again once it has faded" {
+  tab = milliners_pile()
+  pull_out_by_button(tab, :cabin_trunk)
+  wait(11s)
+  expect notices(tab) == []
+  tab.press("p")
+  expect notices(tab) == [wedged_notice]
 }
