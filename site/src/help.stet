@@ -37,9 +37,11 @@ view Explanation() {
     <Example slope={60} caption="Once it's past that corner, the whole group goes over."/>
   </div>
   <p>
-    "Every case is tested like that, and the weakest group sets the safe slope. It's the one that's outlined in yellow. Nothing slides, and neighbors don't hold each other up."
+    "Every case is tested like that, and the weakest group sets the safe slope. It's the one that's outlined in yellow. Nothing slides, and neighbors don't hold each other up. A slope of 20% rises or drops 20 cm in each meter."
   </p>
-  <p>"A slope of 20% rises or drops 20 cm in each meter."</p>
+  <p>
+    "“Take off” removes a case with all that it carries. “Pull out” removes just that case, and what it carried comes straight down, if it has a clear place to land."
+  </p>
   <h3>"Trips and stars"</h3>
   <p>
     "A job's par is the head porter's number of trips, and you may take one more. After a ride, “Go back for the rest” settles the trip: its cases stay delivered or spilled, and you get an empty cart. “Start over” returns to the first trip, and both can be undone."

@@ -6,6 +6,7 @@ test "the help's last example is the only one that tips, and keys don't reach th
   tab.click("How to play")
   expect tab.count(css("figure .past")) == 1 and tab.count(css("figure:last-child .tipping")) == 2
   expect tab.has_text(css(".help"), "Go back for the rest")
+  expect tab.has_text(css(".help"), "“Pull out” removes just that case")
   tab.press("g")
   tab.click("Back to the cart")
   expect tab.count(css("figure")) == 0 and not tab.is_disabled("Roll the cart")
