@@ -78,9 +78,44 @@ pub fn without(pile: Pile, piece: Piece) -> Pile {
 // Takes off one case alone, and lets what it carried come straight down. It's none if that would
 // leave a case where it can't rest, or take one through another.
 pub fn pull_out(pile: Pile, piece: Piece) -> Pile? {
+  spec others = pile.cases.filter(it => not it.is_in_group_of(piece))
+  spec carried = pile.cases.filter(it => it.beneath.has(piece))
+
+  // What it carried is set down last, in its old order, and no further along the deck either way.
+  claim if result is some(after) {
+    columns_of(after.cases) == columns_of(others) + columns_of(carried)
+  }
+
+  claim if carried.is_empty() { result == without(pile, piece) }
+
+  // Only that case leaves the cart, and none is turned or flipped.
+  claim if result is some(after) {
+    every it in pile.cases {
+      (any now in after.cases { now.case == it.case }) == (it.case.piece != piece)
+    }
+  }
+
+  // A case that it wasn't carrying stays exactly where it was.
+  claim if result is some(after) {
+    every it in pile.cases {
+      if it.case.piece != piece and not it.beneath.has(piece) { after.cases.has(it) }
+    }
+  }
+
+  proof none_carries_itself(pile)
   rest = without(pile, piece)
   var stacked = copy rest
-  for rider in pile.cases.filter(it => it.beneath.has(piece)) {
+  riders = pile.cases.filter(it => it.beneath.has(piece))
+  for done, rider in riders {
+    invariant columns_of(stacked.cases) == columns_of(others) + columns_of(riders[..done])
+    invariant every it in others { stacked.cases.has(it) }
+    invariant every it in riders[..done] {
+      any now in stacked.cases { now.case == it.case }
+    }
+
+    invariant if done == 0 { stacked == rest }
+    invariant every now in stacked.cases { now.case.piece != piece }
+
     support = rider.beneath[rider.beneath.size - 1]
     y = if support == piece {
       level_below(rest, rider)
@@ -94,6 +129,8 @@ pub fn pull_out(pile: Pile, piece: Piece) -> Pile? {
   if any_passed_through(pile, stacked) { none } else { stacked }
 }
 
+spec fn columns_of(placed: [Placed]) -> [(Case, Int)] { placed.map(it => (it.case, it.x)) }
+
 // The height of the first case straight below this one, or else of the deck.
 fn level_below(pile: Pile, placed: Placed) -> Int {
   below = pile.cases.filter(it => it.top() <= placed.y and it.span().overlaps(placed.span()))
@@ -102,6 +139,8 @@ fn level_below(pile: Pile, placed: Placed) -> Int {
 
 // After a long drop, a case could have room under one that was in its way.
 fn any_passed_through(before: Pile, after: Pile) -> Bool {
+  claim if every it in after.cases { before.cases.has(it) } { not result }
+
   after.cases.any(low => after.cases.any(high => {
     low.y < high.y
       and low.span().overlaps(high.span())
@@ -240,4 +279,8 @@ proof fn splits_in_two(pile: Pile, base: Piece) {
   claim is_permutation(cases_of(rest) + cases_of(group), cases_of(pile.cases))
 
   permutation_map(rest + group, pile.cases, it => it.case)
+}
+
+proof fn none_carries_itself(pile: Pile) {
+  claim every it in pile.cases { not it.beneath.has(it.case.piece) }
 }
