@@ -114,7 +114,7 @@ test "a move in a tab that was opened earlier doesn't wipe out the pile built si
   expect first.texts(css(".aboard text")) == ["38 kg", "14 kg", "4 kg"]
 }
 
-const editing_keys: List<Text> = ["r", "f", "left", "right", "up", "down", "backspace", "h"]
+const editing_keys: List<Text> = ["r", "f", "left", "right", "up", "down", "backspace", "p", "h"]
 
 test "two tabs on one job show the same pile, and Undo takes back only a tab's own step" {
   set_time_limit(120s)
