@@ -101,6 +101,11 @@ given, since no claim says what a view draws.
   very same pile, and otherwise the carried group is set down last. Turning or flipping one keeps
   every other case aboard, turned as it was. A turned case has its piece's size and weight, and its
   weight goes round with it. That a move finds a place at all, and the right one, is only tested.
+- **Pulling out** (moves.stet). If a case is pulled out, only that one leaves the cart, none is
+  turned or flipped, and each that it wasn't carrying stays exactly where it was. Those that it
+  carried keep their places along the deck, and are set down last in their old order. For a case
+  that carries nothing, it's the same as taking it off. The heights at which they land, and just
+  when it's refused, are only tested.
 - **Hints** (hint.stet). A hint lists every case that it takes off the cart, and no other. Putting
   that list into a notice is only tested. A hint that doesn't follow the head porter adds one
   waiting case and moves no other, and the forecast has that pile arriving whole. That it finds a
@@ -160,6 +165,8 @@ given, since no claim says what a view draws.
 - Snapping, dragging by mouse and finger, undo and hints. On generated piles, the arrow keys are
   checked to reach every place where a case can rest, and a turn to leave each carried case at its
   old place on the one under it, if there's room there.
+- That pulling out a case gives the same pile, or the same refusal, as lowering each group a
+  centimeter at a time. It's tested on generated piles, and on all of the head porter's.
 - Saving, and two tabs that take turns at one job. The page draws each pile from what's saved, and
   works out each settled trip again from its pile. That both come back unchanged is tested on
   generated piles. A browser can't lock its storage, so if two tabs save within a few milliseconds,
@@ -170,6 +177,7 @@ given, since no claim says what a view draws.
 - That at 390 by 800 and at 1366 by 768, both safe slopes are in view with the cart, the tools and
   the shelf, on two piles in every job. At 390 by 800 it's also tested through the first trip's
   hints in five jobs. There, the two biggest jobs have smaller tiles, with long names cut short.
+  That the tools are on one row is tested at four widths, from 340 to 1366.
 - That the head porter's trips earn three stars in every job, and that none is done within par by
   loading its cases in order.
 
