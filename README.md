@@ -89,18 +89,22 @@ These go beyond the brief:
 
 These hold for every pile and every list of ramps. They're claims about calls that return, and don't
 rule out a panic. "Tips" means what site/src/physics.stet says: the turning effects of the group's
-cases, about a corner of its foot, add up the wrong way. Every proof stops at a value that a view is
-given, since no claim says what a view draws.
+cases, about a corner of its foot, add up the wrong way.
+
+The proofs are about the rules, and three things around them are only tested: that a key or a button
+makes the right move on the right case, that the result is saved and read back unchanged, and that
+it's drawn and worded correctly. Every change is saved and read back before you see it.
 
 - **Stacking** (pile.stet). In any pile, each case rests on the deck or on one other case, none
   overlap or lie across two, all are within the overhang and the headroom, and no piece is aboard
   twice. A place is accepted just when it keeps those rules. A case's foot is the part that touches
   what it rests on, and a group is its base and whatever rests on a member.
-- **Moving** (moves.stet, luggage.stet). Carrying or nudging a case that's aboard leaves the same
-  cases on the cart, each turned as it was. If carrying leaves every case where it was, it's the
-  very same pile, and otherwise the carried group is set down last. Turning or flipping one keeps
-  every other case aboard, turned as it was. A turned case has its piece's size and weight, and its
-  weight goes round with it. That a move finds a place at all, and the right one, is only tested.
+- **Moving** (moves.stet, luggage.stet). Moving a case about the cart, by a drag or an arrow key,
+  keeps the same cases aboard, each turned as it was. A drag that leaves every case as it was
+  changes nothing, and after any other the dragged group counts as set down last. Turning or
+  flipping a case keeps every other aboard, turned as it was. A turned case keeps its size and
+  weight, and its weight goes round with it. Where the cases end up is only tested: that a move
+  finds a place, that it's the right one, and that the rest of the pile stays put.
 - **Pulling out** (moves.stet). If a case is pulled out, only that one leaves the cart, none is
   turned or flipped, and each that it wasn't carrying stays exactly where it was. Those that it
   carried keep their places along the deck, and are set down last in their old order. For a case
@@ -113,22 +117,24 @@ given, since no claim says what a view draws.
   him.
 - **The safe slope** (balance.stet). The pile stands at every slope between the two safe slopes, and
   at none outside them. The group that's named for a side is the weakest by exact comparison, and it
-  tips at one percent more. The three sums that place its yellow mark are its cases' own. Dividing
-  them to draw the mark is only tested.
-- **The chart** (forecast.stet). There's one row for each case, with the size, the weight and the
-  exact limits of its group. Just when a group can't stand on the level, the row has the corner that
-  its weight is past, and how far, rounded up to a whole centimeter.
+  tips at one percent more. Its yellow mark is worked out from the weights and places of just its
+  own cases. The last step, which turns those totals into a point, is only tested.
+- **The chart** (forecast.stet). There's one row for each case, with its group's number of cases,
+  weight and safe slopes. If the group can't stand on the level, and only then, the row says which
+  corner its weight is past, and how far, rounded up to a whole centimeter.
 - **The route** (route.stet). It starts and ends level, and changes by at most one percent a pace.
   Each ramp has its own stretch, in order, which gets as steep as the ramp says and no steeper.
 - **What falls** (trip.stet). Every fall, and not just the first, comes at the first pace that's too
-  steep for what was left. It takes the weakest group, with all that it carries and nothing else,
-  and ties go as the rules above say. Earlier falls stay as they were recorded. Every trip ends, and
-  a load arrives whole just when it can take every slope on the way.
+  steep for what was left. It takes the weakest group, with all that it carries and nothing else.
+  Of two that are as weak, the one set down first goes. If the pile would come apart both ways, the
+  group that's further past its limit goes, or in a tie the one that tips backward. Earlier falls
+  stay as they were recorded. Every trip ends, and a load arrives whole just when it can take every
+  slope on the way.
 - **The count** (trip.stet). At every step each loaded case is either aboard or spilled, and never
   both, so the three figures add up.
-- **The forecast** (forecast.stet, proofs/forecast.stet). It has a load arriving just when nothing
-  falls, and the slope to spare is exact. Otherwise the first fall is of the group that it names, to
-  that side, at that slope, and on that ramp or before the cart moves.
+- **The forecast** (forecast.stet, proofs/forecast.stet). It says that a pile will make it just when
+  nothing will fall, and the slope to spare is exact. Otherwise it's right about the first fall:
+  which group, which way, at what slope, and on which ramp or before the cart moves.
 - **The ride** (ride.stet). In every frame each loaded case is either on the cart or off it, just
   once. At most one group is tipping: the trip's latest fall, which is also the group that's
   outlined and the fall that the caption is made from. A ride, skipped or not, keeps its load and
@@ -143,9 +149,10 @@ given, since no claim says what a view draws.
   cart is loaded, a case is waiting and a trip is left. It settles that pile, keeps the earlier
   trips and empties the cart. Starting over gives the first trip's pile, with nothing settled. The
   report's figures for the whole job add up too, but that each is the right one is only tested.
-- **Stars** (score.stet). They're given just for trips that together deliver half as many cases as
-  the job has, as many, and as many within par with 10% to spare on each. That the trips have ended
-  is checked on every call, and that the page scores the right trips is only tested.
+- **Stars** (score.stet). Delivering at least half of a job's cases earns one star, and all of them
+  two. The third is for all of them within par, with 10% to spare each way on every trip. Nothing
+  less earns them. That the trips have ended is checked on every call. That the page scores the
+  right trips, and keeps the best stars, is only tested.
 
 ## What's only tested
 
