@@ -1,7 +1,10 @@
 import test_tabs { BrowserTab, css, open_blank_tab, open_tab }
 import ./jobs
 import ./layout { Place }
-import ./page_helpers { aboard, caption, drawn_pile, middle, open_job, tab_with }
+import ./page_helpers {
+  Device, aboard, caption, count, drawn_pile, laptop, middle, open_job, open_on, phone, press_along,
+  safe_slopes, tab_with,
+}
 
 with test_tabs
 
@@ -371,4 +374,41 @@ test "after any detour, putting any case back saves nothing and keeps what could
     expect tab.stored(:local, "luggage-cart") == saved
     expect tab.is_disabled("Undo") and not tab.is_disabled("Redo")
   }
+}
+
+// Presses the middle of a tile, slides this many pixels along the shelf, and lets go.
+fn slide_on(tab: BrowserTab, device: Device, tile: Str, pixels: F64) {
+  box = tab.bounding_box(tile)
+  (x, y) = (box.x + box.width / 2.0, box.y + box.height / 2.0)
+  press_along(tab, device, [(x, y), (x + pixels, y)])
+}
+
+test "a tap that slips on the tile of a case that's aboard just selects it" {
+  device = each(phone, laptop)
+  tab = open_on(device)
+  before = drawn_pile(tab)
+  slide_on(tab, device, "Select Tan suitcase", each(6.0, 10.0))
+  expect drawn_pile(tab) == before and tab.is_disabled("Undo")
+  expect tab.texts(css(".tag strong")) == ["Tan suitcase, 14 kg"]
+  expect safe_slopes(tab) == ["46%", "17%"]
+}
+
+test "a tap that slips on a waiting case's tile loads it where a clean tap would, in one step" {
+  device = each(phone, laptop)
+  tab = open_on(device)
+  before = drawn_pile(tab)
+  slide_on(tab, device, "Load Mint hatbox", each(6.0, 10.0))
+  expect count(tab).ends_with("4 aboard + 0 waiting = 4")
+  slipped = drawn_pile(tab)
+  tab.click("Undo")
+  expect drawn_pile(tab) == before and tab.is_disabled("Undo")
+  slide_on(tab, device, "Load Mint hatbox", 0.0)
+  expect drawn_pile(tab) == slipped
+}
+
+test "a longer drag along the shelf takes a case off, with all that it carries" {
+  device = each(phone, laptop)
+  tab = open_on(device)
+  slide_on(tab, device, "Select Tan suitcase", each(11.0, 40.0))
+  expect aboard(tab) == 0
 }

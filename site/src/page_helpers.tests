@@ -1,6 +1,6 @@
 // Ways to read the page back.
 import json
-import test_tabs { BrowserTab, css, open_tab }
+import test_tabs { BrowserTab, css, open_blank_tab, open_tab }
 import ./jobs { Job }
 import ./layout { Place }
 
@@ -50,6 +50,40 @@ pub fn tab_with(job: Job, places: [Place], settled: [List<Place>] = []) -> Brows
   tab.reload()
   tab
 }
+
+// A window, and whether it has a touch screen, which makes the controls bigger.
+pub data Device { width: Int, height: Int, is_touch: Bool = false }
+
+pub const phone = Device { width: 390, height: 800, is_touch: true }
+pub const laptop = Device { width: 1366, height: 768 }
+
+pub fn open_on(device: Device) -> BrowserTab {
+  tab = open_blank_tab()
+  if device.is_touch { tab.add_touch_screen() }
+  tab.resize(device.width, device.height)
+  tab.visit("/")
+  tab
+}
+
+// Presses at the first of these points in the window, slides through the rest, and lets go.
+pub fn press_along(tab: BrowserTab, device: Device, path: [(F64, F64)]) {
+  page = css("html")
+  scrolled = tab.bounding_box(page).y
+  for step, (x, y) in path {
+    if not device.is_touch {
+      tab.point_at(page, x, y - scrolled)
+      if step == 0 { tab.pointer_down() }
+    } else if step == 0 {
+      tab.finger_down(page, x, y - scrolled)
+    } else {
+      tab.finger_move(page, x, y - scrolled)
+    }
+  }
+
+  if device.is_touch { tab.finger_up() } else { tab.pointer_up() }
+}
+
+pub fn safe_slopes(tab: BrowserTab) -> List<Text> { tab.texts(css(".limit .figure")) }
 
 pub fn roll_to_the_end(tab: BrowserTab) {
   tab.click("Roll the cart")
