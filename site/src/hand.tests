@@ -1,9 +1,10 @@
 import test_tabs { BrowserTab, css, open_blank_tab, open_tab }
+import ./helpers { jumbled }
 import ./jobs
 import ./layout { Place }
 import ./page_helpers {
   Device, aboard, caption, count, drawn_pile, laptop, middle, open_job, open_on, phone, press_along,
-  safe_slopes, tab_with,
+  safe_slopes, show_pile, shows_pile, tab_with,
 }
 
 with test_tabs
@@ -411,4 +412,80 @@ test "a longer drag along the shelf takes a case off, with all that it carries" 
   tab = open_on(device)
   slide_on(tab, device, "Select Tan suitcase", each(11.0, 40.0))
   expect aboard(tab) == 0
+}
+
+// One part of a tile, either across it or down it.
+type Part = near_edge | center | far_edge
+
+fn Part.of(self, start: F64, length: F64) -> F64 {
+  match self {
+    :near_edge => start + 3.0
+    :center => start + length / 2.0
+    :far_edge => start + length - 3.0
+  }
+}
+
+type SlipPixels = Int where 0 <= it <= 10
+data Slip { pixels: SlipPixels, degrees: u16 }
+
+// A press that wanders about, and never gets more than 10 px from where it began.
+fn wandering(x: F64, y: F64, slips: [Slip]) -> List<(F64, F64)> {
+  var path: List<(F64, F64)> = [(x, y)]
+  for slip in slips {
+    by = Point { x: F64(slip.pixels), y: 0.0 }.rotated(F64(slip.degrees))
+    path.push((x + by.x, y + by.y))
+  }
+
+  path
+}
+
+// On this one a tap can add a line to the caption, which moves the tools under the finger.
+const narrow_phone = Device { width: 340, height: 1100, is_touch: true }
+
+test "wherever a press on a tile begins and slips, it selects that case, loads it and moves no other" (
+  is_touch: Bool,
+  seed: u64,
+  across: Part,
+  down: Part,
+  slips: (Slip, Slip),
+) {
+  set_time_limit(120s)
+  device = if is_touch { narrow_phone } else { laptop }
+  job = jobs.all[Int(seed % 10)]
+  piece = job.luggage[Int(seed / 10 % 1000) % job.luggage.size]
+  pile = jumbled(job.luggage, seed)
+  tab = open_on(device)
+  show_pile(tab, job, layout.of(pile))
+  box = tab.bounding_box(css(".tile[aria-label$=' {piece.title}']"))
+  (x, y) = (across.of(box.x, box.width), down.of(box.y, box.height))
+  press_along(tab, device, wandering(x, y, [slips.0, slips.1]))
+
+  after = if pile.has(piece) { pile } else { moves.load(pile, piece) else pile }
+  expect shows_pile(tab, after) and tab.is_disabled("Undo") == (after == pile)
+  expect tab.has_text(css(".tag"), piece.title) == after.has(piece)
+}
+
+test "at any trial slope, a tap that slips on a case selects it and takes nothing off" {
+  set_time_limit(120s)
+  (device, slope) = each((laptop, -70), (laptop, 70), (phone, 0), (phone, 60))
+  job = jobs.all[7]
+  tab = open_on(device)
+  outward = Slip { pixels: 10, degrees: if slope < 0 { 180 } else { 0 } }
+  for piece in job.luggage {
+    show_pile(tab, job, job.answers[0])
+    tab.type("Try a slope", "{slope}")
+    box = tab.bounding_box(css("[data-piece={piece.name}] .weight-mark"))
+    (x, y) = (box.x + box.width / 2.0, box.y + box.height / 2.0)
+    press_along(tab, device, wandering(x, y, [outward]))
+    expect aboard(tab) == 9 and tab.has_text(css(".tag"), piece.title)
+  }
+}
+
+test "a press on a tile that strays more than 10 px is a drag, even if it comes back" {
+  device = each(phone, laptop)
+  tab = open_on(device)
+  box = tab.bounding_box("Load Mint hatbox")
+  (x, y) = (box.x + 30.0, box.y + 30.0)
+  press_along(tab, device, [(x, y), (x + 8.0, y + 8.0), (x, y)])
+  expect aboard(tab) == 3 and tab.is_disabled("Undo")
 }

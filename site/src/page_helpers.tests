@@ -1,8 +1,10 @@
 // Ways to read the page back.
 import json
 import test_tabs { BrowserTab, css, open_blank_tab, open_tab }
+import ./cart
 import ./jobs { Job }
 import ./layout { Place }
+import ./pile { Pile }
 
 // The middle of a case in the picture, in centimeters right of the cart's middle and below the
 // floor.
@@ -20,6 +22,12 @@ pub fn drawn_pile(tab: BrowserTab) -> List<Text> {
     if tab.count(picture) == 0 { return "on the shelf" }
     "{middle(tab, piece.name)} {tab.attribute(picture, "transform") else ""}"
   })
+}
+
+// The picture has just this pile's cases, each in its place.
+pub fn shows_pile(tab: BrowserTab, pile: Pile) -> Bool {
+  aboard(tab) == pile.cases.size
+    and pile.cases.all(it => middle(tab, it.piece().name) == cart.middle_of(it).text())
 }
 
 pub fn caption(tab: BrowserTab) -> Text { tab.texts(css(".caption")).join("") }
@@ -63,6 +71,12 @@ pub fn open_on(device: Device) -> BrowserTab {
   tab.resize(device.width, device.height)
   tab.visit("/")
   tab
+}
+
+// Opens a job with this pile, in a tab that's already open. It's quicker than a reload.
+pub fn show_pile(tab: BrowserTab, job: Job, places: [Place]) {
+  open_job(tab, 1 + (jobs.all.find(job) else panic("there's no such job")))
+  tab.store(:local, "luggage-cart", saved_text(job, places))
 }
 
 // Presses at the first of these points in the window, slides through the rest, and lets go.
