@@ -17,6 +17,9 @@ in Chromium.
 
 - Drag a case onto the cart, or click it on the shelf. Dragging a case that's aboard brings along
   what it carries, and dropping it away from the cart puts them all back on the shelf.
+- A press on a tile that never gets more than 10 px from where it began is a tap, by finger or
+  mouse. It selects the case, and loads it if it's waiting. In the picture, a slip that small can
+  shift a case. Neither ever takes anything off the cart.
 - **R** turns the selected case, **F** flips it, the arrow keys move it and **Backspace** takes it
   off. Each has a button too, and every change can be undone until the page is reloaded.
   Left and right keep to a level while it has room, and up and down go to the next level.

@@ -1,5 +1,5 @@
-// Dragging a case. The pile isn't changed until the drop, so an interrupted drag has nothing to
-// undo.
+// Tapping or dragging a case. The pile isn't changed until the drop, so an interrupted drag has
+// nothing to undo.
 import page
 import extra/sortable/dragging
 import ./attempt { Attempt }
@@ -8,27 +8,38 @@ import ./case_art
 import ./floor { Point }
 import ./frame
 import ./loading
-import ./luggage { Case }
+import ./luggage { Case, Piece }
 import ./moves
 import ./pile { Pile }
 
 // A case that's let go further than this from the middle of the cart goes back to the shelf.
 const reach = 105.0
 
+// A press that never gets more than this many pixels from where it began is a tap.
+const tap_radius = 10.0
+
 // `grip` is how far the pointer is from the case's middle.
 data Held { case: Case, grip: Point }
 
+// A press that's still a tap. `x` and `y` are where it began in the window.
+data Tap { on: Held, pointer_id: Int, x: F64, y: F64, is_on_tile: Bool }
+
+// The browser's positions aren't exact, and a slip of just the radius is still a tap.
+fn Tap.is_near(self, x: F64, y: F64) -> Bool { (x - @x).hypot(y - @y).round_to(1) <= tap_radius }
+
 var held: Held? = none
-var has_dragged = false
+var tap: Tap? = none
+var has_taken_press = false
 var scene = page.Rect { x: 0.0, y: 0.0, width: 1.0, height: 1.0 }
 
-live drag = dragging.drag<Held>(
-  on.lift: lift(value),
-  on.follow: measure(),
+live drag = dragging.drag<Piece>(
+  on.lift: follow(),
+  on.follow: follow(),
   on.drop: drop(),
-  on.cancel: @held = none,
+  on.cancel: empty_hand(),
 )
 
+live pressed: Held? = if @held is none { @tap?.on } else { @held }
 live pointer = frame.from_window(@scene, @drag.pointer.x, @drag.pointer.y)
 live is_over_cart = @pointer.x.abs() < reach and frame.top < @pointer.y < frame.top + frame.height
 live wanted = @held.map(it => cart.spot_of(it.case, @pointer.minus(it.grip)))
@@ -43,6 +54,8 @@ live among: Pile? = match @held {
 // The pile that letting go would leave. It's none if there's no room for the case.
 live landing: Pile? = match (@held, @among, @wanted) {
   (some(it), some(pile), some(spot)) if @is_over_cart => moves.carry(pile, it.case, spot)
+  // A tilted pile can lean out of reach, so a tap on a case isn't always over the cart.
+  (some(_), _, _) if @tap is not none => loading.stacked
   (some(it), some(pile), _) => moves.without(pile, it.case.piece)
   else => none
 }
@@ -58,31 +71,53 @@ pub live is_pressed = @drag.is_pressed
 // All through a drag, the label and the tools are for the case in hand, and the cart is level.
 tested claim if @held is some(it) { loading.chosen == it.case.piece and loading.trial_slope == 0 }
 
+// For as long as a press is a tap, letting go would take nothing off the cart.
+tested claim if @tap is not none { loading.stacked.cases.all(it => @shown.has(it.piece())) }
+
 // `middle` is where the case is in the picture, if it's being taken from there.
-pub fn press(event: PointerEvent, case: Case, middle: Point? = none) {
+pub fn press(event: PointerEvent, case: Case, middle: Point? = none, is_on_tile: Bool = false) {
   if @drag.is_pressed { return }
-  @has_dragged = false
+  (x, y) = (event.client_x, event.client_y)
   var grip = Point { x: 0.0, y: 0.0 }
   if middle is some(center) {
     measure()
-    grip = frame.from_window(@scene, event.client_x, event.client_y).minus(center)
+    grip = frame.from_window(@scene, x, y).minus(center)
   }
 
-  @drag.begin(Held { case, grip }, event.handle, on_handle: true)
+  @has_taken_press = @drag.begin(case.piece, event.handle, on_handle: true)
+  if @has_taken_press {
+    @tap = Tap { on: Held { case, grip }, pointer_id: event.id, x, y, is_on_tile }
+  }
 }
 
-// The browser also sends a click when a drag ends on the button that it began on, and a key can
-// click that button on the way.
-pub fn is_part_of_drag(click: PointerEvent) -> Bool {
-  @is_holding or (@has_dragged and click.click_count > 0)
+// A tap ends here and not with the browser's click, which may not come after a slip or a long
+// press.
+pub fn release(event: PointerEvent) {
+  it = copy (@tap else return)
+  if it.pointer_id != event.id or @is_holding { return }
+  @tap = none
+  if it.is_on_tile and it.is_near(event.client_x, event.client_y) { loading.pick(it.on.case.piece) }
+}
+
+// The browser may also send a click when a tap or a drag ends, and a key can click a tile in the
+// middle of a drag.
+pub fn is_part_of_press(click: PointerEvent) -> Bool {
+  @is_holding or (@has_taken_press and click.click_count > 0)
+}
+
+// A case in the picture is lifted as soon as it's moved, so that it can be shifted a little.
+fn follow() {
+  measure()
+  it = copy (@tap else return)
+  has_strayed = not it.is_near(@drag.pointer.x, @drag.pointer.y)
+  if has_strayed { @tap = none }
+  if not @is_holding and (has_strayed or not it.is_on_tile) { lift(it.on) }
 }
 
 fn measure() { @scene = page.rect("#scene") else return }
 
 fn lift(it: Held) {
-  measure()
   loading.try_slope(0)
-  @has_dragged = true
 
   // A key may have turned the case between the press and the first move.
   @held = Held { ..it, case: loading.stacked.find(it.case.piece)?.case else it.case }
@@ -98,17 +133,22 @@ fn drop() {
     loading.refuse_for_room(it.case.piece)
   }
 
-  @held = none
+  empty_hand()
 }
 
 pub fn let_go() {
   @drag.stop()
-  @held = none
+  empty_hand()
 }
 
-// Another tab can settle the case that's in hand.
+fn empty_hand() {
+  @held = none
+  @tap = none
+}
+
+// Another tab can settle the case that's pressed or in hand.
 task give_way {
-  run while @held is some(it) and not loading.so_far.is_to_go(it.case.piece)
+  run while @pressed is some(it) and not loading.so_far.is_to_go(it.case.piece)
 
   let_go()
 }

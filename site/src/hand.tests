@@ -1,4 +1,5 @@
-import test_tabs { BrowserTab, css, open_blank_tab, open_tab }
+import random
+import test_tabs { BoundingBox, BrowserTab, css, open_blank_tab, open_tab }
 import ./helpers { jumbled }
 import ./jobs
 import ./layout { Place }
@@ -380,8 +381,8 @@ test "after any detour, putting any case back saves nothing and keeps what could
 // Presses the middle of a tile, slides this many pixels along the shelf, and lets go.
 fn slide_on(tab: BrowserTab, device: Device, tile: Str, pixels: F64) {
   box = tab.bounding_box(tile)
-  (x, y) = (box.x + box.width / 2.0, box.y + box.height / 2.0)
-  press_along(tab, device, [(x, y), (x + pixels, y)])
+  (x, y) = (box.width / 2.0, box.height / 2.0)
+  press_along(tab, device, tile, [(x, y), (x + pixels, y)])
 }
 
 test "a tap that slips on the tile of a case that's aboard just selects it" {
@@ -414,55 +415,56 @@ test "a longer drag along the shelf takes a case off, with all that it carries" 
   expect aboard(tab) == 0
 }
 
-// One part of a tile, either across it or down it.
-type Part = near_edge | center | far_edge
-
-fn Part.of(self, start: F64, length: F64) -> F64 {
-  match self {
-    :near_edge => start + 3.0
-    :center => start + length / 2.0
-    :far_edge => start + length - 3.0
-  }
-}
-
-type SlipPixels = Int where 0 <= it <= 10
-data Slip { pixels: SlipPixels, degrees: u16 }
-
 // A press that wanders about, and never gets more than 10 px from where it began.
-fn wandering(x: F64, y: F64, slips: [Slip]) -> List<(F64, F64)> {
+fn wandering(x: F64, y: F64, edit rng: random.Rng) -> List<(F64, F64)> {
   var path: List<(F64, F64)> = [(x, y)]
-  for slip in slips {
-    by = Point { x: F64(slip.pixels), y: 0.0 }.rotated(F64(slip.degrees))
-    path.push((x + by.x, y + by.y))
+  for _ in 0..rng.below(3) {
+    slip = Point { x: F64(1 + rng.below(10)), y: 0.0 }.rotated(F64(rng.below(360)))
+    path.push((x + slip.x, y + slip.y))
   }
 
   path
 }
 
 // On this one a tap can add a line to the caption, which moves the tools under the finger.
-const narrow_phone = Device { width: 340, height: 1100, is_touch: true }
+const narrow_phone = Device { width: 320, height: 1100, is_touch: true }
 
-test "wherever a press on a tile begins and slips, it selects that case, loads it and moves no other" (
-  is_touch: Bool,
-  seed: u64,
-  across: Part,
-  down: Part,
-  slips: (Slip, Slip),
-) {
+test "wherever a press on a tile begins and slips, it selects that case, loads it and moves no other" {
   set_time_limit(120s)
-  device = if is_touch { narrow_phone } else { laptop }
-  job = jobs.all[Int(seed % 10)]
-  piece = job.luggage[Int(seed / 10 % 1000) % job.luggage.size]
-  pile = jumbled(job.luggage, seed)
+  (device, job) = (each(narrow_phone, laptop), jobs.all[each(3, 6, 9)])
   tab = open_on(device)
+  var rng = random.new(u64(job.luggage.size))
+  var pile = jumbled(job.luggage, 5)
   show_pile(tab, job, layout.of(pile))
-  box = tab.bounding_box(css(".tile[aria-label$=' {piece.title}']"))
-  (x, y) = (across.of(box.x, box.width), down.of(box.y, box.height))
-  press_along(tab, device, wandering(x, y, [slips.0, slips.1]))
+  for piece in job.luggage {
+    tile = css(".tile[aria-label$=' {piece.title}']")
+    box = tab.bounding_box(tile)
+    x = [3.0, box.width / 2.0, box.width - 3.0][rng.below(3)]
+    y = [3.0, box.height / 2.0, box.height - 3.0][rng.below(3)]
+    press_along(tab, device, tile, wandering(x, y, edit rng))
+    if not pile.has(piece) { pile = moves.load(pile, piece) else pile }
+    expect shows_pile(tab, pile)
+    expect tab.has_text(css(".tag"), piece.title) == pile.has(piece)
+  }
+}
 
-  after = if pile.has(piece) { pile } else { moves.load(pile, piece) else pile }
-  expect shows_pile(tab, after) and tab.is_disabled("Undo") == (after == pile)
-  expect tab.has_text(css(".tag"), piece.title) == after.has(piece)
+test "a tap on a tile doesn't also press a tool that it moves under the finger" {
+  tab = open_on(narrow_phone)
+  open_job(tab, 7)
+  tab.tap("Load Black hatbox")
+  tile = tab.bounding_box("Load Picnic hamper")
+  finger = BoundingBox { x: tile.x + 8.0, y: tile.y + 3.0, width: 1.0, height: 1.0 }
+  press_along(tab, narrow_phone, "Load Picnic hamper", [(8.0, 3.0)])
+  expect aboard(tab) == 2 and tab.bounding_box("Take off").overlaps(finger)
+}
+
+test "the arrow keys go to a case whose tile has been tapped, and not to the slider" {
+  device = each(phone, laptop)
+  tab = open_on(device)
+  tab.focus("Try a slope")
+  slide_on(tab, device, "Select Steamer trunk", 0.0)
+  tab.press("right")
+  expect middle(tab, "steamer_trunk") == "20 -119"
 }
 
 test "at any trial slope, a tap that slips on a case selects it and takes nothing off" {
@@ -470,22 +472,38 @@ test "at any trial slope, a tap that slips on a case selects it and takes nothin
   (device, slope) = each((laptop, -70), (laptop, 70), (phone, 0), (phone, 60))
   job = jobs.all[7]
   tab = open_on(device)
-  outward = Slip { pixels: 10, degrees: if slope < 0 { 180 } else { 0 } }
+  show_pile(tab, job, job.answers[0])
+  stage = tab.bounding_box(css(".stage"))
   for piece in job.luggage {
-    show_pile(tab, job, job.answers[0])
     tab.type("Try a slope", "{slope}")
     box = tab.bounding_box(css("[data-piece={piece.name}] .weight-mark"))
-    (x, y) = (box.x + box.width / 2.0, box.y + box.height / 2.0)
-    press_along(tab, device, wandering(x, y, [outward]))
-    expect aboard(tab) == 9 and tab.has_text(css(".tag"), piece.title)
+    (x, y) = (box.x + box.width / 2.0 - stage.x, box.y + box.height / 2.0 - stage.y)
+    press_along(tab, device, css(".stage"), [
+      (x, y),
+      (if slope < 0 { x - 10.0 } else { x + 10.0 }, y),
+    ])
+    expect aboard(tab) == 9
+
+    // Chromium aims a finger by upright boxes, so on a slope it can choose the next case.
+    if slope == 0 or not device.is_touch { expect tab.has_text(css(".tag"), piece.title) }
+    tab.press("ctrl+z")
   }
+}
+
+test "a click that slips off the edge of a tile is still a tap on that tile" {
+  narrow = Device { width: 390, height: 800 }
+  tab = open_on(narrow)
+
+  // These end in the gap, on the next tile, and on a tool that's disabled.
+  (from, to) =
+    each(((1.0, 30.0), (-2.0, 30.0)), ((1.0, 30.0), (-8.0, 30.0)), ((30.0, 1.0), (30.0, -9.0)))
+  press_along(tab, narrow, "Load Mint hatbox", [from, to])
+  expect aboard(tab) == 4 and tab.texts(css(".tag strong")) == ["Mint hatbox, 4 kg"]
 }
 
 test "a press on a tile that strays more than 10 px is a drag, even if it comes back" {
   device = each(phone, laptop)
   tab = open_on(device)
-  box = tab.bounding_box("Load Mint hatbox")
-  (x, y) = (box.x + 30.0, box.y + 30.0)
-  press_along(tab, device, [(x, y), (x + 8.0, y + 8.0), (x, y)])
+  press_along(tab, device, "Load Mint hatbox", [(30.0, 30.0), (38.0, 38.0), (30.0, 30.0)])
   expect aboard(tab) == 3 and tab.is_disabled("Undo")
 }

@@ -79,18 +79,17 @@ pub fn show_pile(tab: BrowserTab, job: Job, places: [Place]) {
   tab.store(:local, "luggage-cart", saved_text(job, places))
 }
 
-// Presses at the first of these points in the window, slides through the rest, and lets go.
-pub fn press_along(tab: BrowserTab, device: Device, path: [(F64, F64)]) {
-  page = css("html")
-  scrolled = tab.bounding_box(page).y
+// Presses at the first of these points, slides through the rest, and lets go. They're in pixels
+// from the target's top left corner.
+pub fn press_along(tab: BrowserTab, device: Device, target: Str, path: [(F64, F64)]) {
   for step, (x, y) in path {
     if not device.is_touch {
-      tab.point_at(page, x, y - scrolled)
+      tab.point_at(target, x, y)
       if step == 0 { tab.pointer_down() }
     } else if step == 0 {
-      tab.finger_down(page, x, y - scrolled)
+      tab.finger_down(target, x, y)
     } else {
-      tab.finger_move(page, x, y - scrolled)
+      tab.finger_move(target, x, y)
     }
   }
 

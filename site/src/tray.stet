@@ -1,4 +1,5 @@
 // The job's luggage, and the tools for the case that's selected.
+import browser
 import icons { Icon }
 import ./case_art
 import ./commands { Button }
@@ -46,18 +47,27 @@ pub view Tray() {
 
 view Tile(piece: Piece) {
   live is_aboard = loading.stacked.has(piece)
+  live case = loading.stacked.find(piece)?.case else Case(piece)
 
   <button
     class="plain tile"
     class.loaded={@is_aboard}
     aria-label="{if @is_aboard { "Select" } else { "Load" }} {piece.title}"
     aria-pressed={loading.selected?.case.piece == piece}
-    on.pointerdown={hand.press(event, loading.stacked.find(piece)?.case else Case(piece))}
-    on.click={if not hand.is_part_of_drag(event) { loading.pick(piece) }}
+    on.pointerdown={hand.press(event, @case, is_on_tile: true)}
+    on.touchend={forgo_click(event)}
+    on.click={if not hand.is_part_of_press(event) { loading.pick(piece) }}
   >
     <Portrait piece={piece}/>
     if @is_aboard { <Icon name={icons.check}/> }
   </button>
+}
+
+// A finger's click goes to whatever is under it after the tap, and a longer caption can have pushed
+// a tool there. The click would also have taken the keys away from the control that had the focus.
+fn forgo_click(lift: BasicEvent) {
+  lift.prevent_default()
+  document.active_element?.blur()
 }
 
 // A case that went on a settled trip.

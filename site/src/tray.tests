@@ -53,6 +53,15 @@ test "the count follows a drag, which ends if another tab settles the case that'
   expect count(tab) == on_second_trip and aboard(tab) == 0
 }
 
+test "a tap comes to nothing if another tab settles its case before it ends" {
+  tab = tab_with(first_day, [])
+  tab.hover("Load Tan suitcase")
+  tab.pointer_down()
+  tab.store(:local, "luggage-cart", saved_text(first_day, [], settled: [first_day.start]))
+  tab.pointer_up()
+  expect count(tab) == on_second_trip and tab.count(css(".toast")) == 0
+}
+
 test "during a ride, the job's count gives way to the ride's own" {
   tab = open_tab("/")
   expect count(tab) == "Trip 1 of 2: 0 delivered + 0 spilled + 3 aboard + 1 waiting = 4"
