@@ -65,6 +65,14 @@ pub data Device { width: Int, height: Int, is_touch: Bool = false }
 pub const phone = Device { width: 390, height: 800, is_touch: true }
 pub const laptop = Device { width: 1366, height: 768 }
 
+pub const short_windows: List<Device> = [
+  Device { width: 932, height: 430, is_touch: true },
+  Device { width: 915, height: 412, is_touch: true },
+  Device { width: 896, height: 414, is_touch: true },
+  Device { width: 960, height: 540 },
+  Device { width: 900, height: 600 },
+]
+
 pub fn open_on(device: Device) -> BrowserTab {
   tab = open_blank_tab()
   if device.is_touch { tab.add_touch_screen() }

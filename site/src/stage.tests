@@ -1,0 +1,42 @@
+import test_tabs { BoundingBox, BrowserTab, css }
+import ./page_helpers { Device, count, open_job, open_on, press_along, safe_slopes, short_windows }
+
+with test_tabs
+
+fn is_in_window(box: BoundingBox, device: Device) -> Bool {
+  0.0 <= box.x <= F64(device.width) - box.width and 0.0 <= box.y <= F64(device.height) - box.height
+}
+
+// Turns the wheel over the picture, as far as it takes to bring this to the top of the window.
+fn scroll_to(tab: BrowserTab, target: Str) {
+  tab.scroll_by(css("#scene"), 0.0, tab.bounding_box(target).y.floor())
+}
+
+test "in a short window, the biggest job's pile can be seen, and its caption takes no tap" {
+  set_time_limit(120s)
+  device = short_windows[each(0..short_windows.size)]
+  tab = open_on(device)
+  open_job(tab, 10)
+  for _ in 0..6 { tab.press("h") }
+  expect tab.bounding_box(css("#scene")).height >= 240.0 and safe_slopes(tab) == ["89%", "100%"]
+
+  scroll_to(tab, css(".stage"))
+  covers = tab.bounding_boxes(css(".caption, .stage button, .trial, .panel footer"))
+  load = tab.bounding_boxes(css(".deck, .aboard .edge"))
+  expect load.size == 7
+  expect load.all(box => is_in_window(box, device) and not covers.any(it => it.overlaps(box)))
+
+  (stage, caption) = (tab.bounding_box(css(".stage")), tab.bounding_box(css(".caption")))
+  for x in [2.0, 102.0, caption.width / 2.0, caption.width - 2.0] {
+    for y in [2.0, caption.height - 2.0] {
+      press_along(tab, device, css(".stage"), [(caption.x - stage.x + x, caption.y - stage.y + y)])
+    }
+  }
+
+  expect count(tab).ends_with("6 aboard + 11 waiting = 17")
+
+  // A click fails if its target can't be scrolled to, or if something covers it.
+  for step in ["Load Parrot cage", "Take off", "Roll the cart"] { tab.click(step) }
+  expect tab.texts(css(".gauge span")) == ["6 aboard + 0 spilled = 6 loaded"]
+  expect tab.bounding_boxes(css(".cart, .stage button")).all(box => is_in_window(box, device))
+}
