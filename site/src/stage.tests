@@ -1,5 +1,9 @@
 import test_tabs { BoundingBox, BrowserTab, css }
-import ./page_helpers { Device, count, open_job, open_on, press_along, safe_slopes, short_windows }
+import ./jobs
+import ./page_helpers {
+  Device, count, laptop, open_job, open_on, phone, press_along, safe_slopes, short_windows,
+  show_pile,
+}
 
 with test_tabs
 
@@ -39,4 +43,41 @@ test "in a short window, the biggest job's pile can be seen, and its caption tak
   for step in ["Load Parrot cage", "Take off", "Roll the cart"] { tab.click(step) }
   expect tab.texts(css(".gauge span")) == ["6 aboard + 0 spilled = 6 loaded"]
   expect tab.bounding_boxes(css(".cart, .stage button")).all(box => is_in_window(box, device))
+}
+
+// Everywhere that a case can stand: 25 cm past each end of the 100 cm deck, and 190 cm above it.
+fn load_space(tab: BrowserTab) -> BoundingBox {
+  deck = tab.bounding_box(css(".deck"))
+  scale = deck.width / 100.0
+  BoundingBox {
+    x: deck.x - 25.0 * scale,
+    y: deck.y - 190.0 * scale,
+    width: 150.0 * scale,
+    height: 190.0 * scale,
+  }
+}
+
+// Besides the usual ones, there are some on each side of the widths where the layout changes.
+const windows: List<Device> = short_windows + [
+  phone,
+  laptop,
+  Device { width: 340, height: 640, is_touch: true },
+  Device { width: 844, height: 390, is_touch: true },
+  Device { width: 1024, height: 768, is_touch: true },
+  Device { width: 1280, height: 400, is_touch: true },
+  Device { width: 1279, height: 900 },
+  Device { width: 1280, height: 950 },
+]
+
+test "in every job and window, the picture is 240 px high, and the caption covers nothing" {
+  set_time_limit(120s)
+  device = windows[each(0..windows.size)]
+  tab = open_on(device)
+  for job in jobs.all {
+    show_pile(tab, job, job.answers[0])
+    expect tab.bounding_box(css("#scene")).height >= 240.0
+    caption = tab.bounding_box(css(".caption"))
+    expect not caption.overlaps(load_space(tab))
+    expect not tab.bounding_boxes(css(".stage button, .trial")).any(it => it.overlaps(caption))
+  }
 }
