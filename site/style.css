@@ -11,11 +11,11 @@
   --cream: #f8edd4;
 }
 
+/* The page fills the window, and scrolls if that's too short for the picture and the shelf. */
 .hotel {
   display: grid;
-  grid-template: auto minmax(0, 1fr) / minmax(0, 1fr);
-  height: 100dvh;
-  min-height: 36rem;
+  grid-template: auto 1fr / minmax(0, 1fr);
+  min-height: max(100dvh, 36rem);
 }
 
 .hotel > header {
@@ -44,7 +44,7 @@ h1 {
   height: 100%;
   margin: 0;
   padding: 0;
-  grid-template: "stage panel" minmax(0, 1fr) "tray panel" auto / minmax(0, 1fr) 23rem;
+  grid-template: "stage panel" 1fr "tray panel" auto / minmax(0, 1fr) 23rem;
 }
 
 /* In their usual corner, toasts would cover the roll button. */
@@ -52,7 +52,7 @@ h1 {
 
 /* In a narrow window everything goes in one column, and the page scrolls. */
 @media (width < 56rem) {
-  .hotel { height: auto; min-height: 100dvh; }
+  .hotel { min-height: 100dvh; }
   .hotel > header { column-gap: 0.5rem; padding-inline: 0.75rem; }
   h1 { font-size: 1.25rem; }
   .job-panel { display: flex; flex-direction: column; background: var(--paper); }

@@ -4,7 +4,7 @@
   grid-area: panel;
   display: grid;
   grid-template-rows: minmax(0, 1fr) auto;
-  min-height: 0;
+  contain: size;
   border-left: 2px solid var(--brass);
   background: var(--paper);
 }
@@ -63,11 +63,14 @@ hgroup .par { margin-top: 0.25rem; font-size: 0.78rem; }
 footer > :global(button) { min-height: 2.75rem; }
 
 footer {
+  position: sticky;
+  bottom: 0;
   display: flex;
   flex-wrap: wrap;
   gap: 0.25rem 0.375rem;
   padding: 0.375rem 1rem 0.75rem;
   border-top: 1px solid var(--border);
+  background: var(--paper);
 }
 
 .roll { flex: 1; font-size: 1.1rem; }
@@ -169,14 +172,7 @@ li.short .bar { fill: #de6a5c; }
   .figure :global(svg) { width: 0.9rem; height: 0.9rem; }
   .needed { font-size: 0.68rem; line-height: 1.2; }
 
-  footer {
-    background: var(--paper);
-    position: sticky;
-    bottom: 0;
-    row-gap: 0.125rem;
-    padding: 0.125rem 0.5rem 0.25rem;
-  }
-
+  footer { row-gap: 0.125rem; padding: 0.125rem 0.5rem 0.25rem; }
   footer > :global(button) { min-height: 2.5rem; }
   .count { font-size: min(0.78rem, 3.1vw); }
 }

@@ -1,5 +1,6 @@
 #scene {
   display: block;
+  contain: size;
   width: 100%;
   height: 100%;
   background: #16454a;

@@ -1,4 +1,9 @@
-.stage { grid-area: stage; position: relative; min-height: 0; }
+.stage {
+  grid-area: stage;
+  position: relative;
+  display: grid;
+  grid-template: minmax(18rem, 1fr) / minmax(0, 1fr);
+}
 
 .controls {
   position: absolute;
@@ -44,13 +49,23 @@
   pointer-events: none;
 }
 
-@media (width < 56rem) {
-  .stage {
-    order: -2;
-    display: grid;
-    grid-template-rows: clamp(17rem, 39dvh, 120vw) minmax(3rem, auto);
-  }
+/* A smaller picture has too little floor for the caption, which gets a row of its own. */
+@media (width < 80rem) {
+  .stage { grid-template-rows: minmax(16rem, 1fr) minmax(3rem, auto); }
 
+  .caption {
+    position: static;
+    align-content: center;
+    width: auto;
+    margin: 0;
+    border-radius: 0;
+    box-shadow: none;
+    font-size: 0.85rem;
+  }
+}
+
+@media (width < 56rem) {
+  .stage { order: -2; grid-template-rows: clamp(17rem, 39dvh, 120vw) minmax(3rem, auto); }
   .controls { inset: 0.25rem 0.5rem auto; }
   .plate { padding: 0.2rem 0.5rem; font-size: 0.78rem; }
 
@@ -70,14 +85,4 @@
 
   .trial input { grid-area: 1 / 2 / 3 / 3; }
   .gauge strong { font-size: 1rem; }
-
-  .caption {
-    position: static;
-    align-content: center;
-    width: auto;
-    margin: 0;
-    border-radius: 0;
-    box-shadow: none;
-    font-size: 0.85rem;
-  }
 }
