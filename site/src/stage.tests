@@ -1,7 +1,7 @@
 import test_tabs { BoundingBox, BrowserTab, css }
 import ./jobs
 import ./page_helpers {
-  Device, count, laptop, open_job, open_on, phone, press_along, safe_slopes, short_windows,
+  Device, aboard, count, laptop, open_job, open_on, phone, press_along, safe_slopes, short_windows,
   show_pile,
 }
 
@@ -43,6 +43,38 @@ test "in a short window, the biggest job's pile can be seen, and its caption tak
   for step in ["Load Parrot cage", "Take off", "Roll the cart"] { tab.click(step) }
   expect tab.texts(css(".gauge span")) == ["6 aboard + 0 spilled = 6 loaded"]
   expect tab.bounding_boxes(css(".cart, .stage button")).all(box => is_in_window(box, device))
+}
+
+// Touches a point of the window that's in the picture.
+fn touch(tab: BrowserTab, x: F64, y: F64) {
+  stage = tab.bounding_box(css(".stage"))
+  press_along(tab, phone, css(".stage"), [(x - stage.x, y - stage.y)])
+}
+
+test "on a phone, a tap in any corner of the top case selects it, and the controls all work" {
+  set_time_limit(120s)
+  tab = open_on(phone)
+  open_job(tab, 8)
+  for _ in 0..9 { tab.press("h") }
+  cage = tab.bounding_box(css("[data-piece=parrot] .body"))
+  for x in [cage.x + 3.0, cage.x + cage.width - 3.0] {
+    for y in [cage.y + 3.0, cage.y + cage.height - 3.0] {
+      tab.tap("Select Valise")
+      touch(tab, x, y)
+      expect count(tab).ends_with("9 aboard + 0 waiting = 9")
+      expect tab.texts(css(".tag strong")) == ["Parrot cage, 6 kg"]
+    }
+  }
+
+  controls = tab.bounding_boxes(css(".stage button, #trial"))
+  expect controls.size == 4 and controls.all(box => is_in_window(box, phone))
+  for (button, left) in [("Undo", 8), ("Redo", 9), ("Clear the cart", 0)] {
+    tab.tap(button)
+    expect aboard(tab) == left
+  }
+
+  touch(tab, controls[3].x + controls[3].width - 2.0, controls[3].y + controls[3].height / 2.0)
+  expect tab.value("Try a slope") == "70"
 }
 
 // Everywhere that a case can stand: 25 cm past each end of the 100 cm deck, and 190 cm above it.
