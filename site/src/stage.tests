@@ -1,5 +1,7 @@
 import test_tabs { BoundingBox, BrowserTab, css }
+import ./helpers { jumbled }
 import ./jobs
+import ./layout
 import ./page_helpers {
   Device, aboard, count, laptop, open_job, open_on, phone, press_along, safe_slopes, short_windows,
   show_pile,
@@ -101,15 +103,41 @@ const windows: List<Device> = short_windows + [
   Device { width: 1280, height: 950 },
 ]
 
-test "in every job and window, the picture is 240 px high, and the caption covers nothing" {
+test "in every job and window, the picture is 240 px high, and nothing lies over the load" {
   set_time_limit(120s)
   device = windows[each(0..windows.size)]
   tab = open_on(device)
   for job in jobs.all {
     show_pile(tab, job, job.answers[0])
     expect tab.bounding_box(css("#scene")).height >= 240.0
-    caption = tab.bounding_box(css(".caption"))
-    expect not caption.overlaps(load_space(tab))
-    expect not tab.bounding_boxes(css(".stage button, .trial")).any(it => it.overlaps(caption))
+    (space, caption) = (load_space(tab), tab.bounding_box(css(".caption")))
+    controls = tab.bounding_boxes(css(".stage button, .trial"))
+    expect not caption.overlaps(space)
+    expect not controls.any(it => it.overlaps(space) or it.overlaps(caption))
+  }
+}
+
+test "a hint's notice, which has a button and stays up, isn't over the load either" {
+  set_time_limit(120s)
+  device = (short_windows + [phone])[each(0..=short_windows.size)]
+  tab = open_on(device)
+  job = jobs.all[9]
+  show_pile(tab, job, layout.of(jumbled(job.luggage, 3)))
+  tab.press("h")
+  expect tab.is_visible("Undo hint")
+  expect not tab.bounding_box(css(".toast")).overlaps(load_space(tab))
+}
+
+// A browser gives a touch to a button that's merely near it, and a tilted pile reaches the very
+// top.
+test "a touch along the top of the picture doesn't press the button that's next to it" {
+  set_time_limit(120s)
+  tab = open_on(phone)
+  show_pile(tab, jobs.all[7], jobs.all[7].answers[0])
+  tab.type("Try a slope", "{each(-40, 0, 20)}")
+  (picture, clear) = (tab.bounding_box(css("#scene")), tab.bounding_box("Clear the cart"))
+  for below in [1.0, 4.0, 8.0] {
+    touch(tab, clear.x + clear.width - 8.0, max(picture.y, clear.y + clear.height) + below)
+    expect aboard(tab) == 9
   }
 }
