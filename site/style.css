@@ -50,6 +50,12 @@ h1 {
 /* In their usual corner, toasts would cover the roll button. */
 .toasts { --toasts-inset: 8rem auto auto 1rem; }
 
+/* Over a smaller picture they would cover the load, so they go over the top of the panel. */
+@media (width < 80rem) {
+  .toasts { --toasts-inset: 0.25rem 0.25rem auto auto; width: 22.5rem; }
+  .toast { font-size: 0.8rem; }
+}
+
 /* In a narrow window everything goes in one column, and the page scrolls. */
 @media (width < 56rem) {
   .hotel { min-height: 100dvh; }

@@ -32,7 +32,7 @@ pub fn start() {
   @current = Ride(loading.stacked, route.slopes(loading.job.ramps))
   @began_with = loading.so_far
   sound.ring()
-  Window.scroll_into_view("scene")
+  Window.scroll_into_view("stage")
 }
 
 pub fn skip() {

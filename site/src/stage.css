@@ -49,9 +49,30 @@
   pointer-events: none;
 }
 
-/* A smaller picture has too little floor for the caption, which gets a row of its own. */
+/* In a smaller picture the controls and the caption would lie over the load, so each has a row. */
 @media (width < 80rem) {
-  .stage { grid-template-rows: minmax(16rem, 1fr) minmax(3rem, auto); }
+  .stage { grid-template-rows: 3rem minmax(16rem, 1fr) minmax(3rem, auto); }
+
+  .controls {
+    position: static;
+    order: -1;
+    align-items: center;
+    padding-inline: 1rem;
+    background: var(--night);
+  }
+
+  .plate { padding: 0; font-size: 0.78rem; }
+  .gauge strong { font-size: 1rem; }
+  .trial { grid-template-columns: 5.4rem 1fr; align-items: center; width: min(18rem, 55%); }
+
+  .trial label, .trial output {
+    grid-column: 1;
+    line-height: 1.2;
+    text-align: start;
+    white-space: nowrap;
+  }
+
+  .trial input { grid-area: 1 / 2 / 3 / 3; }
 
   .caption {
     position: static;
@@ -65,24 +86,10 @@
 }
 
 @media (width < 56rem) {
-  .stage { order: -2; grid-template-rows: clamp(17rem, 39dvh, 120vw) minmax(3rem, auto); }
-  .controls { inset: 0.25rem 0.5rem auto; }
-  .plate { padding: 0.2rem 0.5rem; font-size: 0.78rem; }
-
-  .trial {
-    grid-template-columns: 5.4rem 1fr;
-    align-items: center;
-    width: 13rem;
-    padding-block: 0.1rem;
+  .stage {
+    order: -2;
+    grid-template-rows: 3rem clamp(16rem, 39dvh - 3rem, 120vw) minmax(3rem, auto);
   }
 
-  .trial label, .trial output {
-    grid-column: 1;
-    line-height: 1.2;
-    text-align: start;
-    white-space: nowrap;
-  }
-
-  .trial input { grid-area: 1 / 2 / 3 / 3; }
-  .gauge strong { font-size: 1rem; }
+  .controls { padding-inline: 0.5rem; }
 }

@@ -1,4 +1,4 @@
-// The picture, with the controls and the caption that lie over it.
+// The picture, with the controls and the caption that go with it.
 import ./commands { Button }
 import ./focus
 import ./hand
@@ -11,7 +11,7 @@ import ./words
 const steepest_trial = 70
 
 pub view Stage() {
-  <div class="stage dark">
+  <div id="stage" class="stage dark">
     <scene.Scene/>
     <div class="controls">
       if rolling.current is some(ride) {

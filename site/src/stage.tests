@@ -121,8 +121,9 @@ test "a hint's notice, which has a button and stays up, isn't over the load eith
   set_time_limit(120s)
   device = (short_windows + [phone])[each(0..=short_windows.size)]
   tab = open_on(device)
-  job = jobs.all[9]
-  show_pile(tab, job, layout.of(jumbled(job.luggage, 3)))
+
+  // Of 3,000 careless piles, this one gives the longest notice.
+  show_pile(tab, jobs.all[9], layout.of(jumbled(jobs.all[9].luggage, 2217)))
   tab.press("h")
   expect tab.is_visible("Undo hint")
   expect not tab.bounding_box(css(".toast")).overlaps(load_space(tab))
