@@ -507,3 +507,44 @@ test "a press on a tile that strays more than 10 px is a drag, even if it comes 
   press_along(tab, device, "Load Mint hatbox", [(30.0, 30.0), (38.0, 38.0), (30.0, 30.0)])
   expect aboard(tab) == 3 and tab.is_disabled("Undo")
 }
+
+// Takes the head porter's pile for The Professor, and holds its bottom case well away from the
+// cart.
+fn hold_clock_away() -> BrowserTab {
+  tab = open_on(laptop)
+  open_job(tab, 4)
+  for _ in 0..6 { tab.press("h") }
+  point_at(tab, 0.0, -39.0)
+  tab.pointer_down()
+  point_at(tab, 190.0, -100.0)
+  tab
+}
+
+test "a case that's turned while it's dragged away still takes its whole load off" {
+  tab = hold_clock_away()
+  tab.press("r")
+  expect aboard(tab) == 0 and count(tab).ends_with("0 aboard + 6 waiting = 6")
+  is_dropped = each(true, false)
+  if not is_dropped { tab.press("escape") }
+  tab.pointer_up()
+  if is_dropped {
+    expect aboard(tab) == 0 and count(tab).ends_with("0 aboard + 6 waiting = 6")
+    tab.click("Undo")
+  }
+
+  expect shows_pile(tab, layout.stack(jobs.all[3].answers[0]))
+  expect safe_slopes(tab) == ["85%", "101%"]
+
+  // The step before is the last hint.
+  tab.click("Undo")
+  expect aboard(tab) == 5
+}
+
+test "a case that's turned away from the cart and brought back keeps every case aboard" {
+  tab = hold_clock_away()
+  tab.press("r")
+  point_at(tab, 0.0, -79.0)
+  tab.pointer_up()
+  clock = tab.bounding_box(css("[data-piece=clock] .body"))
+  expect aboard(tab) == 6 and clock.height > clock.width
+}
