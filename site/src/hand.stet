@@ -44,20 +44,13 @@ live pointer = frame.from_window(@scene, @drag.pointer.x, @drag.pointer.y)
 live is_over_cart = @pointer.x.abs() < reach and frame.top < @pointer.y < frame.top + frame.height
 live wanted = @held.map(it => cart.spot_of(it.case, @pointer.minus(it.grip)))
 
-// The pile as it is after any turns that a case from it has had on the way.
-live among: Pile? = match @held {
-  some(it) if loading.stacked.find(it.case.piece) is some(placed) and placed.case != it.case =>
-    moves.repose(loading.stacked, it.case)
-  else => loading.stacked
-}
-
 // The pile that letting go would leave. It's none if there's no room for the case.
-live landing: Pile? = match (@held, @among, @wanted) {
-  (some(it), some(pile), some(spot)) if @is_over_cart => moves.carry(pile, it.case, spot)
+live landing: Pile? = match @held {
+  some(it) if @is_over_cart => moves.drop(loading.stacked, it.case, @wanted)
   // A tilted pile can lean out of reach, so a tap on a case isn't always over the cart.
-  (some(_), _, _) if @tap is not none => loading.stacked
-  (some(it), some(pile), _) => moves.without(pile, it.case.piece)
-  else => none
+  some(_) if @tap is not none => loading.stacked
+  some(it) => moves.drop(loading.stacked, it.case, none)
+  none => none
 }
 
 // The picture, the forecast and the count all show this, so they follow the drag.

@@ -548,3 +548,27 @@ test "a case that's turned away from the cart and brought back keeps every case 
   clock = tab.bounding_box(css("[data-piece=clock] .body"))
   expect aboard(tab) == 6 and clock.height > clock.width
 }
+
+test "however a case is turned and flipped away from the cart, the page shows what Take off leaves" {
+  set_time_limit(120s)
+  job = jobs.all[each(3, 7)]
+  pile = layout.stack(job.answers[0])
+  tab = open_on(laptop)
+  show_pile(tab, job, job.answers[0])
+  for placed in pile.cases {
+    rest = moves.without(pile, placed.piece())
+    if rest.cases.size == pile.cases.size - 1 { continue }
+    start = cart.middle_of(placed)
+    point_at(tab, start.x, start.y)
+    tab.pointer_down()
+    point_at(tab, 190.0, -100.0)
+    for key in "r r r f r r r".words() {
+      tab.press(key)
+      expect aboard(tab) == rest.cases.size
+    }
+
+    tab.pointer_up()
+    expect shows_pile(tab, rest)
+    tab.press("ctrl+z")
+  }
+}

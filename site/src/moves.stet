@@ -217,6 +217,25 @@ pub fn carry(pile: Pile, case: Case, wanted: Spot) -> Pile? {
   if stacked.cases.all(it => pile.cases.has(it)) { pile } else { stacked }
 }
 
+// Lets go of a dragged case, which may have been turned or flipped on the way. `wanted` is none if
+// it's away from the cart.
+pub fn drop(pile: Pile, case: Case, wanted: Spot?) -> Pile? {
+  // Away from the cart, it leaves with all that it carried, and every other case stays as it was.
+  claim if wanted is none {
+    result is some(after)
+      and after.cases
+        == pile.cases.filter(it => it.case.piece != case.piece and not it.beneath.has(case.piece))
+  }
+
+  var among = copy pile
+  if pile.find(case.piece) is some(placed) and placed.case != case {
+    among = try repose(pile, case)
+  }
+
+  spot = wanted else return without(among, case.piece)
+  carry(among, case, spot)
+}
+
 // Moves a piece and what it carries to the next spot in that direction.
 pub fn nudge(pile: Pile, piece: Piece, direction: Direction) -> Pile? {
   claim if result is some(after) { has_same_cases(pile, after) }

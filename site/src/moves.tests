@@ -306,3 +306,19 @@ test "the same goes for every case in the head porter's piles" {
     }
   }
 }
+
+test "a case that's dropped away in any pose leaves what taking it off would, in every porter's pile" {
+  for job in jobs.all {
+    for pile in job.answers.map(it => layout.stack(it)) {
+      for placed in pile.cases {
+        for pose in 0..8 {
+          case = Case.posed(placed.piece(), Turns(pose % 4), pose >= 4)
+          expect drop(pile, case, none) == without(pile, placed.piece())
+        }
+      }
+    }
+  }
+
+  left = drop(layout.stack(jobs.all[3].answers[0]), Case(:steamer_trunk).turned(), none)
+  expect places(left) == [(:clock, -5, 0), (:valise, -20, 30)]
+}
