@@ -16,7 +16,8 @@ in Chromium.
 ## How to play
 
 - Drag a case onto the cart, or click it on the shelf. Dragging a case that's aboard brings along
-  what it carries, and dropping it away from the cart puts them all back on the shelf.
+  what it carries, and dropping it away from the cart puts them all back on the shelf. That
+  leaves just what **Take off** would, however the case was turned or flipped on the way.
 - A press on a tile that never gets more than 10 px from where it began is a tap, by finger or
   mouse. It selects the case, and loads it if it's waiting. In the picture, a slip that small can
   shift a case. Neither ever takes anything off the cart.

@@ -227,13 +227,9 @@ pub fn drop(pile: Pile, case: Case, wanted: Spot?) -> Pile? {
         == pile.cases.filter(it => it.case.piece != case.piece and not it.beneath.has(case.piece))
   }
 
-  var among = copy pile
-  if pile.find(case.piece) is some(placed) and placed.case != case {
-    among = try repose(pile, case)
-  }
-
-  spot = wanted else return without(among, case.piece)
-  carry(among, case, spot)
+  spot = wanted else return without(pile, case.piece)
+  is_reposed = pile.find(case.piece) is some(placed) and placed.case != case
+  if is_reposed { carry(try repose(pile, case), case, spot) } else { carry(pile, case, spot) }
 }
 
 // Moves a piece and what it carries to the next spot in that direction.
