@@ -27,14 +27,27 @@ spec fn has_same_cases(before: Pile, after: Pile) -> Bool {
   is_permutation(cases_of(after.cases), cases_of(before.cases))
 }
 
+// Every case that was aboard is still exactly where it was.
+spec fn keeps_in_place(before: Pile, after: Pile) -> Bool {
+  every it in before.cases { after.cases.has(it) }
+}
+
+spec fn loses_none(before: Pile, after: Pile) -> Bool {
+  every it in before.cases {
+    any now in after.cases { now.case.piece == it.case.piece }
+  }
+}
+
 fn Armful.put_on(self, pile: Pile, spot: Spot) -> Pile? {
   claim if result is some(after) {
     cases_of(after.cases) == cases_of(pile.cases) + @cases.map(it => it.0)
+      and keeps_in_place(pile, after)
   }
 
   var stacked = copy pile
   for done, (case, offset) in @cases {
     invariant cases_of(stacked.cases) == cases_of(pile.cases) + @cases[..done].map(it => it.0)
+    invariant keeps_in_place(pile, stacked)
 
     if not stacked.put(case, spot.x + offset.x, spot.y + offset.y) { return none }
   }
@@ -46,6 +59,7 @@ fn Armful.put_on(self, pile: Pile, spot: Spot) -> Pile? {
 fn Armful.put_near(self, pile: Pile, wanted: Spot, rank: fn(Spot) -> Int?) -> Pile? {
   claim if result is some(after) {
     cases_of(after.cases) == cases_of(pile.cases) + @cases.map(it => it.0)
+      and keeps_in_place(pile, after)
   }
 
   var spots = spots_on(pile).filter_map(spot => rank(spot).map(it => (it, spot)))
@@ -153,6 +167,10 @@ fn any_passed_through(before: Pile, after: Pile) -> Bool {
 // Puts a piece on top of the pile, toward the middle. It's laid on its side if it won't fit
 // upright.
 pub fn load(pile: Pile, piece: Piece) -> Pile? {
+  claim if not pile.has(piece) and result is some(after) {
+    after.has(piece) and keeps_in_place(pile, after)
+  }
+
   top = pile.cases.map(case => case.top()).max() else 0
   for case in [Case(piece), Case(piece).turned()] {
     middle = Spot { x: (deck_length - case.width) / 2, y: top }
@@ -194,9 +212,11 @@ pub fn carry(pile: Pile, case: Case, wanted: Spot) -> Pile? {
     if pile.has(case.piece) {
       has_same_cases(pile, after)
     } else {
-      cases_of(after.cases) == cases_of(pile.cases) + [case]
+      cases_of(after.cases) == cases_of(pile.cases) + [case] and keeps_in_place(pile, after)
     }
   }
+
+  claim if result is some(after) { loses_none(pile, after) }
 
   // If every case is where it was, it's the same pile, so ties go as before. Otherwise the cases
   // that were carried count as set down last.
@@ -226,6 +246,9 @@ pub fn drop(pile: Pile, case: Case, wanted: Spot?) -> Pile? {
       and after.cases
         == pile.cases.filter(it => it.case.piece != case.piece and not it.beneath.has(case.piece))
   }
+
+  // Over the cart, no case comes off.
+  claim if wanted is not none and result is some(after) { loses_none(pile, after) }
 
   spot = wanted else return without(pile, case.piece)
   is_reposed = pile.find(case.piece) is some(placed) and placed.case != case
@@ -264,6 +287,8 @@ pub fn repose(pile: Pile, case: Case) -> Pile? {
     cases_of(after.cases) == cases_of(others) + [case] + cases_of(carried)
   }
 
+  claim if result is some(after) { loses_none(pile, after) }
+
   before = try pile.find(case.piece)
   middle = Spot { x: before.x + (before.case.width - case.width) / 2, y: before.y }
   var stacked = try set_down(without(pile, case.piece), case, middle)
@@ -283,6 +308,7 @@ pub fn repose(pile: Pile, case: Case) -> Pile? {
 
 fn set_down(pile: Pile, case: Case, wanted: Spot) -> Pile? {
   claim if result is some(after) { cases_of(after.cases) == cases_of(pile.cases) + [case] }
+  claim if result is some(after) { keeps_in_place(pile, after) }
 
   Armful.of_one(case).put_near(pile, wanted, _ => 0)
 }
