@@ -50,7 +50,8 @@ in Chromium.
   each way on every trip. The best are kept, and hints cost nothing.
 - Piles, settled trips and stars are kept in the browser, and every tab shows the same ones. When
   one tab changes a job, the others forget their steps to undo for it, and stop any ride of it. A
-  tab that hasn't heard of a change can't save over it, settle a trip or start over, and says so.
+  drag ends if the change alters what its case carries. A tab that hasn't heard of a change can't
+  save over it, settle a trip or start over, and says so.
 
 ## The rules
 

@@ -28,6 +28,7 @@ data Tap { on: Held, pointer_id: Int, x: F64, y: F64, is_on_tile: Bool }
 fn Tap.is_near(self, x: F64, y: F64) -> Bool { (x - @x).hypot(y - @y).round_to(1) <= tap_radius }
 
 var held: Held? = none
+var picked_up: List<Piece> = []
 var tap: Tap? = none
 var has_taken_press = false
 var scene = page.Rect { x: 0.0, y: 0.0, width: 1.0, height: 1.0 }
@@ -114,9 +115,12 @@ fn lift(it: Held) {
 
   // A key may have turned the case between the press and the first move.
   @held = Held { ..it, case: loading.stacked.find(it.case.piece)?.case else it.case }
+  @picked_up = group_of(it.case.piece)
 
   loading.select(it.case.piece)
 }
+
+fn group_of(base: Piece) -> List<Piece> { loading.stacked.group_of(base).map(it => it.piece()) }
 
 fn drop() {
   it = @held else return
@@ -139,9 +143,11 @@ fn empty_hand() {
   @tap = none
 }
 
-// Another tab can settle the case that's pressed or in hand.
+// Another tab can settle the case that's pressed or in hand, or change what a drop would take off.
 task give_way {
-  run while @pressed is some(it) and not loading.so_far.is_to_go(it.case.piece)
+  run while @pressed is some(it)
+    and (not loading.so_far.is_to_go(it.case.piece)
+      or (@is_holding and group_of(it.case.piece) != @picked_up))
 
   let_go()
 }

@@ -5,7 +5,7 @@ import ./jobs
 import ./layout { Place }
 import ./page_helpers {
   Device, aboard, caption, count, drawn_pile, laptop, middle, open_job, open_on, phone, press_along,
-  safe_slopes, show_pile, shows_pile, tab_with,
+  safe_slopes, saved_text, show_pile, shows_pile, tab_with,
 }
 
 with test_tabs
@@ -571,4 +571,19 @@ test "however a case is turned and flipped away from the cart, the page shows wh
     expect shows_pile(tab, rest)
     tab.press("ctrl+z")
   }
+}
+
+test "a drag ends if another tab changes what the case carries, and only then" {
+  (job, is_on_it) = (jobs.all[0], each(true, false))
+  tab = open_tab("/")
+  point_at(tab, 15.0, -119.0)
+  tab.pointer_down()
+  point_at(tab, 160.0, -100.0)
+  (x, y) = if is_on_it { (30, 120) } else { (75, 0) }
+  changed = job.start + [Place { piece: :mint_hatbox, x, y }]
+  tab.store(:local, "luggage-cart", saved_text(job, changed))
+  tab.pointer_up()
+  pile = layout.stack(changed)
+  expect pile.cases.size == 4
+  expect shows_pile(tab, if is_on_it { pile } else { moves.without(pile, :steamer_trunk) })
 }
