@@ -2,7 +2,7 @@ import test_tabs { BrowserTab, css, open_tab }
 import ./helpers { jumbled }
 import ./jobs
 import ./layout
-import ./page_helpers { open_job, saved_text, tab_with }
+import ./page_helpers { open_job, open_on, phone, saved_text, show_pile, tab_with }
 
 with test_tabs
 
@@ -59,6 +59,17 @@ test "on a phone, both safe slopes are in view with the cart, the tools and the 
   for _ in job.answers[0] {
     tab.press("h")
     expect shows_all_for_stacking(tab, 390, 800)
+  }
+}
+
+test "with a touch screen, every job's whole shelf is above the bar with Roll the cart" {
+  set_time_limit(120s)
+  tab = open_on(phone)
+  for job in jobs.all {
+    for places in [[], job.answers[0]] {
+      show_pile(tab, job, places)
+      expect shows_all_for_stacking(tab, 390, 800)
+    }
   }
 }
 
