@@ -2,7 +2,7 @@ import test_tabs { BrowserTab, css, open_tab }
 import ./helpers { jumbled }
 import ./jobs
 import ./layout
-import ./page_helpers { open_job, open_on, phone, saved_text, show_pile, tab_with }
+import ./page_helpers { Device, open_job, open_on, phone, saved_text, show_pile }
 
 with test_tabs
 
@@ -53,8 +53,8 @@ fn shows_all_for_stacking(tab: BrowserTab, width: Int, height: Int) -> Bool {
 test "on a phone, both safe slopes are in view with the cart, the tools and the shelf" {
   set_time_limit(120s)
   job = jobs.all[each(0, 3, 7, 8, 9)]
-  tab = tab_with(job, job.start)
-  tab.resize(390, 800)
+  tab = open_on(Device { ..phone, is_touch: each(true, false) })
+  show_pile(tab, job, job.start)
   expect shows_all_for_stacking(tab, 390, 800)
   for _ in job.answers[0] {
     tab.press("h")
@@ -76,7 +76,8 @@ test "with a touch screen, every job's whole shelf is above the bar with Roll th
 test "in every job, all that stacking needs is in view on a phone and on a laptop" {
   set_time_limit(120s)
   job = jobs.all[each(0..jobs.all.size)]
-  tab = tab_with(job, job.answers[0])
+  tab = open_on(Device { ..phone, is_touch: each(true, false) })
+  show_pile(tab, job, job.answers[0])
   later = layout.of(jumbled(job.luggage, 3))
   for is_later in [false, true] {
     if is_later {
@@ -92,21 +93,33 @@ test "in every job, all that stacking needs is in view on a phone and on a lapto
   }
 }
 
+test "on a phone, a caption of three lines still leaves room for the whole shelf" {
+  set_time_limit(120s)
+  tab = open_on(phone)
+  for job in jobs.all {
+    show_pile(tab, job, job.answers[0])
+    (bar, caption) = (tab.bounding_box(css(".panel footer")), tab.bounding_box(css(".caption")))
+    shelf = tab.bounding_box(css(".shelf"))
+
+    // Three lines take 58 px, with a little room around them.
+    expect shelf.y + shelf.height + max(58.0 - caption.height, 0.0) <= bar.y
+  }
+}
+
 test "on a phone, the notice that a case can't be pulled out hides nothing that stacking needs" {
-  tab = tab_with(jobs.all[2], jobs.all[2].answers[0])
-  tab.resize(390, 800)
+  tab = open_on(Device { ..phone, is_touch: each(true, false) })
+  show_pile(tab, jobs.all[2], jobs.all[2].answers[0])
   for step in ["Select Cabin trunk", "Pull out"] { tab.click(step) }
   expect tab.count(css(".toast")) == 1 and shows_all_for_stacking(tab, 390, 800)
 }
 
 test "the tools are on one row, with Take off and Pull out named in full" {
-  tab = open_tab("/")
-  width = each(340, 390, 900, 1366)
-  tab.resize(width, 800)
+  (is_touch, height) = each((true, 44.0), (false, 32.0))
+  tab = open_on(Device { width: each(340, 390, 900, 1366), height: 800, is_touch })
   expect tab.texts(css(".tools button:not(.icon)")) == ["Turn", "Flip", "Take off", "Pull out"]
   tools = tab.bounding_boxes(css(".tools button"))
   expect tools.size == 8
-  expect tools.all(box => box.y == tools[0].y and box.height == 32.0 and box.width >= 28.0)
+  expect tools.all(box => box.y == tools[0].y and box.height == height and box.width >= 28.0)
   for target in [css(".tools"), "Take off", "Pull out"] {
     expect not tab.overflows_horizontally(target)
   }
