@@ -59,7 +59,7 @@ h1 {
 /* In a narrow window everything goes in one column, and the page scrolls. */
 @media (width < 56rem) {
   .hotel { min-height: 100dvh; }
-  .hotel > header { column-gap: 0.5rem; padding-inline: 0.75rem; }
+  .hotel > header { gap: 0 0.5rem; padding: 0 0.75rem 0.125rem; }
   h1 { font-size: 1.25rem; }
   .job-panel { display: flex; flex-direction: column; background: var(--paper); }
 

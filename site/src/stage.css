@@ -79,6 +79,7 @@
     align-content: center;
     width: auto;
     margin: 0;
+    padding-block: 0.15rem;
     border-radius: 0;
     box-shadow: none;
     font-size: 0.85rem;
@@ -88,7 +89,7 @@
 @media (width < 56rem) {
   .stage {
     order: -2;
-    grid-template-rows: 3rem clamp(16rem, 39dvh - 3rem, 120vw) minmax(3rem, auto);
+    grid-template-rows: 3rem clamp(16rem, 38dvh - 3rem, 120vw) minmax(3rem, auto);
   }
 
   .controls { padding-inline: 0.5rem; }

@@ -92,12 +92,13 @@ button.tile:hover { border-color: var(--brass); }
 }
 
 @media (width < 56rem) {
-  .tray { gap: 0.375rem; padding: 0.375rem 0.5rem 0.5rem; }
+  .tray { gap: 0.375rem; padding: 0.25rem 0.5rem 0.5rem; }
   .tag { font-size: 0.9rem; }
   .buttons { flex: 1 1 auto; gap: 0.2rem; }
   .buttons > :global(button) { flex: 1 1 auto; width: auto; min-width: 0; padding-inline: 0.25rem; }
   .shelf { grid-template-columns: repeat(auto-fill, minmax(4.2rem, 1fr)); gap: 0.25rem; }
-  .tile > svg:first-child { height: 2.4rem; }
+  .tile { padding-block: 0.15rem; }
+  .tile > svg:first-child { height: 1.9rem; }
 
   /* The whole shelf has to fit under the cart, since a finger on a tile drags and can't scroll. */
   .crowded { grid-template-columns: repeat(auto-fill, minmax(3.6rem, 1fr)); gap: 0.2rem; }
@@ -109,7 +110,7 @@ button.tile:hover { border-color: var(--brass); }
     font-size: 0.6rem;
   }
 
-  .crowded .tile > svg:first-child { height: 1.8rem; }
+  .crowded .tile > svg:first-child { height: 1.6rem; }
   .crowded span { max-width: 100%; overflow: hidden; text-overflow: ellipsis; white-space: nowrap; }
-  .crowded .gone strong { top: 0.5rem; }
+  .gone strong { top: 0.5rem; }
 }
