@@ -60,7 +60,7 @@ h1 {
 @media (width < 56rem) {
   .hotel { min-height: 100dvh; }
   .hotel > header { gap: 0 0.5rem; padding: 0 0.75rem 0.125rem; }
-  h1 { font-size: 1.25rem; }
+  h1 { padding-block: 0.25rem; font-size: 1.25rem; }
   .job-panel { display: flex; flex-direction: column; background: var(--paper); }
 
   /* A hint's notice stays up while the player stacks, so it goes over the header. */
