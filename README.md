@@ -22,8 +22,8 @@ in Chromium.
   mouse. It selects the case, and loads it if it's waiting. In the picture, a slip that small can
   shift a case. Neither ever takes anything off the cart.
 - **R** turns the selected case, **F** flips it, the arrow keys move it and **Backspace** takes it
-  off. Each has a button too, and every change can be undone until the page is reloaded.
-  Left and right keep to a level while it has room, and up and down go to the next level.
+  off. Each has a button too, and a job's last 1,000 changes can be undone until the page is
+  reloaded. Left and right keep to a level while it has room, and up and down go to the next level.
 - **Take off** removes a case with all that it carries. **Pull out**, or **P**, sends just that case
   back to the shelf. Each case that rested on it comes straight down, with all that it carries, onto
   the case or the deck below. The pile may be left weaker, or unable to stand.
@@ -68,8 +68,8 @@ These go beyond the brief:
 - Cases only tip. Nothing slides or jolts, and the cart itself never tips. Neighbors don't hold each
   other up, so a group tips through any that's in its way.
 - A turned case goes to the nearest place that fits, even if that's on something else. What it
-  carries follows it, and stays on top of it where there's room: each case keeps its distance from
-  the middle of the one under it, or else goes to the nearest place that fits.
+  carries follows it: each case keeps its distance from the middle of the one under it if there's
+  room there, or else goes to the nearest place that fits, which may be on something else too.
 - The deck is 100 cm long. The load may overhang each end by 25 cm, and be 190 cm high.
 - A group whose weight is exactly over its corner still stands. Of two that are exactly as weak, the
   one that was set down first goes first.
@@ -89,6 +89,16 @@ These go beyond the brief:
 - A spilled case lands on the side that it tipped toward, and stays there. It flies over any that
   are in its way, whichever fall they came from, so no two overlap. The picture widens for a
   moment if that's what it takes to show the landing.
+
+These are about the page:
+
+- A case that's dropped away from the cart leaves with all that it carried when it was picked up,
+  and every other case stays exactly where it was.
+- A tap on a case or its tile never takes anything off the cart.
+- The picture is at least 240 px high. If the window is too short for that and the shelf, the page
+  scrolls, and the bar with **Roll the cart** stays in view.
+- The picture's buttons, slider and caption lie over no place where a case can stand on the level
+  cart. In a window under 1280 px wide they have rows of their own, and notices go over the header.
 
 ## What's proved
 
@@ -110,6 +120,10 @@ it's drawn and worded correctly. Every change is saved and read back before you 
   flipping a case keeps every other aboard, turned as it was. A turned case keeps its size and
   weight, and its weight goes round with it. Where the cases end up is only tested: that a move
   finds a place, that it's the right one, and that the rest of the pile stays put.
+- **Dropping and tapping** (moves.stet). A case that's dropped away from the cart, in any pose,
+  leaves with all that it carries, and every other case stays exactly where it was. A drop over the
+  cart takes no case off. Loading a waiting case, as a tap on its tile does, leaves every other
+  where it was. Telling a tap from a drag, and over the cart from away, is only tested.
 - **Pulling out** (moves.stet). If a case is pulled out, only that one leaves the cart, none is
   turned or flipped, and each that it wasn't carrying stays exactly where it was. Those that it
   carried keep their places along the deck, and are set down last in their old order. For a case
@@ -168,9 +182,12 @@ it's drawn and worded correctly. Every change is saved and read back before you 
 - All that's worded. One ride with three falls is read back as it goes. In every job, the report is
   checked to open with the forecast's fall, and its sentences to account for every spilled case.
 - That a ride is of the pile and the route that the forecast was about, and ends as the trip that's
-  scored and settled does, that pointing at a row can't change which group is shown going over, and
-  that a drag keeps its case selected and the cart level. These are `tested claim`s, in
-  rolling.stet, focus.stet and hand.stet, which the page tests check after every event.
+  scored and settled does, that pointing at a row can't change which group is shown going over, that
+  a drag keeps its case selected and the cart level, and that a tap takes nothing off. These are
+  `tested claim`s, in rolling.stet, focus.stet and hand.stet, which the page tests check after every
+  event.
+- Taps that slip, by finger and mouse, on every tile of three jobs and on every case of a full cart.
+  On a tilted cart, Chromium can give a touch near a case's edge to its neighbor.
 - That a hint's notice names just the cases that left, in every job, and when the notice goes.
 - That hints end with just the head porter's pile on each of his trips, and that without him a hint
   does as well as trying every case, pose and place. Both are tested on generated piles.
@@ -186,14 +203,18 @@ it's drawn and worded correctly. Every change is saved and read back before you 
 - That the cart is in view in windows of five shapes, and that the camera keeps the load's marks in
   view on trial slopes and on one ride, and each spilled case as it lands. A steep trial slope can
   crop the top corner of a tall pile.
-- That at 390 by 800 and at 1366 by 768, both safe slopes are in view with the cart, the tools and
-  the shelf, on two piles in every job. At 390 by 800 it's also tested through the first trip's
-  hints in five jobs. There, the two biggest jobs have smaller tiles, with long names cut short.
-  That the tools are on one row is tested at four widths, from 340 to 1366.
+- That the picture is 240 px high, with no control or caption where a case can stand, in every job
+  and in thirteen windows. That a long notice is clear of the load is tested at 390 by 800 and in
+  five short, wide windows. From 1280 px wide, a notice can lie over the top of a tall pile.
+- That at 390 by 800 and at 1366 by 768, with a touch screen or without, both safe slopes are in
+  view with the cart, the tools and the whole shelf, on two piles in every job. At 390 by 800 it's
+  also tested through the first trip's hints in five jobs. There, the two biggest jobs have smaller
+  tiles, with long names cut short. That the tools are on one row, and keep their height, is tested
+  at four widths, from 340 to 1366.
 - That the head porter's trips earn three stars in every job, and that none is done within par by
   loading its cases in order.
 
-No test listens to the sounds, or looks at the scenery or the porter.
+No test listens to the sounds, or looks at the scenery or the porter. Touch is only emulated.
 
 ## The code
 
