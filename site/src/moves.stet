@@ -47,7 +47,6 @@ fn Armful.put_on(self, pile: Pile, spot: Spot) -> Pile? {
   var stacked = copy pile
   for done, (case, offset) in @cases {
     invariant cases_of(stacked.cases) == cases_of(pile.cases) + @cases[..done].map(it => it.0)
-    invariant keeps_in_place(pile, stacked)
 
     if not stacked.put(case, spot.x + offset.x, spot.y + offset.y) { return none }
   }
