@@ -205,7 +205,7 @@ it's drawn and worded correctly. Every change is saved and read back before you 
   crop the top corner of a tall pile.
 - That the picture is 240 px high, with no control or caption where a case can stand, in every job
   and in thirteen windows. That a long notice is clear of the load is tested at 390 by 800 and in
-  five short, wide windows. From 1280 px wide, a notice can lie over the top of a tall pile.
+  five short, wide windows. From 1280 px wide, a notice can reach the back of a tall pile.
 - That at 390 by 800 and at 1366 by 768, with a touch screen or without, both safe slopes are in
   view with the cart, the tools and the whole shelf, on two piles in every job. At 390 by 800 it's
   also tested through the first trip's hints in five jobs. There, the two biggest jobs have smaller
