@@ -28,7 +28,7 @@ test "each ramp has a sign, whose wedge is mirrored for a way down" {
 test "the fullest job fits a phone, with the roll button in reach" {
   tab = open_tab("/")
   tab.resize(each(340, 390), 760)
-  open_job(tab, each(8, 10))
+  open_job(tab, each(jobs.boat_train, jobs.winter))
   for _ in 0..9 { tab.press("h") }
   expect not tab.overflows_horizontally(css("html"))
     and not tab.overflows_horizontally(css(".job-panel"))
@@ -52,7 +52,7 @@ fn shows_all_for_stacking(tab: BrowserTab, width: Int, height: Int) -> Bool {
 
 test "on a phone, both safe slopes are in view with the cart, the tools and the shelf" {
   set_time_limit(120s)
-  job = jobs.all[each(0, 3, 7, 8, 9)]
+  job = each(jobs.first_day, jobs.professor, jobs.boat_train, jobs.opera, jobs.winter)
   tab = open_on(Device { ..phone, is_touch: each(true, false) })
   show_pile(tab, job, job.start)
   expect shows_all_for_stacking(tab, 390, 800)
@@ -108,7 +108,7 @@ test "on a phone, a caption of three lines still leaves room for the whole shelf
 
 test "on a phone, the notice that a case can't be pulled out hides nothing that stacking needs" {
   tab = open_on(Device { ..phone, is_touch: each(true, false) })
-  show_pile(tab, jobs.all[2], jobs.all[2].answers[0])
+  show_pile(tab, jobs.milliner, jobs.milliner.answers[0])
   for step in ["Select Cabin trunk", "Pull out"] { tab.click(step) }
   expect tab.count(css(".toast")) == 1 and shows_all_for_stacking(tab, 390, 800)
 }
@@ -133,7 +133,7 @@ test "no run of clicks and keys breaks the page" {
 test "in a short window the panel scrolls, and its parts keep their room" {
   tab = open_tab("/")
   tab.resize(1280, 600)
-  open_job(tab, 8)
+  open_job(tab, jobs.boat_train)
   for _ in 0..9 { tab.press("h") }
   expect not tab.bounding_box(css(".route-map")).overlaps(tab.bounding_box(css(".limits")))
 }

@@ -1,6 +1,5 @@
 import ./helpers { jumbled, pile_of }
-
-const first_day = jobs.all[0]
+import ./jobs { first_day }
 
 fn figures(count: Count) -> List<Int> {
   [count.delivered, count.spilled, count.aboard, count.waiting, count.total]

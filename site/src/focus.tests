@@ -88,7 +88,7 @@ test "short of the limit, the caption gives the limit and not the slope that's b
 
 test "a safe pile and a row that's pointed at are each shown on their tighter side" {
   // The hatbox takes 27% uphill, for 13 to spare. The suitcase takes 57% downhill, for 27.
-  tab = tab_with(jobs.all[0], [
+  tab = tab_with(jobs.first_day, [
     Place { piece: :tan_suitcase, x: 65, y: 0 },
     Place { piece: :mint_hatbox, x: -20, y: 0 },
   ])
@@ -112,7 +112,7 @@ fn sight(tab: BrowserTab) -> (Text, Text?) {
 
 test "whatever pointing at the panel shows, the Tab key shows too, and then the forecast is back" {
   set_time_limit(120s)
-  job = jobs.all[each(1, 7)]
+  job = each(jobs.admiral, jobs.boat_train)
   tab = tab_with(job, job.answers[0])
   at_rest = sight(tab)
 
@@ -154,7 +154,7 @@ test "a row that's been tapped doesn't stay picked out" {
 test "a row that can't stand on the level isn't picked out, even on a slope where it holds" {
   // The hatbox's weight is 1 past the deck's back end and 11 up, so it holds from 10% downhill to
   // 109%. The suitcase takes 57% downhill.
-  tab = tab_with(jobs.all[0], [
+  tab = tab_with(jobs.first_day, [
     Place { piece: :tan_suitcase, x: 65, y: 0 },
     Place { piece: :mint_hatbox, x: -24, y: 0 },
   ])

@@ -2,7 +2,7 @@ import ./helpers { Drop, dropped, pile_of }
 import ./route { Slope }
 import ./words
 
-fn verdict(pile: Pile) -> Text { words.verdict(pile, of(pile, jobs.all[0])) }
+fn verdict(pile: Pile) -> Text { words.verdict(pile, of(pile, jobs.first_day)) }
 
 test "the forecast names the group, the way it tips and where" {
   expect verdict(Pile()) == "The cart is empty. Load it from the shelf below."
@@ -29,7 +29,7 @@ test "the forecast names the first ramp that's too steep, where several go the s
 
   for (slopes, ending) in routes {
     ramps = List.filled_by(slopes.size, at => Ramp { name: "ramp {at + 1}", slope: slopes[at] })
-    expect words.verdict(pile, of(pile, Job { ..jobs.all[0], ramps }))
+    expect words.verdict(pile, of(pile, Job { ..jobs.first_day, ramps }))
       == "The wardrobe trunk will tip {ending}"
   }
 }

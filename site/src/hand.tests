@@ -241,7 +241,7 @@ test "no second finger changes the pile, the selection or the slope during a dra
 }
 
 test "a case in hand with no room for a quarter turn gets a half turn, and the page says so" {
-  tab = tab_with(jobs.all[7], jobs.all[7].answers[0])
+  tab = tab_with(jobs.boat_train, jobs.boat_train.answers[0])
   point_at(tab, 15.0, -34.0)
   tab.pointer_down()
   point_at(tab, 5.0, -34.0)
@@ -253,7 +253,7 @@ test "a case in hand with no room for a quarter turn gets a half turn, and the p
 
 test "each case of a full cart turns and flips the same way in hand as it does when it's selected" {
   set_time_limit(120s)
-  job = jobs.all[7]
+  job = jobs.boat_train
   tab = tab_with(job, job.answers[0])
   key = each("r", "f")
   for piece in job.luggage {
@@ -300,7 +300,7 @@ test "in a window of any shape, the whole cart is in the picture, and a case fol
 
 test "a case that's dropped on a cart with no room for it goes back, and the page says so" {
   tab = open_tab("/")
-  open_job(tab, 8)
+  open_job(tab, jobs.boat_train)
   for name in ["Wardrobe trunk", "Sea chest", "Trombone case", "Tan suitcase"] {
     tab.click("Load {name}")
   }
@@ -320,7 +320,7 @@ test "a case that's dropped on a cart with no room for it goes back, and the pag
 
 // Each case takes exactly 35% downhill, so the one that was set down first goes first.
 fn tied_tab() -> BrowserTab {
-  tab_with(jobs.all[2], [
+  tab_with(jobs.milliner, [
     Place { piece: :tan_suitcase, x: 0, y: 0, turns: 1 },
     Place { piece: :rose_hatbox, x: 75, y: 0, turns: 1 },
   ])
@@ -360,7 +360,7 @@ test "a case that's really moved or flipped counts as set down again, even if it
 
 test "after any detour, putting any case back saves nothing and keeps what could be redone" {
   set_time_limit(120s)
-  job = jobs.all[0]
+  job = jobs.first_day
   tab = tab_with(job, job.answers[0])
   for step in ["Clear the cart", "Undo"] { tab.click(step) }
   saved = tab.stored(:local, "luggage-cart")
@@ -431,7 +431,7 @@ const narrow_phone = Device { width: 320, height: 1100, is_touch: true }
 
 test "wherever a press on a tile begins and slips, it selects that case, loads it and moves no other" {
   set_time_limit(120s)
-  (device, job) = (each(narrow_phone, laptop), jobs.all[each(3, 6, 9)])
+  (device, job) = (each(narrow_phone, laptop), each(jobs.professor, jobs.wedding, jobs.winter))
   tab = open_on(device)
   var rng = random.new(u64(job.luggage.size))
   var pile = jumbled(job.luggage, 5)
@@ -450,7 +450,7 @@ test "wherever a press on a tile begins and slips, it selects that case, loads i
 
 test "a tap on a tile doesn't also press a tool that it moves under the finger" {
   tab = open_on(narrow_phone)
-  open_job(tab, 7)
+  open_job(tab, jobs.wedding)
   tab.tap("Load Black hatbox")
   tile = tab.bounding_box("Load Picnic hamper")
   finger = BoundingBox { x: tile.x + 8.0, y: tile.y + 3.0, width: 1.0, height: 1.0 }
@@ -470,7 +470,7 @@ test "the arrow keys go to a case whose tile has been tapped, and not to the sli
 test "at any trial slope, a tap that slips on a case selects it and takes nothing off" {
   set_time_limit(120s)
   (device, slope) = each((laptop, -70), (laptop, 70), (phone, 0), (phone, 60))
-  job = jobs.all[7]
+  job = jobs.boat_train
   tab = open_on(device)
   show_pile(tab, job, job.answers[0])
   stage = tab.bounding_box(css(".stage"))
@@ -512,7 +512,7 @@ test "a press on a tile that strays more than 10 px is a drag, even if it comes 
 // cart.
 fn hold_clock_away() -> BrowserTab {
   tab = open_on(laptop)
-  open_job(tab, 4)
+  open_job(tab, jobs.professor)
   for _ in 0..6 { tab.press("h") }
   point_at(tab, 0.0, -39.0)
   tab.pointer_down()
@@ -532,7 +532,7 @@ test "a case that's turned while it's dragged away still takes its whole load of
     tab.click("Undo")
   }
 
-  expect shows_pile(tab, layout.stack(jobs.all[3].answers[0]))
+  expect shows_pile(tab, layout.stack(jobs.professor.answers[0]))
   expect safe_slopes(tab) == ["85%", "101%"]
 
   // The step before is the last hint.
@@ -551,7 +551,7 @@ test "a case that's turned away from the cart and brought back keeps every case 
 
 test "however a case is turned and flipped away from the cart, the page shows what Take off leaves" {
   set_time_limit(120s)
-  job = jobs.all[each(3, 7)]
+  job = each(jobs.professor, jobs.boat_train)
   pile = layout.stack(job.answers[0])
   tab = open_on(laptop)
   show_pile(tab, job, job.answers[0])
@@ -574,7 +574,7 @@ test "however a case is turned and flipped away from the cart, the page shows wh
 }
 
 test "a drag ends if another tab changes what the case carries, and only then" {
-  (job, is_on_it) = (jobs.all[0], each(true, false))
+  (job, is_on_it) = (jobs.first_day, each(true, false))
   tab = open_tab("/")
   point_at(tab, 15.0, -119.0)
   tab.pointer_down()

@@ -25,7 +25,7 @@ test "hints lead from any start to the head porter's pile, in no more steps than
 }
 
 test "a hint keeps a case that can stay where it is" {
-  job = jobs.all[0]
+  job = jobs.first_day
   places = [Place { piece: :rose_hatbox, x: 80, y: 0 }]
   expect next(attempt.replay(job, [], places)).map(hint => layout.of(hint.pile))
     == job.answers[0][..1] + places
@@ -37,7 +37,7 @@ const rose = Place { piece: :rose_hatbox, x: 5, y: 0 }
 const mint = Place { piece: :mint_hatbox, x: 55, y: 0 }
 
 const two_trips = Job {
-  ..jobs.all[0],
+  ..jobs.first_day,
   luggage: [:rose_hatbox, :steamer_trunk, :mint_hatbox],
   answers: [[trunk], [mint, rose]],
 }

@@ -4,7 +4,7 @@ import ./helpers { jumbled }
 import ./jobs
 import ./layout { Place }
 import ./luggage { Piece }
-import ./page_helpers { aboard, caption, drawn_pile, middle, notices, tab_with }
+import ./page_helpers { aboard, caption, drawn_pile, job_tab, middle, notices, tab_with }
 
 with test_tabs
 
@@ -21,7 +21,7 @@ test "a hint names the cases that it takes off, until Undo brings them back" {
 }
 
 test "a hint doesn't name a case that stays, and one that takes nothing off has no notice" {
-  tab = tab_with(jobs.all[0], [
+  tab = tab_with(jobs.first_day, [
     Place { piece: :tan_suitcase, x: 10, y: 0 },
     Place { piece: :mint_hatbox, x: 80, y: 0 },
   ])
@@ -57,7 +57,7 @@ test "a hint's notice goes for good once the pile changes or another job opens" 
     ("Flip", "Undo"),
     ("Undo", "Redo"),
     ("Clear the cart", "Undo"),
-    (css("[role=tab]:nth-child(2)"), css("[role=tab]:nth-child(1)")),
+    (css(job_tab(jobs.admiral)), css(job_tab(jobs.first_day))),
   )
   tab.click(away)
   expect notices(tab) == []
@@ -75,7 +75,7 @@ test "a hint's notice goes when another tab changes the pile" {
 
 test "a hint that's refused for another tab's change offers nothing to undo" {
   tab = open_tab("/")
-  newer = "\{\"piles\": \{\"First Day\": {json.encode(jobs.all[0].answers[0][..each(1, 4)])}}}"
+  newer = "\{\"piles\": \{\"First Day\": {json.encode(jobs.first_day.answers[0][..each(1, 4)])}}}"
   tab.store(:local, "luggage-cart", newer, is_heard: false)
   tab.click("Hint")
   expect notices(tab) == ["This pile was changed in another tab. Here it is as it stands now."]
@@ -111,7 +111,7 @@ test "in every job, each hint names just the cases that leave the cart" {
 
 // The Professor's red suitcase has been delivered, so the head porter is no guide.
 fn second_trip_with(place: Place) -> BrowserTab {
-  tab_with(jobs.all[3], [place], settled: [[Place { piece: :red_suitcase, x: 20, y: 0 }]])
+  tab_with(jobs.professor, [place], settled: [[Place { piece: :red_suitcase, x: 20, y: 0 }]])
 }
 
 fn pose(tab: BrowserTab, piece: Str) -> Text {
@@ -150,7 +150,7 @@ test "a hint that can add no case says so, and changes nothing" {
 }
 
 test "a hint says the same once no case is waiting" {
-  tab = tab_with(jobs.all[0], [], settled: [jobs.all[0].start])
+  tab = tab_with(jobs.first_day, [], settled: [jobs.first_day.start])
   for _ in 0..2 { tab.click("Hint") }
   expect notices(tab) == [no_case] and aboard(tab) == 1
 }
@@ -159,7 +159,7 @@ test "that no case can be added is said once, until the pile changes or another 
   tab = second_trip_with(Place { piece: :clock, x: 35, y: 0 })
   for _ in 0..3 { tab.click("Hint") }
   expect notices(tab) == [no_case]
-  tab.click(each("Clear the cart", css("[role=tab]:nth-child(2)"), "OK"))
+  tab.click(each("Clear the cart", css(job_tab(jobs.admiral)), "OK"))
   expect notices(tab) == []
 }
 

@@ -5,8 +5,21 @@ import ./page_helpers {
 
 with test_tabs
 
-const opera = all[8]
-const winter = all[9]
+fn titled(title: Str) -> Job {
+  all.first_where(job => job.title == title) else panic("no job is called {title}")
+}
+
+// Every test that needs a particular job names it by one of these.
+pub const first_day = titled("First Day")
+pub const admiral = titled("The Admiral")
+pub const milliner = titled("The Milliner")
+pub const professor = titled("The Professor")
+pub const band = titled("The Band")
+pub const duchess = titled("The Duchess")
+pub const wedding = titled("The Wedding")
+pub const boat_train = titled("The Boat Train")
+pub const opera = titled("The Opera Company")
+pub const winter = titled("Closing for the Winter")
 
 test "the last two jobs have the luggage and the ramps that were asked for, and too much for a cart" {
   small: List<Piece> = [:rose_hatbox, :mint_hatbox, :black_hatbox, :top_hat_box, :strongbox]
@@ -75,7 +88,7 @@ test "when only the last trip is short of slope to spare, there's no need to sta
 test "hints alone close the hotel for the winter with three stars, whatever was loaded first" {
   set_time_limit(120s)
   tab = open_tab("/")
-  open_job(tab, 10)
+  open_job(tab, winter)
   expect count(tab) == "Trip 1 of 4: 0 delivered + 0 spilled + 0 aboard + 17 waiting = 17"
   tab.click("Load {each("Valise", "Grandfather clock")}")
   for _ in 0..2 {

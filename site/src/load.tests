@@ -71,7 +71,7 @@ test "a falling group is drawn in front of its neighbor, whichever was set down 
     Place { piece: :wardrobe, x: 0, y: 0 },
     Place { piece: :steamer_trunk, x: 50, y: 0, turns: 3 },
   ]
-  tab = tab_with(jobs.all[7], if each(false, true) { places.reversed() } else { places })
+  tab = tab_with(jobs.boat_train, if each(false, true) { places.reversed() } else { places })
 
   // The wardrobe trunk weighs 30 kg, and what's drawn last is in front.
   tab.type("Try a slope", "40")
@@ -102,7 +102,7 @@ test "in every job, no case that stays is drawn over one that's tipping on a tri
 
 test "in no frame of a ride is a case that stays drawn over one that's tipping" {
   set_time_limit(120s)
-  job = jobs.all[each(2, 7)]
+  job = each(jobs.milliner, jobs.boat_train)
   tab = tab_with(job, layout.of(jumbled(job.luggage, 5)))
   tab.set_frame_rate(10)
   tab.click("Roll the cart")

@@ -3,8 +3,8 @@ import test_tabs { BrowserTab, css, open_tab, wait }
 import ./jobs
 import ./layout { Place }
 import ./page_helpers {
-  aboard, caption, count, drawn_pile, middle, notices, open_job, roll_and_go_back, roll_to_the_end,
-  tab_with,
+  aboard, caption, count, drawn_pile, job_tab, middle, notices, open_job, roll_and_go_back,
+  roll_to_the_end, tab_with,
 }
 
 with test_tabs
@@ -76,7 +76,7 @@ test "clearing the cart can be undone" {
 
 test "a case with no room for a quarter turn gets a half turn, and the page says so" {
   tab = open_tab("/")
-  open_job(tab, 8)
+  open_job(tab, jobs.boat_train)
   for _ in 0..9 { tab.click("Hint") }
   tab.click("Select Trombone case")
   tab.click("Turn")
@@ -86,7 +86,7 @@ test "a case with no room for a quarter turn gets a half turn, and the page says
 
 test "a case that won't fit anywhere stays on the shelf, and the page says so" {
   tab = open_tab("/")
-  open_job(tab, 8)
+  open_job(tab, jobs.boat_train)
   for name in ["Wardrobe trunk", "Sea chest", "Trombone case", "Tan suitcase", "Steamer trunk"] {
     tab.click("Load {name}")
   }
@@ -102,8 +102,8 @@ test "a pile that a hint took apart can be had back after a look at another job"
   tab.click("Load Mint hatbox")
   tab.click("Hint")
   expect aboard(tab) == 1
-  open_job(tab, 2)
-  open_job(tab, 1)
+  open_job(tab, jobs.admiral)
+  open_job(tab, jobs.first_day)
   tab.press("ctrl+z")
   expect aboard(tab) == 4
 }
@@ -115,16 +115,16 @@ test "however the work is spread over the jobs, Undo retraces each one's piles a
   tab = open_tab("/")
   var rng = random.new(each(1, 2)), piles = Map<Int, List<List<Text>>>()
   for _ in 0..12 {
-    number = 1 + rng.below(3)
-    open_job(tab, number)
-    edit seen = piles.get_or_insert(number, [chart(tab)])
+    at = rng.below(3)
+    open_job(tab, jobs.all[at])
+    edit seen = piles.get_or_insert(at, [chart(tab)])
     tab.click(if rng.below(2) == 0 { "Hint" } else { css(".tile:nth-child({1 + rng.below(4)})") })
     if seen.last() != chart(tab) { seen.push(chart(tab)) }
   }
 
   for (key, is_back) in [("ctrl+z", true), ("ctrl+shift+z", false)] {
-    for number, seen in piles {
-      open_job(tab, number)
+    for at, seen in piles {
+      open_job(tab, jobs.all[at])
       for pile in if is_back { seen.reversed() } else { seen } {
         expect chart(tab) == pile
         tab.press(key)
@@ -257,7 +257,7 @@ test "pulling out a case that carries nothing is the same as taking it off" {
 }
 
 test "two cases that rested on a pulled one can settle at different heights" {
-  tab = tab_with(jobs.all[0], [
+  tab = tab_with(jobs.first_day, [
     Place { piece: :tan_suitcase, x: 0, y: 0 },
     Place { piece: :steamer_trunk, x: 10, y: 40 },
     Place { piece: :rose_hatbox, x: 15, y: 90 },
@@ -269,7 +269,7 @@ test "two cases that rested on a pulled one can settle at different heights" {
 }
 
 test "pulling out a case may leave a pile that can't stand, and the forecast says so" {
-  tab = tab_with(jobs.all[0], [
+  tab = tab_with(jobs.first_day, [
     Place { piece: :steamer_trunk, x: -20, y: 0 },
     Place { piece: :mint_hatbox, x: 70, y: 0 },
     Place { piece: :tan_suitcase, x: 40, y: 50 },
@@ -283,7 +283,7 @@ test "pulling out a case may leave a pile that can't stand, and the forecast say
 
 test "pulling out the bottom of a pile leaves every other case turned as it was" {
   tab = open_tab("/")
-  open_job(tab, 9)
+  open_job(tab, jobs.opera)
   take_every_hint(tab)
   others: List<Piece> = [:wardrobe, :steamer_trunk, :hamper, :red_suitcase]
   poses = others.map(piece => pose(tab, piece))
@@ -296,7 +296,7 @@ test "pulling out the bottom of a pile leaves every other case turned as it was"
 
 test "a case that's pulled out on a later trip is still waiting after a reload, and can be gone back for" {
   tab = open_tab("/")
-  open_job(tab, 9)
+  open_job(tab, jobs.opera)
   take_every_hint(tab)
   roll_and_go_back(tab)
   take_every_hint(tab)
@@ -315,7 +315,7 @@ const wedged_notice =
   "The cabin trunk can't be pulled out. What it carries has no clear place to land."
 
 // Without the cabin trunk, the rose hatbox would come down into the top hat box.
-fn milliners_pile() -> BrowserTab { tab_with(jobs.all[2], jobs.all[2].answers[0]) }
+fn milliners_pile() -> BrowserTab { tab_with(jobs.milliner, jobs.milliner.answers[0]) }
 
 test "a case that can't be pulled out stays selected, and the press is no step" {
   tab = milliners_pile()
@@ -335,7 +335,7 @@ test "that a case can't be pulled out is said once, until the pile changes or an
   tab.click("Select Cabin trunk")
   for _ in 0..3 { tab.press("p") }
   expect notices(tab) == [wedged_notice]
-  tab.click(each("Flip", css("[role=tab]:nth-child(2)"), "OK"))
+  tab.click(each("Flip", css(job_tab(jobs.admiral)), "OK"))
   expect notices(tab) == []
 }
 

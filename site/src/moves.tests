@@ -319,6 +319,6 @@ test "a case that's dropped away in any pose leaves what taking it off would, in
     }
   }
 
-  left = drop(layout.stack(jobs.all[3].answers[0]), Case(:steamer_trunk).turned(), none)
+  left = drop(layout.stack(jobs.professor.answers[0]), Case(:steamer_trunk).turned(), none)
   expect places(left) == [(:clock, -5, 0), (:valise, -20, 30)]
 }

@@ -17,7 +17,7 @@ pub fn aboard(tab: BrowserTab) -> Int { tab.count(css(".aboard")) }
 
 // Where each of the first job's cases is drawn, and how it's turned.
 pub fn drawn_pile(tab: BrowserTab) -> List<Text> {
-  jobs.all[0].luggage.map(piece => {
+  jobs.first_day.luggage.map(piece => {
     picture = css("[data-piece={piece.name}] .picture")
     if tab.count(picture) == 0 { return "on the shelf" }
     "{middle(tab, piece.name)} {tab.attribute(picture, "transform") else ""}"
@@ -38,7 +38,12 @@ pub fn outlined(tab: BrowserTab) -> List<Text> {
   pieces.filter(piece => tab.count(css("[data-member={piece}]")) > 0)
 }
 
-pub fn open_job(tab: BrowserTab, number: Int) { tab.click(css("[role=tab]:nth-child({number})")) }
+// The selector of a job's tab in the header.
+pub fn job_tab(job: Job) -> Text {
+  "[role=tab]:nth-child({1 + (jobs.all.find(job) else panic("there's no such job"))})"
+}
+
+pub fn open_job(tab: BrowserTab, job: Job) { tab.click(css(job_tab(job))) }
 
 pub fn count(tab: BrowserTab) -> Text { tab.texts(css(".count")).join("") }
 
@@ -83,7 +88,7 @@ pub fn open_on(device: Device) -> BrowserTab {
 
 // Opens a job with this pile, in a tab that's already open. It's quicker than a reload.
 pub fn show_pile(tab: BrowserTab, job: Job, places: [Place]) {
-  open_job(tab, 1 + (jobs.all.find(job) else panic("there's no such job")))
+  open_job(tab, job)
   tab.store(:local, "luggage-cart", saved_text(job, places))
 }
 

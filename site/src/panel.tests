@@ -52,7 +52,7 @@ test "a pile that can't stand on the level has no safe slope" {
 }
 
 test "a group that can't stand says how far it's past its front corner, in place of its bar" {
-  tab = tab_with(jobs.all[0], [
+  tab = tab_with(jobs.first_day, [
     Place { piece: :steamer_trunk, x: 0, y: 0 },
     Place { piece: :rose_hatbox, x: 75, y: 50 },
     Place { piece: :mint_hatbox, x: 90, y: 0 },
@@ -66,7 +66,7 @@ test "a group that can't stand says how far it's past its front corner, in place
 
 test "the distance past the back corner is the whole group's, rounded up" {
   // The suitcase and the hatbox have their weight 10.88 behind the suitcase's foot.
-  tab = tab_with(jobs.all[0], [
+  tab = tab_with(jobs.first_day, [
     Place { piece: :steamer_trunk, x: 10, y: 0 },
     Place { piece: :tan_suitcase, x: -20, y: 50 },
     Place { piece: :rose_hatbox, x: -25, y: 90 },
@@ -77,7 +77,7 @@ test "the distance past the back corner is the whole group's, rounded up" {
 
 test "a group that's past its corner by a hair is 1 cm past it, and not 0" {
   // The suitcase's weight is at 100, right over the deck's end, and the hatbox's is at 101.
-  tab = tab_with(jobs.all[0], [
+  tab = tab_with(jobs.first_day, [
     Place { piece: :tan_suitcase, x: 60, y: 0, is_flipped: true },
     Place { piece: :rose_hatbox, x: 81, y: 40 },
   ])
@@ -137,16 +137,16 @@ test "a pile that can take just what the route needs is called safe, and arrives
 
 test "a pile that's right over its back corner is safe to 0%, and one that's past it isn't safe" {
   // The hatbox's weight is 23 from its back end, 12 from its front and 11 up.
-  over = tab_with(jobs.all[0], [Place { piece: :mint_hatbox, x: -23, y: 0 }])
+  over = tab_with(jobs.first_day, [Place { piece: :mint_hatbox, x: -23, y: 0 }])
   expect over.texts(css(".figure")) == ["0%", "109%"]
   expect row(over, 1) == ["Mint hatbox", "uphill 0", "", "downhill 109"]
-  past = tab_with(jobs.all[0], [Place { piece: :mint_hatbox, x: -24, y: 0 }])
+  past = tab_with(jobs.first_day, [Place { piece: :mint_hatbox, x: -24, y: 0 }])
   expect past.texts(css(".figure")) == ["None", "None"]
 }
 
 test "a pile that's one percent short is marked so, on the chart and on the map" {
   // On its end, the trunk's weight is 18 inside the deck's end and 62 up.
-  tab = tab_with(jobs.all[0], [Place { piece: :steamer_trunk, x: 65, y: 0, turns: 1 }])
+  tab = tab_with(jobs.first_day, [Place { piece: :steamer_trunk, x: 65, y: 0, turns: 1 }])
   expect tab.texts(css(".limit.short .figure")) == ["29%"] and tab.count(css("li.short")) == 1
   expect paces_too_steep(tab) == 16
 }
@@ -154,7 +154,8 @@ test "a pile that's one percent short is marked so, on the chart and on the map"
 test "the map marks a way up that's too steep" {
   // The hatbox takes 9%. The ramp is at 14% for 16 paces, with 4 more on each side that are over
   // 9%.
-  expect paces_too_steep(tab_with(jobs.all[0], [Place { piece: :mint_hatbox, x: -22, y: 0 }])) == 24
+  expect paces_too_steep(tab_with(jobs.first_day, [Place { piece: :mint_hatbox, x: -22, y: 0 }]))
+    == 24
 }
 
 test "each of the first eight jobs has par 1, and allows one trip more" {

@@ -3,14 +3,14 @@ import random
 import test_tabs { BrowserTab, css, open_tab, wait }
 import ./jobs
 import ./page_helpers {
-  aboard, count, drawn_pile, middle, notices, open_job, roll_and_go_back, roll_to_the_end,
+  aboard, count, drawn_pile, job_tab, middle, notices, open_job, roll_and_go_back, roll_to_the_end,
   saved_text, stack_sensibly, tab_with,
 }
 
 with test_tabs
 
-fn stars_of_job(tab: BrowserTab, number: Int) -> Text? {
-  tab.attribute(css("[role=tab]:nth-child({number}) .stars"), "aria-label")
+fn stars_of_job(tab: BrowserTab, job: Job) -> Text? {
+  tab.attribute(css("{job_tab(job)} .stars"), "aria-label")
 }
 
 test "a good pile earns three stars, which a worse try doesn't take away" {
@@ -18,10 +18,10 @@ test "a good pile earns three stars, which a worse try doesn't take away" {
   tab.set_frame_rate(10)
   stack_sensibly(tab)
   tab.click("Roll the cart")
-  expect stars_of_job(tab, 1) == "0 of 3 stars"
+  expect stars_of_job(tab, jobs.first_day) == "0 of 3 stars"
   wait(15s)
   expect tab.texts(css(".sum span")) == ["4 delivered", "0 spilled", "4 loaded"]
-  expect tab.is_visible("All delivered") and stars_of_job(tab, 1) == "3 of 3 stars"
+  expect tab.is_visible("All delivered") and stars_of_job(tab, jobs.first_day) == "3 of 3 stars"
 
   tab.click("Restack")
   tab.click("Select Mint hatbox")
@@ -31,7 +31,7 @@ test "a good pile earns three stars, which a worse try doesn't take away" {
   expect tab.is_visible("Safe, but not everything")
     and tab.is_visible("2 cases were left on the shelf.")
   tab.reload()
-  expect stars_of_job(tab, 1) == "3 of 3 stars"
+  expect stars_of_job(tab, jobs.first_day) == "3 of 3 stars"
 }
 
 test "the next job starts with an empty cart and nothing to undo" {
@@ -47,14 +47,14 @@ test "the next job starts with an empty cart and nothing to undo" {
 test "each job keeps its pile, through an undo, a redo and a reload" {
   tab = open_tab("/")
   tab.click("Clear the cart")
-  open_job(tab, 2)
+  open_job(tab, jobs.admiral)
   tab.click("Load Sea chest")
   tab.click("Turn")
   tab.click("Move left")
   tab.click("Undo")
   tab.reload()
   expect tab.texts(css("h2")) == ["The Admiral"] and middle(tab, "sea_chest") == "0 -59"
-  open_job(tab, 1)
+  open_job(tab, jobs.first_day)
   expect aboard(tab) == 0
 
   for step in ["Load Mint hatbox", "Undo", "Redo"] { tab.click(step) }
@@ -67,21 +67,22 @@ test "opening another job in the middle of a ride earns nothing in either" {
   stack_sensibly(tab)
   tab.click("Roll the cart")
   wait(1s)
-  open_job(tab, 2)
+  open_job(tab, jobs.admiral)
   wait(20s)
   expect not tab.is_visible("Restack")
-  expect stars_of_job(tab, 1) == "0 of 3 stars" and stars_of_job(tab, 2) == "0 of 3 stars"
+  expect stars_of_job(tab, jobs.first_day) == "0 of 3 stars"
+    and stars_of_job(tab, jobs.admiral) == "0 of 3 stars"
 }
 
 test "two tabs on different jobs keep each other's work" {
   (first, second) = (open_tab("/"), open_tab("/"))
-  open_job(second, 2)
+  open_job(second, jobs.admiral)
   first.click("Load Mint hatbox")
   second.click("Load Valise")
   first.click("Undo")
   first.reload()
   expect first.texts(css(".aboard text")) == ["8 kg"]
-  open_job(first, 1)
+  open_job(first, jobs.first_day)
   expect aboard(first) == 3
 }
 
@@ -155,7 +156,7 @@ test "no step saves over a pile that its tab hasn't heard of" {
   for step in ["Load Mint hatbox", "Turn", "Undo"] { tab.click(step) }
 
   // A tab that's asleep, or was left by the Back button, misses what the others save.
-  newer = "\{\"piles\": \{\"First Day\": {json.encode(jobs.all[0].answers[0])}}}"
+  newer = "\{\"piles\": \{\"First Day\": {json.encode(jobs.first_day.answers[0])}}}"
   tab.store(:local, "luggage-cart", newer, is_heard: false)
   tab.click(
     each("Undo", "Redo", "Flip", "Move left", "Take off", "Pull out", "Clear the cart", "Hint")
@@ -169,18 +170,18 @@ test "with no room to save, each job still keeps its pile for the visit, and the
   tab = open_tab("/")
   tab.set_storage_full(true)
   stack_sensibly(tab)
-  open_job(tab, 2)
-  open_job(tab, 1)
+  open_job(tab, jobs.admiral)
+  open_job(tab, jobs.first_day)
   expect aboard(tab) == 4 and tab.is_visible("Your changes couldn't be saved on this device.")
 }
 
 test "Undo doesn't erase what another tab has done since, but outlasts its work on other jobs" {
   (first, second) = (open_tab("/"), open_tab("/"))
   first.click("Load Mint hatbox")
-  open_job(second, 2)
+  open_job(second, jobs.admiral)
   second.click("Load Valise")
   expect not first.is_disabled("Undo")
-  open_job(second, 1)
+  open_job(second, jobs.first_day)
   second.click("Clear the cart")
   expect first.is_disabled("Undo") and aboard(first) == 0
 }
@@ -196,14 +197,15 @@ test "what was saved before a job could take several trips opens as trip 1, with
   tab.reload()
   expect count(tab) == "Trip 1 of 2: 0 delivered + 0 spilled + 1 aboard + 4 waiting = 5"
   expect middle(tab, "sea_chest") == "-15 -59"
-  expect stars_of_job(tab, 1) == "3 of 3 stars" and stars_of_job(tab, 2) == "1 of 3 stars"
+  expect stars_of_job(tab, jobs.first_day) == "3 of 3 stars"
+    and stars_of_job(tab, jobs.admiral) == "1 of 3 stars"
 }
 
 const job_changed = "This job was changed in another tab. Here it is as it stands now."
 const on_second_trip = "Trip 2 of 2: 1 delivered + 2 spilled + 0 aboard + 1 waiting = 4"
 
 test "a tab with an empty cart can't load a case that's been settled without its hearing" {
-  job = jobs.all[0]
+  job = jobs.first_day
   tab = tab_with(job, [])
   tab.store(:local, "luggage-cart", saved_text(job, [], settled: [job.start]), is_heard: false)
   tab.click("Load Tan suitcase")
@@ -232,7 +234,7 @@ test "a tab that hasn't heard that a trip is settled doesn't settle it again" {
 }
 
 test "a report closes when the earlier trips change, even though the pile is the same" {
-  (job, mint) = (jobs.all[0], [jobs.all[0].answers[0][1]])
+  (job, mint) = (jobs.first_day, [jobs.first_day.answers[0][1]])
   tab = tab_with(job, mint)
   roll_to_the_end(tab)
   tab.store(:local, "luggage-cart", saved_text(job, mint, settled: [job.start]))
@@ -241,7 +243,7 @@ test "a report closes when the earlier trips change, even though the pile is the
 }
 
 test "a tab that's out of date can't start over" {
-  (job, mint) = (jobs.all[0], [jobs.all[0].answers[0][1]])
+  (job, mint) = (jobs.first_day, [jobs.first_day.answers[0][1]])
   tab = tab_with(job, [], settled: [job.start])
   tab.store(:local, "luggage-cart", saved_text(job, mint, settled: [job.start]), is_heard: false)
   tab.click("Start over")
@@ -265,7 +267,7 @@ fn count_by_eye(tab: BrowserTab, job: Job) -> Text {
 
 test "whatever two tabs do and undo, each case is in just one place, and both show the same" {
   set_time_limit(120s)
-  job = jobs.all[8]
+  job = jobs.opera
   tabs = [tab_with(job, []), open_tab("/")]
   var rng = random.new(each(1, 2)), trips_seen = Set<Text>()
   for _ in 0..30 {

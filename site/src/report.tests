@@ -11,14 +11,15 @@ fn summary(tab: BrowserTab) -> List<Text> {
   tab.texts(css(".report h2, .report li, .report .next-star"))
 }
 
-fn first_day(places: [Place]) -> BrowserTab {
-  tab = tab_with(jobs.all[0], places)
+// Rolls this pile in First Day.
+fn report_on(places: [Place]) -> BrowserTab {
+  tab = tab_with(jobs.first_day, places)
   roll_to_the_end(tab)
   tab
 }
 
 test "a load that's lost before the cart moves is reported as such" {
-  tab = first_day([Place { piece: :mint_hatbox, x: -25, y: 0 }])
+  tab = report_on([Place { piece: :mint_hatbox, x: -25, y: 0 }])
   expect summary(tab) == [
     "Oh, dear",
     "The mint hatbox tipped backward on the level.",
@@ -29,7 +30,7 @@ test "a load that's lost before the cart moves is reported as such" {
 }
 
 test "one spilled case costs the second star" {
-  tab = first_day([
+  tab = report_on([
     Place { piece: :steamer_trunk, x: 5, y: 0 },
     Place { piece: :mint_hatbox, x: -17, y: 50 },
     Place { piece: :tan_suitcase, x: 20, y: 50 },
@@ -100,7 +101,7 @@ test "a second trip that arrives whole doesn't make up for what the first one sp
 }
 
 test "delivering everything over par earns two stars, and advice about par" {
-  tab = first_day([trunk, Place { piece: :tan_suitcase, x: 20, y: 50 }])
+  tab = report_on([trunk, Place { piece: :tan_suitcase, x: 20, y: 50 }])
   expect stars_won(tab) == 1 and tab.is_focused("Go back for the rest")
   tab.click("Restack")
   expect caption(tab).contains("with 62% to spare")
@@ -122,7 +123,7 @@ test "delivering everything over par earns two stars, and advice about par" {
 }
 
 test "a reload settles nothing, and there's no going back from the last trip" {
-  tab = first_day([trunk])
+  tab = report_on([trunk])
   tab.reload()
   expect count(tab) == "Trip 1 of 2: 0 delivered + 0 spilled + 1 aboard + 3 waiting = 4"
   expect tab.texts(css(".aboard text")) == ["38 kg"]
@@ -165,7 +166,7 @@ test "the headline and the advice allow for the first trip, whatever becomes of 
   ]
 
   (first, second, title, advice) = cases[each(0..cases.size)]
-  tab = tab_with(jobs.all[0], second, settled: [first])
+  tab = tab_with(jobs.first_day, second, settled: [first])
   roll_to_the_end(tab)
   expect tab.texts(css(".report h2, .next-star")) == [title, advice]
 }

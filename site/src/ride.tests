@@ -6,7 +6,7 @@ test "the frame rate doesn't change what falls, and every case is always somewhe
   drops: List<Drop>,
   rate: u8,
 ) {
-  (pile, slopes) = (dropped(drops), route.slopes(jobs.all[2].ramps))
+  (pile, slopes) = (dropped(drops), route.slopes(jobs.milliner.ramps))
   var ride = Ride(pile, slopes), plain = Trip(pile, slopes)
   while not ride.is_over() {
     ride.advance(1.0 / F64(1 + Int(rate) % 12))

@@ -48,7 +48,7 @@ const three_falls: List<Text> = [
 ]
 
 test "each of several falls is named while it's seen, and the report lists them all" {
-  tab = tab_with(jobs.all[0], three_groups)
+  tab = tab_with(jobs.first_day, three_groups)
   tab.set_frame_rate(10)
   tab.click("Roll the cart")
   expect caption(tab) == "So far, so good."
@@ -135,7 +135,7 @@ test "a ride stops when another tab restacks its job, and goes on through any ot
 }
 
 test "two cases that fall one after the other lie side by side, ahead of the cart" {
-  tab = tab_with(jobs.all[0], [
+  tab = tab_with(jobs.first_day, [
     Place { piece: :steamer_trunk, x: 0, y: 0 },
     Place { piece: :rose_hatbox, x: 75, y: 50 },
     Place { piece: :mint_hatbox, x: 90, y: 0 },

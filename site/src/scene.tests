@@ -19,7 +19,7 @@ fn shows_every_mark(tab: BrowserTab) -> Bool {
 }
 
 test "the camera keeps the fullest load in view on every trial slope" {
-  tab = tab_with(jobs.all[7], jobs.all[7].answers[0])
+  tab = tab_with(jobs.boat_train, jobs.boat_train.answers[0])
   tab.resize(each(340, 1280), 760)
   for slope in -70..=70 by 35 {
     tab.type("Try a slope", "{slope}")
@@ -29,7 +29,7 @@ test "the camera keeps the fullest load in view on every trial slope" {
 
 test "the camera follows a ride to its fall, and on to the end" {
   set_time_limit(120s)
-  tab = tab_with(jobs.all[0], [
+  tab = tab_with(jobs.first_day, [
     Place { piece: :steamer_trunk, x: 25, y: 0, turns: 3 },
     Place { piece: :tan_suitcase, x: 30, y: 90, turns: 1 },
     Place { piece: :mint_hatbox, x: 50, y: 150 },
@@ -47,7 +47,7 @@ test "the camera follows a ride to its fall, and on to the end" {
 }
 
 test "on a phone, a whole load that goes over backward is seen where it lands" {
-  tab = tab_with(jobs.all[0], [
+  tab = tab_with(jobs.first_day, [
     Place { piece: :steamer_trunk, x: -25, y: 0 },
     Place { piece: :tan_suitcase, x: -25, y: 50 },
     Place { piece: :rose_hatbox, x: -25, y: 90 },
@@ -63,8 +63,8 @@ test "on a phone, a whole load that goes over backward is seen where it lands" {
 
 test "in a window of any shape, each fall of a careless load is seen where it lands" {
   set_time_limit(120s)
-  (number, width, height) = each((7, 390, 800), (6, 900, 1600), (4, 1280, 800))
-  job = jobs.all[number]
+  (job, width, height) =
+    each((jobs.boat_train, 390, 800), (jobs.wedding, 900, 1600), (jobs.band, 1280, 800))
   tab = tab_with(job, layout.of(jumbled(job.luggage, 6)))
   tab.resize(width, height)
   tab.set_frame_rate(10)

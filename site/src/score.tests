@@ -45,12 +45,12 @@ test "stars are for half, all, and all with ten to spare" {
   pile = pile_of([(:wardrobe, 20, 0)])
   cases: List<(Slope, Int)> = [(21, 3), (22, 2), (31, 2), (32, 0), (-36, 3), (-37, 2), (-47, 0)]
   for (slope, expected) in cases {
-    job = Job { ..jobs.all[0], luggage: [:wardrobe], ramps: [Ramp { name: "Ramp", slope }] }
+    job = Job { ..jobs.first_day, luggage: [:wardrobe], ramps: [Ramp { name: "Ramp", slope }] }
     expect stars_for(job, pile) == expected
   }
 
-  expect stars_for(Job { ..jobs.all[0], luggage: [:wardrobe, :valise] }, pile) == 1
-  expect stars_for(Job { ..jobs.all[0], luggage: [:wardrobe, :valise, :parrot] }, pile) == 0
+  expect stars_for(Job { ..jobs.first_day, luggage: [:wardrobe, :valise] }, pile) == 1
+  expect stars_for(Job { ..jobs.first_day, luggage: [:wardrobe, :valise, :parrot] }, pile) == 0
 }
 
 test "stars count every trip, and the third needs par and ten to spare on each" {
@@ -59,7 +59,7 @@ test "stars count every trip, and the third needs par and ten to spare on each" 
   cases: List<(Slope, Int, Int)> = [(21, 2, 3), (21, 3, 3), (21, 1, 2), (22, 2, 2), (32, 2, 1)]
   for (slope, par, expected) in cases {
     job = Job {
-      ..jobs.all[0],
+      ..jobs.first_day,
       luggage: [:wardrobe, :valise],
       ramps: [Ramp { name: "Ramp", slope }],
       answers: List.filled(par, List<layout.Place>()),

@@ -22,7 +22,7 @@ test "in a short window, the biggest job's pile can be seen, and its caption tak
   set_time_limit(120s)
   device = short_windows[each(0..short_windows.size)]
   tab = open_on(device)
-  open_job(tab, 10)
+  open_job(tab, jobs.winter)
   for _ in 0..6 { tab.press("h") }
   expect tab.bounding_box(css("#scene")).height >= 240.0 and safe_slopes(tab) == ["89%", "100%"]
 
@@ -56,7 +56,7 @@ fn touch(tab: BrowserTab, x: F64, y: F64) {
 test "on a phone, a tap in any corner of the top case selects it, and the controls all work" {
   set_time_limit(120s)
   tab = open_on(phone)
-  open_job(tab, 8)
+  open_job(tab, jobs.boat_train)
   for _ in 0..9 { tab.press("h") }
   cage = tab.bounding_box(css("[data-piece=parrot] .body"))
   for x in [cage.x + 3.0, cage.x + cage.width - 3.0] {
@@ -123,7 +123,7 @@ test "a hint's notice, which has a button and stays up, isn't over the load eith
   tab = open_on(device)
 
   // Of 3,000 careless piles, this one gives the longest notice.
-  show_pile(tab, jobs.all[9], layout.of(jumbled(jobs.all[9].luggage, 2217)))
+  show_pile(tab, jobs.winter, layout.of(jumbled(jobs.winter.luggage, 2217)))
   tab.press("h")
   expect tab.is_visible("Undo hint")
   expect not tab.bounding_box(css(".toast")).overlaps(load_space(tab))
@@ -134,7 +134,7 @@ test "a hint's notice, which has a button and stays up, isn't over the load eith
 test "a touch along the top of the picture doesn't press the button that's next to it" {
   set_time_limit(120s)
   tab = open_on(phone)
-  show_pile(tab, jobs.all[7], jobs.all[7].answers[0])
+  show_pile(tab, jobs.boat_train, jobs.boat_train.answers[0])
   tab.type("Try a slope", "{each(-40, 0, 20)}")
   (picture, clear) = (tab.bounding_box(css("#scene")), tab.bounding_box("Clear the cart"))
   for below in [1.0, 4.0, 8.0] {

@@ -1,10 +1,9 @@
 import test_tabs { BrowserTab, css, open_tab }
-import ./jobs
+import ./jobs { first_day }
 import ./page_helpers { aboard, count, saved_text, tab_with }
 
 with test_tabs
 
-const first_day = jobs.all[0]
 const on_second_trip = "Trip 2 of 2: 1 delivered + 2 spilled + 0 aboard + 1 waiting = 4"
 
 fn drag_to_cart(tab: BrowserTab, tile: Int) {

@@ -64,7 +64,7 @@ test "each spilled case lands clear of the deck on the side that it tipped to, a
 
 test "the two largest trunks lie apart, wherever the floor bends under them" {
   pile = pile_of([(:steamer_trunk, 5, 0), (:wardrobe, 25, 50)])
-  slopes = route.slopes(jobs.all[5].ramps)
+  slopes = route.slopes(jobs.duchess.ramps)
   ground = Floor(slopes)
   for side in Side.all {
     footing = balance.footing(pile, pile.cases[0], side)
