@@ -2,7 +2,7 @@ import test_tabs { BrowserTab, css, open_tab }
 import ./helpers { jumbled }
 import ./jobs
 import ./layout
-import ./page_helpers { Device, open_job, open_on, phone, saved_text, show_pile }
+import ./page_helpers { Device, is_inside, laptop, open_job, open_on, phone, saved_text, show_pile }
 
 with test_tabs
 
@@ -39,12 +39,11 @@ test "the fullest job fits a phone, with the roll button in reach" {
 }
 
 // Each part is in the window, and clear of the others, the footer and any notice.
-fn shows_all_for_stacking(tab: BrowserTab, width: Int, height: Int) -> Bool {
+fn shows_all_for_stacking(tab: BrowserTab, device: Device) -> Bool {
   covers = tab.bounding_boxes(css(".panel footer, .toast"))
   parts = tab.bounding_boxes(css("h1, .cart, #safe-back, #safe-front, .tools, .tile"))
   parts[0].y >= 0.0 and parts[1..].all(box => {
-    0.0 <= box.x <= F64(width) - box.width
-      and 0.0 <= box.y <= F64(height) - box.height
+    is_inside(box, device.window())
       and not covers.any(cover => cover.overlaps(box))
       and parts.count(other => other.overlaps(box)) == 1
   })
@@ -55,10 +54,10 @@ test "on a phone, both safe slopes are in view with the cart, the tools and the 
   job = each(jobs.first_day, jobs.professor, jobs.boat_train, jobs.opera, jobs.winter)
   tab = open_on(Device { ..phone, is_touch: each(true, false) })
   show_pile(tab, job, job.start)
-  expect shows_all_for_stacking(tab, 390, 800)
+  expect shows_all_for_stacking(tab, phone)
   for _ in job.answers[0] {
     tab.press("h")
-    expect shows_all_for_stacking(tab, 390, 800)
+    expect shows_all_for_stacking(tab, phone)
   }
 }
 
@@ -68,7 +67,7 @@ test "with a touch screen, every job's whole shelf is above the bar with Roll th
   for job in jobs.all {
     for places in [[], job.answers[0]] {
       show_pile(tab, job, places)
-      expect shows_all_for_stacking(tab, 390, 800)
+      expect shows_all_for_stacking(tab, phone)
     }
   }
 }
@@ -85,9 +84,9 @@ test "in every job, all that stacking needs is in view on a phone and on a lapto
     }
 
     expect tab.is_visible("Start over") == is_later
-    for (width, height) in [(390, 800), (1366, 768)] {
-      tab.resize(width, height)
-      expect shows_all_for_stacking(tab, width, height)
+    for device in [phone, laptop] {
+      tab.resize(device.width, device.height)
+      expect shows_all_for_stacking(tab, device)
       expect not tab.overflows_horizontally(css("html"))
     }
   }
@@ -110,7 +109,7 @@ test "on a phone, the notice that a case can't be pulled out hides nothing that 
   tab = open_on(Device { ..phone, is_touch: each(true, false) })
   show_pile(tab, jobs.milliner, jobs.milliner.answers[0])
   for step in ["Select Cabin trunk", "Pull out"] { tab.click(step) }
-  expect tab.count(css(".toast")) == 1 and shows_all_for_stacking(tab, 390, 800)
+  expect tab.count(css(".toast")) == 1 and shows_all_for_stacking(tab, phone)
 }
 
 test "the tools are on one row, with Take off and Pull out named in full" {

@@ -1,7 +1,7 @@
-import test_tabs { BrowserTab, css, open_blank_tab, open_tab }
+import test_tabs { BrowserTab, css, open_tab }
 import ./jobs
 import ./layout { Place }
-import ./page_helpers { caption, middle, outlined, tab_with }
+import ./page_helpers { caption, middle, open_on, outlined, tab_with, tablet }
 
 with test_tabs
 
@@ -144,9 +144,7 @@ test "a row that goes while it has the focus isn't picked out when it comes back
 }
 
 test "a row that's been tapped doesn't stay picked out" {
-  tab = open_blank_tab()
-  tab.add_touch_screen()
-  tab.visit("/")
+  tab = open_on(tablet)
   tab.tap(css(".groups li:first-child"))
   expect outlined(tab) == ["rose_hatbox", "steamer_trunk"]
 }

@@ -1,11 +1,11 @@
 import random
-import test_tabs { BoundingBox, BrowserTab, css, open_blank_tab, open_tab }
+import test_tabs { BoundingBox, BrowserTab, css, open_tab }
 import ./helpers { jumbled }
 import ./jobs
 import ./layout { Place }
 import ./page_helpers {
-  Device, aboard, caption, count, drawn_pile, laptop, middle, open_job, open_on, phone, press_along,
-  safe_slopes, saved_text, show_pile, shows_pile, tab_with,
+  Device, aboard, caption, count, drawn_pile, is_inside, laptop, middle, open_job, open_on, phone,
+  pose, press_along, safe_slopes, saved_text, show_pile, shows_pile, tab_with, tablet,
 }
 
 with test_tabs
@@ -58,8 +58,7 @@ test "a case can be flipped on the way" {
   point_at(tab, 43.0, -45.0)
   tab.press("f")
   tab.pointer_up()
-  picture = tab.attribute(css("[data-piece=mint_hatbox] .picture"), "transform") else ""
-  expect picture.starts_with("rotate(0) scale(-1 1)")
+  expect pose(tab, :mint_hatbox) == "rotate(0) scale(-1 1)"
 }
 
 test "a case is held where it was grabbed, and brings what it carries" {
@@ -89,9 +88,7 @@ test "dragging a case off takes its load off too, and Escape puts both back" {
 }
 
 test "a finger drags a case off and on again, and an interrupted touch changes nothing" {
-  tab = open_blank_tab()
-  tab.add_touch_screen()
-  tab.visit("/")
+  tab = open_on(tablet)
   picture = css("#scene")
   tab.finger_down(picture, 15.0, -119.0)
   tab.finger_move(picture, 150.0, -119.0)
@@ -141,9 +138,7 @@ test "a case that's dragged too far is shown going over before the drop" {
 }
 
 test "a finger keeps hold of a case while a neighbor that's going over is drawn in front of it" {
-  tab = open_blank_tab()
-  tab.add_touch_screen()
-  tab.visit("/")
+  tab = open_on(tablet)
   picture = css("#scene")
 
   // The trunk can't stand once it's flipped, and the hatbox is loaded after it.
@@ -191,9 +186,7 @@ test "the space bar doesn't load a case behind its own drag" {
 }
 
 test "a second finger on the pile doesn't take the selection from the case in hand" {
-  tab = open_blank_tab()
-  tab.add_touch_screen()
-  tab.visit("/")
+  tab = open_on(tablet)
   tab.finger_down(css("#scene"), 15.0, -119.0)
   tab.finger_move(css("#scene"), 0.0, -119.0)
   tab.finger_down(css("#scene"), -10.0, -40.0, finger: 2)
@@ -224,9 +217,7 @@ test "no key changes the pile during a drag, so Escape leaves it as it was" {
 
 test "no second finger changes the pile, the selection or the slope during a drag" {
   set_time_limit(120s)
-  tab = open_blank_tab()
-  tab.add_touch_screen()
-  tab.visit("/")
+  tab = open_on(tablet)
   before = drawn_pile(tab)
   tab.finger_down(css("#scene"), 15.0, -119.0)
   tab.finger_move(css("#scene"), 0.0, -119.0)
@@ -257,17 +248,16 @@ test "each case of a full cart turns and flips the same way in hand as it does w
   tab = tab_with(job, job.answers[0])
   key = each("r", "f")
   for piece in job.luggage {
-    (tile, picture) = ("Select {piece.title}", css("[data-piece={piece.name}] .picture"))
-    tab.click(tile)
+    tab.click("Select {piece.title}")
     tab.press(key)
-    selected = tab.attribute(picture, "transform")
+    selected = pose(tab, piece)
     tab.press("ctrl+z")
-    expect tab.attribute(picture, "transform") != selected
+    expect pose(tab, piece) != selected
 
     tab.pointer_down()
     point_at(tab, 0.0, -100.0)
     tab.press(key)
-    expect tab.attribute(picture, "transform") == selected
+    expect pose(tab, piece) == selected
     tab.press("escape")
     tab.pointer_up()
   }
@@ -287,9 +277,7 @@ test "in a window of any shape, the whole cart is in the picture, and a case fol
   tab = open_tab("/")
   (width, height) = each((340, 760), (890, 400), (900, 1600), (2560, 600), (7680, 400))
   tab.resize(width, height)
-  (picture, rig) = (tab.bounding_box(css("#scene")), tab.bounding_box(css(".cart")))
-  expect picture.y <= rig.y and rig.y + rig.height <= picture.y + picture.height
-  expect picture.x <= rig.x and rig.x + rig.width <= picture.x + picture.width
+  expect is_inside(tab.bounding_box(css(".cart")), tab.bounding_box(css("#scene")))
 
   point_at(tab, 15.0, -119.0)
   tab.pointer_down()

@@ -3,8 +3,9 @@ import test_tabs { BrowserTab, css, open_tab, wait }
 import ./helpers { jumbled }
 import ./jobs
 import ./layout { Place }
-import ./luggage { Piece }
-import ./page_helpers { aboard, caption, drawn_pile, job_tab, middle, notices, tab_with }
+import ./page_helpers {
+  aboard, caption, drawn_pile, is_drawn, job_tab, middle, notices, pose, tab_with,
+}
 
 with test_tabs
 
@@ -92,10 +93,6 @@ test "the notice's own button undoes the hint, even on a ride" {
   expect notices(tab) == [first_notice]
 }
 
-fn is_drawn(tab: BrowserTab, piece: Piece) -> Bool {
-  tab.count(css("[data-piece={piece.name}]")) > 0
-}
-
 test "in every job, each hint names just the cases that leave the cart" {
   job = jobs.all[each(0..jobs.all.size)]
   tab = tab_with(job, layout.of(jumbled(job.luggage, 4)))
@@ -114,18 +111,12 @@ fn second_trip_with(place: Place) -> BrowserTab {
   tab_with(jobs.professor, [place], settled: [[Place { piece: :red_suitcase, x: 20, y: 0 }]])
 }
 
-fn pose(tab: BrowserTab, piece: Str) -> Text {
-  (tab.attribute(css("[data-piece={piece}] .picture"), "transform") else "").cut_text(
-    " translate"
-  ).0
-}
-
 test "without the head porter, a hint adds the largest case where it leaves the most to spare" {
   tab = second_trip_with(Place { piece: :clock, x: -5, y: 0, turns: 1 })
   tab.click("Hint")
   expect aboard(tab) == 2 and middle(tab, "clock") == "0 -39" and notices(tab) == []
   expect middle(tab, "steamer_trunk") == "-5 -79"
-    and pose(tab, "steamer_trunk") == "rotate(0) scale(1 1)"
+    and pose(tab, :steamer_trunk) == "rotate(0) scale(1 1)"
   expect caption(tab).starts_with("This pile will make it, with 95% to spare.")
   tab.click("Undo")
   expect aboard(tab) == 1
@@ -136,7 +127,7 @@ test "a hint passes over larger cases for one that's a counterweight" {
   expect caption(tab).starts_with("The valise will tip backward")
   tab.click("Hint")
   expect aboard(tab) == 2 and middle(tab, "valise") == "-42.5 -39"
-  expect middle(tab, "hamper") == "-37.5 -69" and pose(tab, "hamper") == "rotate(0) scale(-1 1)"
+  expect middle(tab, "hamper") == "-37.5 -69" and pose(tab, :hamper) == "rotate(0) scale(-1 1)"
   expect caption(tab).starts_with("This pile will make it, with 1% to spare.")
 }
 

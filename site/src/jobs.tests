@@ -1,6 +1,6 @@
 import test_tabs { BrowserTab, css, open_tab }
 import ./page_helpers {
-  caption, count, notices, open_job, roll_and_go_back, roll_to_the_end, tab_with,
+  caption, count, open_job, roll_and_go_back, roll_to_the_end, tab_with, take_every_hint,
 }
 
 with test_tabs
@@ -38,13 +38,6 @@ fn opera_first_trip(red_suitcase_x: layout.Centimeters) -> List<Place> {
     Place { piece: :hamper, x: 35, y: 70, is_flipped: true },
     Place { piece: :red_suitcase, x: red_suitcase_x, y: 100, turns: 2 },
   ]
-}
-
-fn take_every_hint(tab: BrowserTab) {
-  while not tab.is_disabled("Hint") {
-    tab.click("Hint")
-    expect notices(tab).all(notice => notice.contains("back to the shelf"))
-  }
 }
 
 fn verdict(tab: BrowserTab) -> (List<Text>, Int) {

@@ -3,8 +3,9 @@ import test_tabs { BrowserTab, css, open_tab, wait }
 import ./jobs
 import ./layout { Place }
 import ./page_helpers {
-  aboard, caption, count, drawn_pile, job_tab, middle, notices, open_job, roll_and_go_back,
-  roll_to_the_end, tab_with,
+  aboard, caption, count, drawn_pile, first_trip, job_tab, middle, notices, open_job, pose,
+  roll_and_go_back, roll_to_the_end, safe_slopes, second_trip, second_trip_loaded, tab_with,
+  take_every_hint,
 }
 
 with test_tabs
@@ -32,13 +33,12 @@ test "turning and flipping move the picture and its mark together" {
   tab = open_tab("/")
   tab.click("Select Steamer trunk")
   tab.click("Turn")
-  (mark, picture) =
-    (css("[data-piece=steamer_trunk] .weight-mark"), css("[data-piece=steamer_trunk] .picture"))
+  mark = css("[data-piece=steamer_trunk] .weight-mark")
   expect (tab.attribute(mark, "transform") else "").starts_with("translate(-8 -17)")
-  expect (tab.attribute(picture, "transform") else "").starts_with("rotate(90) scale(1 1)")
+  expect pose(tab, :steamer_trunk) == "rotate(90) scale(1 1)"
   tab.press("f")
   expect (tab.attribute(mark, "transform") else "").starts_with("translate(8 -17)")
-  expect (tab.attribute(picture, "transform") else "").starts_with("rotate(270) scale(-1 1)")
+  expect pose(tab, :steamer_trunk) == "rotate(270) scale(-1 1)"
 }
 
 test "the arrow keys move a case with what it carries, and each step can be undone" {
@@ -133,10 +133,6 @@ test "however the work is spread over the jobs, Undo retraces each one's piles a
   }
 }
 
-const first_trip = "Trip 1 of 2: 0 delivered + 0 spilled + 3 aboard + 1 waiting = 4"
-const second_trip = "Trip 2 of 2: 1 delivered + 2 spilled + 0 aboard + 1 waiting = 4"
-const second_trip_loaded = "Trip 2 of 2: 1 delivered + 2 spilled + 1 aboard + 0 waiting = 4"
-
 test "going back and starting over are each one step for Undo and Redo" {
   tab = open_tab("/")
   opening = drawn_pile(tab)
@@ -197,20 +193,9 @@ fn place(tab: BrowserTab, piece: Piece) -> (F64, F64) {
   (x + 50.0 - F64(width) / 2.0, -y - 24.0 - F64(height) / 2.0)
 }
 
-fn pose(tab: BrowserTab, piece: Piece) -> Text {
-  tab.attribute(css("[data-piece={piece.name}] .picture"), "transform")
-    else panic("the case isn't drawn")
-}
-
-fn safe_slopes(tab: BrowserTab) -> List<Text> { tab.texts(css(".figure")) }
-
 fn pull_out_by_button(tab: BrowserTab, piece: Piece) {
   tab.click("Select {piece.title}")
   tab.click("Pull out")
-}
-
-fn take_every_hint(tab: BrowserTab) {
-  while not tab.is_disabled("Hint") { tab.click("Hint") }
 }
 
 test "pulling out a case lowers what it carried, and is one step for Undo and Redo" {

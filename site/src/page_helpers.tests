@@ -1,9 +1,10 @@
 // Ways to read the page back.
 import json
-import test_tabs { BrowserTab, css, open_blank_tab, open_tab }
+import test_tabs { BoundingBox, BrowserTab, css, open_blank_tab, open_tab }
 import ./cart
 import ./jobs { Job }
 import ./layout { Place }
+import ./luggage { Piece }
 import ./pile { Pile }
 
 // The middle of a case in the picture, in centimeters right of the cart's middle and below the
@@ -15,13 +16,21 @@ pub fn middle(tab: BrowserTab, piece: Str) -> Text {
 
 pub fn aboard(tab: BrowserTab) -> Int { tab.count(css(".aboard")) }
 
-// Where each of the first job's cases is drawn, and how it's turned.
+// How a case in the picture is turned and flipped, as in "rotate(90) scale(-1 1)".
+pub fn pose(tab: BrowserTab, piece: Piece) -> Text {
+  transform = tab.attribute(css("[data-piece={piece.name}] .picture"), "transform")
+    else panic("the case isn't drawn")
+  transform.cut_text(" translate").0
+}
+
+pub fn is_drawn(tab: BrowserTab, piece: Piece) -> Bool {
+  tab.count(css("[data-piece={piece.name}]")) > 0
+}
+
+// Each case that's in the picture, with its place and its pose.
 pub fn drawn_pile(tab: BrowserTab) -> List<Text> {
-  jobs.first_day.luggage.map(piece => {
-    picture = css("[data-piece={piece.name}] .picture")
-    if tab.count(picture) == 0 { return "on the shelf" }
-    "{middle(tab, piece.name)} {tab.attribute(picture, "transform") else ""}"
-  })
+  drawn = Piece.all.filter(piece => is_drawn(tab, piece))
+  drawn.map(piece => "{piece.name} {middle(tab, piece.name)} {pose(tab, piece)}")
 }
 
 // The picture has just this pile's cases, each in its place.
@@ -32,10 +41,10 @@ pub fn shows_pile(tab: BrowserTab, pile: Pile) -> Bool {
 
 pub fn caption(tab: BrowserTab) -> Text { tab.texts(css(".caption")).join("") }
 
-// The pieces that have the yellow outline, of those in the first job.
+// The pieces that have the yellow outline, in alphabetical order.
 pub fn outlined(tab: BrowserTab) -> List<Text> {
-  pieces: List<Text> = ["tan_suitcase", "rose_hatbox", "steamer_trunk", "mint_hatbox"]
-  pieces.filter(piece => tab.count(css("[data-member={piece}]")) > 0)
+  names = Piece.all.map(piece => Text(piece.name))
+  names.filter(name => tab.count(css("[data-member={name}]")) > 0).sorted()
 }
 
 // The selector of a job's tab in the header.
@@ -46,6 +55,11 @@ pub fn job_tab(job: Job) -> Text {
 pub fn open_job(tab: BrowserTab, job: Job) { tab.click(css(job_tab(job))) }
 
 pub fn count(tab: BrowserTab) -> Text { tab.texts(css(".count")).join("") }
+
+// First Day's count as it opens, after going back from that pile, and with the last case loaded.
+pub const first_trip = "Trip 1 of 2: 0 delivered + 0 spilled + 3 aboard + 1 waiting = 4"
+pub const second_trip = "Trip 2 of 2: 1 delivered + 2 spilled + 0 aboard + 1 waiting = 4"
+pub const second_trip_loaded = "Trip 2 of 2: 1 delivered + 2 spilled + 1 aboard + 0 waiting = 4"
 
 pub fn notices(tab: BrowserTab) -> List<Text> { tab.texts(css(".toast > span")) }
 
@@ -68,6 +82,7 @@ pub fn tab_with(job: Job, places: [Place], settled: [List<Place>] = []) -> Brows
 pub data Device { width: Int, height: Int, is_touch: Bool = false }
 
 pub const phone = Device { width: 390, height: 800, is_touch: true }
+pub const tablet = Device { width: 1280, height: 800, is_touch: true }
 pub const laptop = Device { width: 1366, height: 768 }
 
 pub const short_windows: List<Device> = [
@@ -77,6 +92,15 @@ pub const short_windows: List<Device> = [
   Device { width: 960, height: 540 },
   Device { width: 900, height: 600 },
 ]
+
+pub fn Device.window(self) -> BoundingBox {
+  BoundingBox { x: 0.0, y: 0.0, width: F64(@width), height: F64(@height) }
+}
+
+pub fn is_inside(box: BoundingBox, outer: BoundingBox) -> Bool {
+  outer.x <= box.x <= outer.x + outer.width - box.width
+    and outer.y <= box.y <= outer.y + outer.height - box.height
+}
 
 pub fn open_on(device: Device) -> BrowserTab {
   tab = open_blank_tab()
@@ -110,6 +134,14 @@ pub fn press_along(tab: BrowserTab, device: Device, target: Str, path: [(F64, F6
 }
 
 pub fn safe_slopes(tab: BrowserTab) -> List<Text> { tab.texts(css(".limit .figure")) }
+
+// Follows the head porter to the end of this trip. His only notices are of cases that came off.
+pub fn take_every_hint(tab: BrowserTab) {
+  while not tab.is_disabled("Hint") {
+    tab.click("Hint")
+    expect notices(tab).all(notice => notice.contains("back to the shelf"))
+  }
+}
 
 pub fn roll_to_the_end(tab: BrowserTab) {
   tab.click("Roll the cart")

@@ -1,7 +1,7 @@
 import test_tabs { BrowserTab, css, open_tab }
 import ./jobs
 import ./layout { Place }
-import ./page_helpers { roll_to_the_end, tab_with }
+import ./page_helpers { roll_to_the_end, safe_slopes, tab_with }
 
 with test_tabs
 
@@ -43,7 +43,7 @@ test "a pile that can't stand on the level has no safe slope" {
   tab = open_tab("/")
   tab.click("Select Steamer trunk")
   tab.click("Flip")
-  expect tab.texts(css(".figure")) == ["None", "None"] and tab.count(css(".limit.short")) == 2
+  expect safe_slopes(tab) == ["None", "None"] and tab.count(css(".limit.short")) == 2
 
   // The trunk's weight is now at 82, and its foot ends at 55.
   expect row(tab, 1) == ["Steamer trunk", "27 cm past the front corner"]
@@ -87,7 +87,7 @@ test "a group that's past its corner by a hair is 1 cm past it, and not 0" {
 test "an empty cart has nothing to measure" {
   tab = open_tab("/")
   tab.click("Clear the cart")
-  expect tab.texts(css(".figure")) == ["–", "–"] and tab.count(css(".groups li")) == 0
+  expect safe_slopes(tab) == ["–", "–"] and tab.count(css(".groups li")) == 0
 }
 
 test "the map shows the ramps, and where they're too steep" {
@@ -112,7 +112,7 @@ test "a hint places one case, and can be undone" {
   tab.click("Undo")
   expect tab.count(css(".aboard")) == 3
   for _ in 0..4 { tab.click("Hint") }
-  expect tab.is_disabled("Hint") and tab.texts(css(".figure")) == ["109%", "113%"]
+  expect tab.is_disabled("Hint") and safe_slopes(tab) == ["109%", "113%"]
 }
 
 test "a pile that can take just what the route needs is called safe, and arrives with two stars" {
@@ -138,10 +138,10 @@ test "a pile that can take just what the route needs is called safe, and arrives
 test "a pile that's right over its back corner is safe to 0%, and one that's past it isn't safe" {
   // The hatbox's weight is 23 from its back end, 12 from its front and 11 up.
   over = tab_with(jobs.first_day, [Place { piece: :mint_hatbox, x: -23, y: 0 }])
-  expect over.texts(css(".figure")) == ["0%", "109%"]
+  expect safe_slopes(over) == ["0%", "109%"]
   expect row(over, 1) == ["Mint hatbox", "uphill 0", "", "downhill 109"]
   past = tab_with(jobs.first_day, [Place { piece: :mint_hatbox, x: -24, y: 0 }])
-  expect past.texts(css(".figure")) == ["None", "None"]
+  expect safe_slopes(past) == ["None", "None"]
 }
 
 test "a pile that's one percent short is marked so, on the chart and on the map" {

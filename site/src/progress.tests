@@ -3,8 +3,9 @@ import random
 import test_tabs { BrowserTab, css, open_tab, wait }
 import ./jobs
 import ./page_helpers {
-  aboard, count, drawn_pile, job_tab, middle, notices, open_job, roll_and_go_back, roll_to_the_end,
-  saved_text, stack_sensibly, tab_with,
+  aboard, count, drawn_pile, is_drawn, job_tab, middle, notices, open_job, roll_and_go_back,
+  roll_to_the_end, safe_slopes, saved_text, second_trip, second_trip_loaded, stack_sensibly,
+  tab_with,
 }
 
 with test_tabs
@@ -163,7 +164,7 @@ test "no step saves over a pile that its tab hasn't heard of" {
   )
   expect tab.is_visible("This pile was changed in another tab. Here it is as it stands now.")
   tab.reload()
-  expect tab.texts(css(".figure")) == ["109%", "113%"]
+  expect safe_slopes(tab) == ["109%", "113%"]
 }
 
 test "with no room to save, each job still keeps its pile for the visit, and the page says so" {
@@ -202,14 +203,13 @@ test "what was saved before a job could take several trips opens as trip 1, with
 }
 
 const job_changed = "This job was changed in another tab. Here it is as it stands now."
-const on_second_trip = "Trip 2 of 2: 1 delivered + 2 spilled + 0 aboard + 1 waiting = 4"
 
 test "a tab with an empty cart can't load a case that's been settled without its hearing" {
   job = jobs.first_day
   tab = tab_with(job, [])
   tab.store(:local, "luggage-cart", saved_text(job, [], settled: [job.start]), is_heard: false)
   tab.click("Load Tan suitcase")
-  expect notices(tab) == [job_changed] and count(tab) == on_second_trip
+  expect notices(tab) == [job_changed] and count(tab) == second_trip
 }
 
 test "when one tab goes back, another's report closes, and it shows the same trip" {
@@ -218,7 +218,7 @@ test "when one tab goes back, another's report closes, and it shows the same tri
   expect second.count(css(".report")) == 1
   roll_and_go_back(first)
   expect second.count(css(".report")) == 0 and notices(second) == []
-  expect count(first) == on_second_trip and count(second) == on_second_trip
+  expect count(first) == second_trip and count(second) == second_trip
 }
 
 test "a tab that hasn't heard that a trip is settled doesn't settle it again" {
@@ -228,7 +228,7 @@ test "a tab that hasn't heard that a trip is settled doesn't settle it again" {
   newer = elsewhere.stored(:local, "luggage-cart") else panic("going back is saved")
   tab.store(:local, "luggage-cart", newer, is_heard: false)
   tab.click("Go back for the rest")
-  expect notices(tab) == [job_changed] and count(tab) == on_second_trip
+  expect notices(tab) == [job_changed] and count(tab) == second_trip
   expect tab.count(css(".report")) == 0 and tab.is_disabled("Undo")
   expect tab.stored(:local, "luggage-cart") == newer
 }
@@ -239,7 +239,7 @@ test "a report closes when the earlier trips change, even though the pile is the
   roll_to_the_end(tab)
   tab.store(:local, "luggage-cart", saved_text(job, mint, settled: [job.start]))
   expect tab.count(css(".report")) == 0
-  expect count(tab) == "Trip 2 of 2: 1 delivered + 2 spilled + 1 aboard + 0 waiting = 4"
+  expect count(tab) == second_trip_loaded
 }
 
 test "a tab that's out of date can't start over" {
@@ -249,7 +249,7 @@ test "a tab that's out of date can't start over" {
   tab.click("Start over")
   expect notices(tab) == [job_changed]
   tab.reload()
-  expect count(tab) == "Trip 2 of 2: 1 delivered + 2 spilled + 1 aboard + 0 waiting = 4"
+  expect count(tab) == second_trip_loaded
 }
 
 // Reads the shelf and the picture, and says what the count should be. A case that's drawn on the
@@ -258,7 +258,7 @@ fn count_by_eye(tab: BrowserTab, job: Job) -> Text {
   stamps = tab.texts(css(".gone strong"))
   (delivered, spilled) =
     (stamps.count(it => it == "Delivered"), stamps.count(it => it == "Spilled"))
-  drawn = job.luggage.filter(piece => tab.count(css("[data-piece={piece.name}]")) > 0)
+  drawn = job.luggage.filter(piece => is_drawn(tab, piece))
   expect tab.texts(css(".tile.loaded > span")) == drawn.map(piece => Text(piece.title))
   waiting = tab.count(css("button.tile:not(.loaded)"))
   expect delivered + spilled + drawn.size + waiting == job.luggage.size

@@ -2,7 +2,7 @@ import test_tabs { BrowserTab, css, open_tab }
 import ./helpers { cases_in, gist, jumbled }
 import ./layout { Place }
 import ./page_helpers {
-  aboard, caption, count, middle, roll_and_go_back, roll_to_the_end, tab_with,
+  aboard, caption, count, middle, roll_and_go_back, roll_to_the_end, second_trip, tab_with,
 }
 
 with test_tabs
@@ -87,7 +87,7 @@ test "a second trip that arrives whole doesn't make up for what the first one sp
   expect buttons(tab) == ["Go back for the rest", "Restack", "Next job"]
   expect tab.is_focused("Restack")
   tab.click("Go back for the rest")
-  expect count(tab) == "Trip 2 of 2: 1 delivered + 2 spilled + 0 aboard + 1 waiting = 4"
+  expect count(tab) == second_trip
 
   // A click loads it at 30, 0.
   tab.click("Load Mint hatbox")

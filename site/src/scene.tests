@@ -2,16 +2,13 @@ import test_tabs { BrowserTab, becomes_true, css, wait }
 import ./helpers { jumbled }
 import ./jobs
 import ./layout { Place }
-import ./page_helpers { tab_with }
+import ./page_helpers { is_inside, tab_with }
 
 with test_tabs
 
 fn are_in_picture(tab: BrowserTab, target: Str) -> List<Bool> {
   picture = tab.bounding_box(css("#scene"))
-  tab.bounding_boxes(target).map(box => {
-    picture.x <= box.x <= picture.x + picture.width - box.width
-      and picture.y <= box.y <= picture.y + picture.height - box.height
-  })
+  tab.bounding_boxes(target).map(box => is_inside(box, picture))
 }
 
 fn shows_every_mark(tab: BrowserTab) -> Bool {

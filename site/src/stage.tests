@@ -3,15 +3,11 @@ import ./helpers { jumbled }
 import ./jobs
 import ./layout
 import ./page_helpers {
-  Device, aboard, count, laptop, open_job, open_on, phone, press_along, safe_slopes, short_windows,
-  show_pile,
+  Device, aboard, count, is_inside, laptop, open_job, open_on, phone, press_along, safe_slopes,
+  short_windows, show_pile,
 }
 
 with test_tabs
-
-fn is_in_window(box: BoundingBox, device: Device) -> Bool {
-  0.0 <= box.x <= F64(device.width) - box.width and 0.0 <= box.y <= F64(device.height) - box.height
-}
 
 // Turns the wheel over the picture, as far as it takes to bring this to the top of the window.
 fn scroll_to(tab: BrowserTab, target: Str) {
@@ -30,7 +26,7 @@ test "in a short window, the biggest job's pile can be seen, and its caption tak
   covers = tab.bounding_boxes(css(".caption, .stage button, .trial, .panel footer"))
   load = tab.bounding_boxes(css(".deck, .aboard .edge"))
   expect load.size == 7
-  expect load.all(box => is_in_window(box, device) and not covers.any(it => it.overlaps(box)))
+  expect load.all(box => is_inside(box, device.window()) and not covers.any(it => it.overlaps(box)))
 
   (stage, caption) = (tab.bounding_box(css(".stage")), tab.bounding_box(css(".caption")))
   for x in [2.0, 102.0, caption.width / 2.0, caption.width - 2.0] {
@@ -44,7 +40,7 @@ test "in a short window, the biggest job's pile can be seen, and its caption tak
   // A click fails if its target can't be scrolled to, or if something covers it.
   for step in ["Load Parrot cage", "Take off", "Roll the cart"] { tab.click(step) }
   expect tab.texts(css(".gauge span")) == ["6 aboard + 0 spilled = 6 loaded"]
-  expect tab.bounding_boxes(css(".cart, .stage button")).all(box => is_in_window(box, device))
+  expect tab.bounding_boxes(css(".cart, .stage button")).all(box => is_inside(box, device.window()))
 }
 
 // Touches a point of the window that's in the picture.
@@ -69,7 +65,7 @@ test "on a phone, a tap in any corner of the top case selects it, and the contro
   }
 
   controls = tab.bounding_boxes(css(".stage button, #trial"))
-  expect controls.size == 4 and controls.all(box => is_in_window(box, phone))
+  expect controls.size == 4 and controls.all(box => is_inside(box, phone.window()))
   for (button, left) in [("Undo", 8), ("Redo", 9), ("Clear the cart", 0)] {
     tab.tap(button)
     expect aboard(tab) == left
