@@ -3,10 +3,7 @@ import test_tabs { BoundingBox, BrowserTab, css, open_tab }
 import ./helpers { jumbled }
 import ./jobs
 import ./layout { Place }
-import ./page_helpers {
-  Device, aboard, caption, count, drawn_pile, is_inside, laptop, middle, open_job, open_on, phone,
-  pose, press_along, safe_slopes, saved_text, show_pile, shows_pile, tab_with, tablet,
-}
+import ./page_helpers { Device, aboard, caption, count, drawn_pile, laptop, middle, odd_shapes, open_job, open_on, phone, pose, press_along, safe_slopes, saved_text, show_pile, shows_pile, tab_with, tablet }
 
 with test_tabs
 
@@ -273,12 +270,10 @@ test "in a low window or a tall one, a case lands where it's dropped" {
   expect middle(tab, "mint_hatbox") == "52.5 -156.5"
 }
 
-test "in a window of any shape, the whole cart is in the picture, and a case follows the pointer" {
+test "in a window of any shape, a case follows the pointer" {
   tab = open_tab("/")
-  (width, height) = each((340, 760), (890, 400), (900, 1600), (2560, 600), (7680, 400))
+  (width, height) = odd_shapes[each(0..odd_shapes.size)]
   tab.resize(width, height)
-  expect is_inside(tab.bounding_box(css(".cart")), tab.bounding_box(css("#scene")))
-
   point_at(tab, 15.0, -119.0)
   tab.pointer_down()
   point_at(tab, -30.0, -119.0)

@@ -3,9 +3,7 @@ import test_tabs { BrowserTab, css, open_tab, wait }
 import ./helpers { jumbled }
 import ./jobs
 import ./layout { Place }
-import ./page_helpers {
-  aboard, caption, drawn_pile, is_drawn, job_tab, middle, notices, pose, tab_with,
-}
+import ./page_helpers { aboard, caption, drawn_pile, is_drawn, job_tab, middle, notices, pose, tab_with }
 
 with test_tabs
 

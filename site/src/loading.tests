@@ -2,11 +2,7 @@ import random
 import test_tabs { BrowserTab, css, open_tab, wait }
 import ./jobs
 import ./layout { Place }
-import ./page_helpers {
-  aboard, caption, count, drawn_pile, first_trip, job_tab, middle, notices, open_job, pose,
-  roll_and_go_back, roll_to_the_end, safe_slopes, second_trip, second_trip_loaded, tab_with,
-  take_every_hint,
-}
+import ./page_helpers { aboard, caption, count, drawn_pile, first_trip, job_tab, middle, notices, open_job, pose, roll_and_go_back, roll_to_the_end, safe_slopes, second_trip, second_trip_loaded, tab_with, take_every_hint }
 
 with test_tabs
 
