@@ -119,6 +119,16 @@ pub fn show_pile(tab: BrowserTab, job: Job, places: [Place]) {
   tab.store(:local, "luggage-cart", saved_text(job, places))
 }
 
+// Moves the mouse over the picture. The point is in centimeters, as `middle` gives them.
+pub fn point_at(tab: BrowserTab, x: F64, y: F64) { tab.point_at(css("#scene"), x, y) }
+
+// Drags First Day's waiting case off the shelf, and holds it away from the cart.
+pub fn hold_mint_hatbox(tab: BrowserTab) {
+  tab.hover("Load Mint hatbox")
+  tab.pointer_down()
+  point_at(tab, 160.0, -100.0)
+}
+
 // Presses at the first of these points, slides through the rest, and lets go. They're in pixels
 // from the target's top left corner.
 pub fn press_along(tab: BrowserTab, device: Device, target: Str, path: [(F64, F64)]) {
