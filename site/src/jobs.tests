@@ -1,5 +1,7 @@
 import test_tabs { BrowserTab, css, open_tab }
-import ./page_helpers { caption, count, open_job, roll_and_go_back, roll_to_the_end, tab_with, take_every_hint }
+import ./page_helpers {
+  caption, count, open_job, roll_and_go_back, roll_to_the_end, tab_with, take_every_hint,
+}
 
 with test_tabs
 
@@ -19,7 +21,7 @@ pub const boat_train = titled("The Boat Train")
 pub const opera = titled("The Opera Company")
 pub const winter = titled("Closing for the Winter")
 
-test "the last two jobs have the luggage and the ramps that were asked for, and too much for a cart" {
+test "the last two jobs have all but the small luggage and then all of it, which is too much for a cart" {
   small: List<Piece> = [:rose_hatbox, :mint_hatbox, :black_hatbox, :top_hat_box, :strongbox]
   expect opera.luggage == Piece.all.filter(piece => not small.has(piece))
   expect opera.par() == 2 and opera.ramps.map(ramp => Int(ramp.slope)) == [-42, 46]
@@ -62,7 +64,7 @@ test "The Opera Company earns three stars only with 10% to spare on both trips" 
     == (["Safe, but not everything", "Deliver half of the guests' luggage for a star."], 0)
   tab.click("Go back for the rest")
 
-  // The head porter's second trip is the one in the ticket.
+  // The rest goes as the head porter takes it, so the stars depend on the first trip alone.
   take_every_hint(tab)
   expect caption(tab).contains("with 27% to spare")
   roll_to_the_end(tab)

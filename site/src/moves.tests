@@ -257,8 +257,8 @@ test "a case isn't pulled out if one would have to pass through another to reach
   expect places(pull_out(without(pile, :cabin_trunk), :wardrobe)).last() == (:valise, 20, 25)
 }
 
-// Pulls a case out as the ticket tells it. Each group that rested on it sinks a centimeter at a
-// time until its own base lands, and no two cases may overlap at any moment.
+// A slow model of pulling a case out. Each group that rested on it sinks a centimeter at a time
+// until its own base lands, and no two cases may overlap at any moment.
 fn slowly_pulled_out(pile: Pile, piece: Piece) -> Pile? {
   var cases = pile.cases.filter(it => it.piece() != piece)
   var sinking = cases.filter(it => it.beneath.last() == piece).map(it => it.piece())
