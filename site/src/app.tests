@@ -1,6 +1,24 @@
 import test_tabs { css, open_tab }
+import ./page_helpers { caption, laptop, open_on, place, roll_to_the_end, safe_slopes }
 
 with test_tabs
+
+// This is the example in README.md.
+test "two nudges and the last hatbox deliver all of First Day, for two stars" {
+  tab = open_on(laptop)
+  tab.click("Select Steamer trunk")
+  expect safe_slopes(tab) == ["46%", "17%"]
+  tab.press("left")
+  expect safe_slopes(tab) == ["41%", "28%"]
+  tab.press("left")
+  expect safe_slopes(tab) == ["36%", "38%"]
+  tab.click("Load Mint hatbox")
+  expect place(tab, :mint_hatbox) == (30.0, 120.0) and safe_slopes(tab) == ["36%", "32%"]
+  expect caption(tab).starts_with("This pile will make it, with 2% to spare.")
+  roll_to_the_end(tab)
+  expect tab.texts(css(".sum")) == ["4 delivered + 0 spilled = 4 loaded"]
+  expect tab.attribute(css(".report .stars"), "aria-label") == "2 of 3 stars"
+}
 
 test "each case is drawn where it rests, with a mark where its weight sits" {
   tab = open_tab("/")

@@ -3,7 +3,10 @@ import test_tabs { BrowserTab, css, open_tab, wait }
 import ./helpers { jumbled }
 import ./jobs
 import ./layout { Place }
-import ./page_helpers { aboard, caption, drawn_pile, is_drawn, job_tab, middle, notices, pose, tab_with }
+import ./page_helpers {
+  aboard, caption, count, drawn_pile, hold_mint_hatbox, is_drawn, job_tab, laptop, middle, notices,
+  open_on, point_at, pose, safe_slopes, tab_with,
+}
 
 with test_tabs
 
@@ -91,6 +94,19 @@ test "the notice's own button undoes the hint, even on a ride" {
   expect notices(tab) == [first_notice]
 }
 
+test "the notice's own button undoes the hint in the middle of a drag, and ends the drag" {
+  tab = open_on(laptop)
+  before = drawn_pile(tab)
+  tab.click("Hint")
+  hold_mint_hatbox(tab)
+  point_at(tab, -20.0, -90.0)
+  expect count(tab).ends_with("2 aboard + 2 waiting = 4")
+  tab.press_in("Undo hint", "enter")
+  tab.pointer_up()
+  expect drawn_pile(tab) == before and safe_slopes(tab) == ["46%", "17%"]
+  expect tab.is_visible("Load Mint hatbox") and notices(tab) == [] and tab.is_disabled("Undo")
+}
+
 test "in every job, each hint names just the cases that leave the cart" {
   job = jobs.all[each(0..jobs.all.size)]
   tab = tab_with(job, layout.of(jumbled(job.luggage, 4)))
@@ -159,4 +175,14 @@ test "that no case can be added is said again once it has faded" {
   expect notices(tab) == []
   tab.click("Hint")
   expect notices(tab) == [no_case]
+}
+
+test "that no case can be added is said for ten seconds from when it's first asked" {
+  tab = second_trip_with(Place { piece: :clock, x: 35, y: 0 })
+  tab.click("Hint")
+  wait(9s)
+  expect notices(tab) == [no_case]
+  if each(false, true) { tab.click("Hint") }
+  wait(2s)
+  expect notices(tab) == []
 }

@@ -2,7 +2,11 @@ import random
 import test_tabs { BrowserTab, css, open_tab, wait }
 import ./jobs
 import ./layout { Place }
-import ./page_helpers { aboard, caption, count, drawn_pile, first_trip, job_tab, middle, notices, open_job, pose, roll_and_go_back, roll_to_the_end, safe_slopes, second_trip, second_trip_loaded, tab_with, take_every_hint }
+import ./page_helpers {
+  aboard, caption, count, drawn_pile, first_trip, job_tab, middle, notices, open_job, place, pose,
+  roll_and_go_back, roll_to_the_end, safe_slopes, second_trip, second_trip_loaded, tab_with,
+  take_every_hint,
+}
 
 with test_tabs
 
@@ -35,6 +39,18 @@ test "turning and flipping move the picture and its mark together" {
   tab.press("f")
   expect (tab.attribute(mark, "transform") else "").starts_with("translate(8 -17)")
   expect pose(tab, :steamer_trunk) == "rotate(270) scale(-1 1)"
+}
+
+test "what a turned case carries goes to the nearest place, even if that's on something else" {
+  tab = tab_with(jobs.first_day, [
+    Place { piece: :mint_hatbox, x: 30, y: 0, turns: 1 },
+    Place { piece: :rose_hatbox, x: 85, y: 0, turns: 1 },
+    Place { piece: :tan_suitcase, x: 40, y: 40 },
+    Place { piece: :steamer_trunk, x: 25, y: 80 },
+  ])
+  for step in ["Select Rose hatbox", "Turn"] { tab.click(step) }
+  expect place(tab, :rose_hatbox) == (80.0, 0.0) and place(tab, :tan_suitcase) == (40.0, 35.0)
+  expect place(tab, :steamer_trunk) == (25.0, 75.0) and safe_slopes(tab) == ["30%", "0%"]
 }
 
 test "the arrow keys move a case with what it carries, and each step can be undone" {
@@ -172,21 +188,6 @@ test "Stop, Restack, closing the report and reloading all keep the earlier trips
   }
 
   expect count(tab) == second_trip_loaded
-}
-
-// A case's bottom left corner on the deck, read back from where its middle is drawn.
-fn place(tab: BrowserTab, piece: Piece) -> (F64, F64) {
-  [x, y] = middle(tab, piece.name).split(' ').list().filter_map(it => it.to_float())
-    else panic("the case isn't drawn")
-  is_upright =
-    pose(tab, piece).starts_with("rotate(0)") or pose(tab, piece).starts_with("rotate(180)")
-  (width, height) = if is_upright {
-    (piece.width, piece.height)
-  } else {
-    (piece.height, piece.width)
-  }
-
-  (x + 50.0 - F64(width) / 2.0, -y - 24.0 - F64(height) / 2.0)
 }
 
 fn pull_out_by_button(tab: BrowserTab, piece: Piece) {
@@ -327,4 +328,26 @@ test "that a case can't be pulled out is said again once it has faded" {
   expect notices(tab) == []
   tab.press("p")
   expect notices(tab) == [wedged_notice]
+}
+
+test "that a case can't be pulled out is said for ten seconds, whichever case is selected next" {
+  tab = open_tab("/")
+  open_job(tab, jobs.milliner)
+  take_every_hint(tab)
+  tab.click("Select Cabin trunk")
+  tab.press("p")
+  tab.click("Select Mint hatbox")
+  wait(9s)
+  expect notices(tab) == [wedged_notice]
+  wait(2s)
+  expect notices(tab) == []
+}
+
+test "that a case can't be pulled out isn't said again when Undo brings the same pile back" {
+  tab = milliners_pile()
+  pull_out_by_button(tab, :cabin_trunk)
+  for step in ["Flip", "Undo"] {
+    tab.click(step)
+    expect notices(tab) == []
+  }
 }

@@ -23,6 +23,21 @@ pub fn pose(tab: BrowserTab, piece: Piece) -> Text {
   transform.cut_text(" translate").0
 }
 
+// A case's bottom left corner on the deck, read back from where its middle is drawn.
+pub fn place(tab: BrowserTab, piece: Piece) -> (F64, F64) {
+  [x, y] = middle(tab, piece.name).split(' ').list().filter_map(it => it.to_float())
+    else panic("the case isn't drawn")
+  is_upright =
+    pose(tab, piece).starts_with("rotate(0)") or pose(tab, piece).starts_with("rotate(180)")
+  (width, height) = if is_upright {
+    (piece.width, piece.height)
+  } else {
+    (piece.height, piece.width)
+  }
+
+  (x + 50.0 - F64(width) / 2.0, -y - 24.0 - F64(height) / 2.0)
+}
+
 pub fn is_drawn(tab: BrowserTab, piece: Piece) -> Bool {
   tab.count(css("[data-piece={piece.name}]")) > 0
 }

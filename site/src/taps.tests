@@ -5,10 +5,11 @@ import ./floor { Point }
 import ./helpers { jumbled }
 import ./jobs
 import ./layout
+import ./luggage { Piece }
 import ./moves
 import ./page_helpers {
-  Device, aboard, count, drawn_pile, is_inside, laptop, middle, open_job, open_on, phone, point_at,
-  press_along, safe_slopes, show_pile, shows_pile,
+  Device, aboard, count, drawn_pile, first_trip, is_drawn, is_inside, laptop, middle, open_job,
+  open_on, phone, place, point_at, press_along, safe_slopes, show_pile, shows_pile,
 }
 
 with test_tabs
@@ -107,6 +108,39 @@ test "a press on a tile that strays more than 10 px is a drag, even if it comes 
   expect aboard(tab) == 3 and tab.is_disabled("Undo")
 }
 
+test "after a click on a tile, Enter and Space still load others, each as one step" {
+  tab = open_on(laptop)
+  open_job(tab, jobs.admiral)
+  tab.click("Load Sea chest")
+  tab.press_in("Load Valise", "enter")
+  tab.press_in("Load Red suitcase", "space")
+  pieces: List<Piece> = [:sea_chest, :valise, :red_suitcase]
+  expect pieces.map(piece => place(tab, piece)) == [(15.0, 0.0), (25.0, 40.0), (20.0, 70.0)]
+  expect safe_slopes(tab) == ["83%", "64%"]
+  tab.click("Undo")
+  expect pieces.filter(piece => is_drawn(tab, piece)) == [:sea_chest, :valise]
+}
+
+test "a press on a tile loads nothing if the cart rolls before it ends" {
+  tab = open_on(laptop)
+  tab.hover("Load Mint hatbox")
+  tab.pointer_down()
+  tab.press("g")
+  tab.pointer_up()
+  expect tab.texts(css(".gauge span")) == ["3 aboard + 0 spilled = 3 loaded"]
+  tab.click("Stop")
+  expect count(tab) == first_trip and tab.is_disabled("Undo")
+}
+
+test "a touch on a tile that's interrupted loads nothing, and the next tap does" {
+  tab = open_on(phone)
+  tab.finger_down("Load Mint hatbox", 30.0, 30.0)
+  tab.cancel_touch()
+  expect count(tab) == first_trip
+  tab.tap("Load Mint hatbox")
+  expect aboard(tab) == 4
+}
+
 test "a tap on a tile doesn't also press a tool that it moves under the finger" {
   tab = open_on(narrow_phone)
   open_job(tab, jobs.wedding)
@@ -134,6 +168,17 @@ test "the arrow keys go to a case that's been pressed, and not to the control th
   tab.pointer_up()
   tab.press("right")
   expect middle(tab, "steamer_trunk") == "20 -119"
+}
+
+test "a tap that slips on a case in the picture selects it and shifts it" {
+  tab = open_on(phone)
+  (stage, trunk) =
+    (tab.bounding_box(css(".stage")), tab.bounding_box(css("[data-piece=steamer_trunk] .body")))
+  (x, y) = (trunk.x + trunk.width / 2.0 - stage.x, trunk.y + trunk.height / 2.0 - stage.y)
+  press_along(tab, phone, css(".stage"), [(x, y), (x - 8.0, y)])
+  expect tab.texts(css(".tag strong")) == ["Steamer trunk, 38 kg"]
+  expect place(tab, :steamer_trunk) == (10.0, 70.0) and safe_slopes(tab) == ["36%", "38%"]
+  expect place(tab, :tan_suitcase) == (10.0, 0.0) and place(tab, :rose_hatbox) == (15.0, 40.0)
 }
 
 test "at any trial slope, a tap that slips on a case selects it and takes nothing off" {
