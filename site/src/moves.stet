@@ -163,17 +163,15 @@ fn any_passed_through(before: Pile, after: Pile) -> Bool {
   }))
 }
 
-// Puts a piece on top of the pile, toward the middle. It's laid on its side if it won't fit
+// Puts a waiting piece on top of the pile, toward the middle. It's laid on its side if it won't fit
 // upright.
 pub fn load(pile: Pile, piece: Piece) -> Pile? {
-  claim if not pile.has(piece) and result is some(after) {
-    after.has(piece) and keeps_in_place(pile, after)
-  }
+  claim if result is some(after) { after.has(piece) and keeps_in_place(pile, after) }
 
   top = pile.cases.map(case => case.top()).max() else 0
   for case in [Case(piece), Case(piece).turned()] {
     middle = Spot { x: (deck_length - case.width) / 2, y: top }
-    if carry(pile, case, middle) is some(stacked) { return stacked }
+    if set_down(pile, case, middle) is some(stacked) { return stacked }
   }
 
   none
@@ -205,34 +203,33 @@ pub spec fn is_one_more(before: Pile, after: Pile, piece: Piece) -> Bool {
     and added.piece() == piece
 }
 
-// Brings a case as near to `wanted` as it can go. If it's aboard already, what it carries goes too.
-pub fn carry(pile: Pile, case: Case, wanted: Spot) -> Pile? {
-  claim if result is some(after) {
-    if pile.has(case.piece) {
-      has_same_cases(pile, after)
-    } else {
-      cases_of(after.cases) == cases_of(pile.cases) + [case] and keeps_in_place(pile, after)
-    }
-  }
+// Adds a case that isn't aboard, as near to `wanted` as it can go.
+fn set_down(pile: Pile, case: Case, wanted: Spot) -> Pile? {
+  claim if result is some(after) { cases_of(after.cases) == cases_of(pile.cases) + [case] }
+  claim if result is some(after) { keeps_in_place(pile, after) }
 
-  claim if result is some(after) { loses_none(pile, after) }
+  Armful.of_one(case).put_near(pile, wanted, _ => 0)
+}
+
+// Brings a piece that's aboard, with what it carries, as near to `wanted` as it can go.
+fn carry(pile: Pile, piece: Piece, wanted: Spot) -> Pile? {
+  spec others = pile.cases.filter(it => not it.is_in_group_of(piece))
+
+  claim if result is some(after) { has_same_cases(pile, after) }
 
   // If every case is where it was, it's the same pile, so ties go as before. Otherwise the cases
   // that were carried count as set down last.
-  claim if result is some(after) and pile.has(case.piece) {
+  claim if result is some(after) {
     if every it in after.cases { pile.cases.has(it) } {
       after == pile
     } else {
-      cases_of(after.cases)
-        == cases_of(pile.cases.filter(it => not it.is_in_group_of(case.piece)))
-          + cases_of(pile.group_of(case.piece))
+      cases_of(after.cases) == cases_of(others) + cases_of(pile.group_of(piece))
     }
   }
 
-  proof splits_in_two(pile, case.piece)
-  base = pile.find(case.piece) else return set_down(pile, case, wanted)
-  armful = Armful.of_group(pile.group_of(case.piece), base)
-  stacked = try armful.put_near(without(pile, case.piece), wanted, _ => 0)
+  proof splits_in_two(pile, piece)
+  armful = Armful.of_group(pile.group_of(piece), try pile.find(piece))
+  stacked = try armful.put_near(without(pile, piece), wanted, _ => 0)
   if stacked.cases.all(it => pile.cases.has(it)) { pile } else { stacked }
 }
 
@@ -249,9 +246,17 @@ pub fn drop(pile: Pile, case: Case, wanted: Spot?) -> Pile? {
   // Over the cart, no case comes off.
   claim if wanted is not none and result is some(after) { loses_none(pile, after) }
 
+  // A case from the shelf is added as it's held, and moves no other.
+  claim if wanted is not none and not pile.has(case.piece) and result is some(after) {
+    cases_of(after.cases) == cases_of(pile.cases) + [case] and keeps_in_place(pile, after)
+  }
+
   spot = wanted else return without(pile, case.piece)
-  is_reposed = pile.find(case.piece) is some(placed) and placed.case != case
-  if is_reposed { carry(try repose(pile, case), case, spot) } else { carry(pile, case, spot) }
+  placed = pile.find(case.piece) else return set_down(pile, case, spot)
+  if placed.case == case { return carry(pile, case.piece, spot) }
+
+  // A group is carried as it's stacked, so it's first restacked on the case in its new pose.
+  carry(try repose(pile, case), case.piece, spot)
 }
 
 // Moves a piece and what it carries to the next spot in that direction.
@@ -303,13 +308,6 @@ pub fn repose(pile: Pile, case: Case) -> Pile? {
   }
 
   stacked
-}
-
-fn set_down(pile: Pile, case: Case, wanted: Spot) -> Pile? {
-  claim if result is some(after) { cases_of(after.cases) == cases_of(pile.cases) + [case] }
-  claim if result is some(after) { keeps_in_place(pile, after) }
-
-  Armful.of_one(case).put_near(pile, wanted, _ => 0)
 }
 
 proof fn splits_in_two(pile: Pile, base: Piece) {

@@ -18,10 +18,10 @@ test "a case that can't stand anywhere is loaded on its side" {
   expect places(loaded)[3] == (:clock, -5, 110)
 }
 
-test "a carried case snaps to the nearest place that it can rest" {
+test "a case that's set down snaps to the nearest place that it can rest" {
   pile = pile_of([(:sea_chest, 0, 0)])
-  expect places(carry(pile, Case(:valise), Spot { x: 12, y: 70 }))[1] == (:valise, 10, 40)
-  expect places(carry(pile, Case(:valise), Spot { x: 58, y: 5 }))[1] == (:valise, 70, 0)
+  expect places(set_down(pile, Case(:valise), Spot { x: 12, y: 70 }))[1] == (:valise, 10, 40)
+  expect places(set_down(pile, Case(:valise), Spot { x: 58, y: 5 }))[1] == (:valise, 70, 0)
 }
 
 test "a case takes what it carries along" {
@@ -105,7 +105,7 @@ test "no move loses a case or adds one" (drops: List<Drop>, direction: Direction
   for placed in pile.cases {
     for moved in [
       nudge(pile, placed.piece(), direction),
-      carry(pile, placed.case, Spot { x, y }),
+      carry(pile, placed.piece(), Spot { x, y }),
       repose(pile, placed.case.turned()),
     ] {
       if moved is some(after) { expect manifest(after) == manifest(pile) }
