@@ -86,15 +86,7 @@ pub fn Pile.find(self, piece: Piece) -> Placed? {
 pub fn Pile.has(self, piece: Piece) -> Bool {
   claim result == any case in @cases { case.case.piece == piece }
 
-  prove every case in @cases {
-    if case.is_in_group_of(piece) {
-      any base in @cases { base.case.piece == piece }
-    }
-  } by {
-    its_base_is_aboard(self, case, piece)
-  }
-
-  @cases.any(case => case.is_in_group_of(piece))
+  @cases.any(case => case.piece() == piece)
 }
 
 pub fn Pile.group_of(self, base: Piece) -> List<Placed> {
@@ -146,6 +138,12 @@ pub fn Pile.put(edit self, case: Case, x: Int, y: Int) -> Bool {
   }
 
   if @has(case.piece) { return false }
+
+  // A piece that isn't aboard bears no case, so it can go last in the list.
+  prove every other in @cases { not other.is_in_group_of(case.piece) } by {
+    if other.is_in_group_of(case.piece) { its_base_is_aboard(self, other, case.piece) }
+  }
+
   placed = @seat(case, x, y) else return false
   if not placed.is_in_bounds() or not @cases.all(other => are_clear(other, placed)) { return false }
   @cases.push(placed)
