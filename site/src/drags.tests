@@ -3,7 +3,10 @@ import test_tabs { css, open_tab }
 import ./jobs
 import ./layout { Place }
 import ./moves
-import ./page_helpers { aboard, caption, drawn_pile, hold_mint_hatbox, middle, odd_shapes, open_on, point_at, pose, saved_text, shows_pile, tab_with, tablet }
+import ./page_helpers {
+  aboard, caption, drawn_pile, hold_mint_hatbox, middle, odd_shapes, open_on, point_at, pose,
+  saved_text, shows_pile, tab_with, tablet,
+}
 
 with test_tabs
 

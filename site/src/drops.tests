@@ -4,7 +4,10 @@ import ./cart
 import ./jobs
 import ./layout { Place }
 import ./moves
-import ./page_helpers { aboard, caption, count, hold_mint_hatbox, laptop, middle, open_job, open_on, point_at, safe_slopes, show_pile, shows_pile, tab_with }
+import ./page_helpers {
+  aboard, caption, count, hold_mint_hatbox, laptop, middle, open_job, open_on, point_at,
+  safe_slopes, show_pile, shows_pile, tab_with,
+}
 
 with test_tabs
 

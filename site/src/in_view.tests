@@ -3,7 +3,10 @@ import test_tabs { BoundingBox, BrowserTab, css, open_tab }
 import ./helpers { jumbled }
 import ./jobs
 import ./layout { Place }
-import ./page_helpers { Device, count, is_inside, laptop, odd_shapes, open_job, open_on, phone, press_along, safe_slopes, saved_text, short_windows, show_pile }
+import ./page_helpers {
+  Device, count, is_inside, laptop, odd_shapes, open_job, open_on, phone, press_along, safe_slopes,
+  saved_text, short_windows, show_pile,
+}
 
 with test_tabs
 

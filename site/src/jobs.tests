@@ -1,5 +1,7 @@
 import test_tabs { BrowserTab, css, open_tab }
-import ./page_helpers { caption, count, open_job, roll_and_go_back, roll_to_the_end, tab_with, take_every_hint }
+import ./page_helpers {
+  caption, count, open_job, roll_and_go_back, roll_to_the_end, tab_with, take_every_hint,
+}
 
 with test_tabs
 

@@ -109,7 +109,9 @@ pub const short_windows: List<Device> = [
 ]
 
 // The widths and heights of some windows that are very narrow, tall or wide.
-pub const odd_shapes: List<(Int, Int)> = [(340, 760), (890, 400), (900, 1600), (2560, 600), (7680, 400)]
+pub const odd_shapes: List<(Int, Int)> = [
+  (340, 760), (890, 400), (900, 1600), (2560, 600), (7680, 400),
+]
 
 pub fn Device.window(self) -> BoundingBox {
   BoundingBox { x: 0.0, y: 0.0, width: F64(@width), height: F64(@height) }

@@ -2,7 +2,11 @@ import json
 import random
 import test_tabs { BrowserTab, css, open_tab, wait }
 import ./jobs
-import ./page_helpers { aboard, count, drawn_pile, is_drawn, job_tab, middle, notices, open_job, roll_and_go_back, roll_to_the_end, safe_slopes, saved_text, second_trip, second_trip_loaded, stack_sensibly, tab_with }
+import ./page_helpers {
+  aboard, count, drawn_pile, is_drawn, job_tab, middle, notices, open_job, roll_and_go_back,
+  roll_to_the_end, safe_slopes, saved_text, second_trip, second_trip_loaded, stack_sensibly,
+  tab_with,
+}
 
 with test_tabs
 

@@ -1,7 +1,9 @@
 import test_tabs { BrowserTab, css, open_tab }
 import ./helpers { cases_in, gist, jumbled }
 import ./layout { Place }
-import ./page_helpers { aboard, caption, count, middle, roll_and_go_back, roll_to_the_end, second_trip, tab_with }
+import ./page_helpers {
+  aboard, caption, count, middle, roll_and_go_back, roll_to_the_end, second_trip, tab_with,
+}
 
 with test_tabs
 

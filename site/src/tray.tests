@@ -1,6 +1,8 @@
 import test_tabs { BrowserTab, css, open_tab }
 import ./jobs { first_day }
-import ./page_helpers { aboard, count, first_trip, saved_text, second_trip, second_trip_loaded, tab_with }
+import ./page_helpers {
+  aboard, count, first_trip, saved_text, second_trip, second_trip_loaded, tab_with,
+}
 
 with test_tabs
 
