@@ -2,6 +2,7 @@
 // nothing to undo.
 import page
 import extra/sortable/dragging
+import widgets/toasts
 import ./attempt { Attempt }
 import ./cart
 import ./case_art
@@ -11,6 +12,7 @@ import ./loading
 import ./luggage { Case, Piece }
 import ./moves
 import ./pile { Pile }
+import ./words
 
 // A case that's let go further than this from the middle of the cart goes back to the shelf.
 const reach = 105.0
@@ -127,7 +129,7 @@ fn drop() {
   if @landing is some(next) {
     loading.restack(next)
   } else {
-    loading.refuse_for_room(it.case.piece)
+    toasts.show(words.no_room(it.case.piece))
   }
 
   empty_hand()

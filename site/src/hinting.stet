@@ -1,64 +1,29 @@
-// Taking a hint, and the notice of the cases that it sent back to the shelf.
-import widgets/toasts
-import ./attempt { Attempt }
+// Taking a hint, and what's said about it.
 import ./hand
-import ./hint { Hint }
+import ./hint
 import ./loading
+import ./notices
 import ./rolling
 import ./words
 
-data Notice { job_index: Int, given: Hint }
-
-var notice: Notice? = none
-
-// How the job stood when a hint found no case to add.
-var stuck_at: Attempt? = none
+live open_pile = (loading.job_index, loading.stacked)
+live shelved = notices.lasting(@open_pile, button: "Undo hint", duration: 0s, on.press: undo_hint())
+live none_fits = notices.lasting(loading.so_far)
 
 // Finding a case to add is a search, so that waits until a hint is asked for.
 pub live is_offered = not hint.is_finished(loading.so_far)
 
 pub fn take_next() {
-  given = hint.next(loading.so_far) else {
-    @stuck_at = loading.so_far
-    return
-  }
-
+  given = hint.next(loading.so_far) else return @none_fits.say(words.none_fits, loading.so_far)
   loading.restack(given.pile)
   loading.select(given.piece)
-  @notice = if given.shelved.is_empty() {
-    none
+
+  // A hint that was refused for another tab's change left nothing to undo.
+  if given.shelved.is_empty() or not loading.can_undo {
+    @shelved.withdraw()
   } else {
-    Notice { job_index: loading.job_index, given }
+    @shelved.say(words.shelved(given.shelved), (loading.job_index, given.pile))
   }
-}
-
-// A toast with a button goes when the task that showed it is stopped, and no other kind does.
-task show_notice {
-  restart on @notice, loading.job_index, loading.stacked
-
-  it = copy (@notice else return)
-  if is_last_step(it) {
-    text = words.shelved(it.given.shelved)
-    if await toasts.show_with_button(text, "Undo hint", duration: 0s) { undo_hint() }
-  }
-
-  @notice = none
-}
-
-// It's said just once however often it's asked, and only for as long as it's true.
-task say_none_fits {
-  restart on @stuck_at, loading.so_far
-
-  if @stuck_at == loading.so_far {
-    _ = await toasts.show_with_button("No case can be added so that the pile arrives whole.", "OK")
-  }
-
-  @stuck_at = none
-}
-
-// A hint that was refused for another tab's change left nothing to undo.
-fn is_last_step(it: Notice) -> Bool {
-  it.job_index == loading.job_index and it.given.pile == loading.stacked and loading.can_undo
 }
 
 // The notice's button can be pressed in the middle of a drag or a ride.

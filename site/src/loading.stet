@@ -5,8 +5,10 @@ import ./attempt { Attempt }
 import ./jobs
 import ./luggage { Case, Piece }
 import ./moves { Direction }
+import ./notices
 import ./pile { Pile }
 import ./progress
+import ./words
 
 pub var job_index = progress.last_job_index()
 pub live job = jobs.all[@job_index]
@@ -73,8 +75,7 @@ fn save(take next: Trail) {
   }
 
   is_same_trip = seen.settled == next.end.settled and seen.settled == @so_far.settled
-  what = if is_same_trip { "pile" } else { "job" }
-  toasts.show("This {what} was changed in another tab. Here it is as it stands now.")
+  toasts.show(words.changed_elsewhere(is_same_trip))
 }
 
 // Tilts the cart where it stands, to see how the pile takes it.
@@ -91,16 +92,10 @@ pub fn select(piece: Piece?) { @chosen = piece }
 // Selects a piece, and first loads it if it's still waiting.
 pub fn pick(piece: Piece) {
   if not @stacked.has(piece) {
-    restack(moves.load(@stacked, piece) else return refuse_for_room(piece))
+    restack(moves.load(@stacked, piece) else return toasts.show(words.no_room(piece)))
   }
 
   select(piece)
-}
-
-pub fn refuse_for_room(piece: Piece) {
-  toasts.show(
-    "There's no room for the {piece.title.lower_ascii()}. Try stacking the others differently."
-  )
 }
 
 pub fn turn() {
@@ -114,7 +109,7 @@ pub fn turn_to_fit(case: Case) -> Case {
   if not @stacked.has(case.piece) or moves.repose(@stacked, quarter) is not none { return quarter }
 
   // A half turn always fits, and without it this case would be stuck one way up.
-  toasts.show("There's no room for a quarter turn, so that was a half turn.")
+  toasts.show(words.half_turn)
   quarter.turned()
 }
 
@@ -133,33 +128,15 @@ pub fn unload() {
   restack(moves.without(@stacked, placed.piece()))
 }
 
-// A case that couldn't be pulled out, and how the job stood then.
-data Wedged { piece: Piece, at: Attempt }
-
-var wedged: Wedged? = none
+live wedged = notices.lasting(@so_far)
 
 pub fn pull_out() {
   piece = @selected?.piece() else return
   if moves.pull_out(@stacked, piece) is some(next) {
     restack(next)
   } else {
-    @wedged = Wedged { piece, at: @so_far }
+    @wedged.say(words.wedged(piece), @so_far)
   }
-}
-
-// It's said just once however often it's tried, and only for as long as it's true. A toast with a
-// button goes when the task that showed it is stopped.
-task say_it_is_wedged {
-  restart on @wedged, @so_far
-
-  it = copy (@wedged else return)
-  if it.at == @so_far {
-    name = it.piece.title.lower_ascii()
-    text = "The {name} can't be pulled out. What it carries has no clear place to land."
-    _ = await toasts.show_with_button(text, "OK")
-  }
-
-  @wedged = none
 }
 
 pub fn clear() { restack(Pile()) }

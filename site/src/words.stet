@@ -1,4 +1,4 @@
-// The sentences in which the page explains a pile.
+// The sentences in which the page explains a pile, and those of its notices.
 import ./balance { Footing }
 import ./forecast { Forecast, Group, Overreach }
 import ./luggage { Piece }
@@ -37,20 +37,6 @@ pub fn group_in(pile: Pile, footing: Footing) -> Text {
 
 pub fn capitalized(text: Str) -> Text { text.first_bytes(1).upper_ascii() + text[1..] }
 
-pub fn shelved(pieces: [Piece]) -> Text {
-  require not pieces.is_empty()
-
-  var names = pieces.map(piece => "the {name(piece)}")
-  last = names.remove(names.size - 1)
-  (list, them) = if names.is_empty() {
-    (last, "it")
-  } else {
-    ("{names.join(", ")} and {last}", "them")
-  }
-
-  "{capitalized(list)} went back to the shelf. Undo brings {them} back."
-}
-
 pub fn verdict(pile: Pile, outlook: Forecast) -> Text {
   match outlook {
     :empty => "The cart is empty. Load it from the shelf below."
@@ -86,4 +72,36 @@ pub fn commentary(trip: Trip) -> Text {
 
   if trip.falls.last() is some(latest) { return fall(latest, trip) }
   if trip.has_arrived() { "Not a scratch." } else { "So far, so good." }
+}
+
+// The notices.
+
+pub fn shelved(pieces: [Piece]) -> Text {
+  require not pieces.is_empty()
+
+  var names = pieces.map(piece => "the {name(piece)}")
+  last = names.remove(names.size - 1)
+  (list, them) = if names.is_empty() {
+    (last, "it")
+  } else {
+    ("{names.join(", ")} and {last}", "them")
+  }
+
+  "{capitalized(list)} went back to the shelf. Undo brings {them} back."
+}
+
+pub const none_fits = "No case can be added so that the pile arrives whole."
+pub const half_turn = "There's no room for a quarter turn, so that was a half turn."
+
+pub fn no_room(piece: Piece) -> Text {
+  "There's no room for the {name(piece)}. Try stacking the others differently."
+}
+
+pub fn wedged(piece: Piece) -> Text {
+  "The {name(piece)} can't be pulled out. What it carries has no clear place to land."
+}
+
+pub fn changed_elsewhere(is_same_trip: Bool) -> Text {
+  what = if is_same_trip { "pile" } else { "job" }
+  "This {what} was changed in another tab. Here it is as it stands now."
 }
