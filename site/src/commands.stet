@@ -5,6 +5,9 @@ import ./hand
 import ./hinting
 import ./loading
 import ./rolling
+import ./selection
+import ./steps
+import ./tools
 
 pub table Command | label: Str       | keys: shortcuts.Keys {
   turn            | "Turn"           | "r"
@@ -28,33 +31,33 @@ fn is_available(command: Command) -> Bool {
   if rolling.is_out { return command == :let_go }
   if hand.is_holding { return command is :turn | :flip | :let_go }
   match command {
-    :let_go => loading.selected is not none or loading.trial_slope != 0
-    :undo => loading.can_undo
-    :redo => loading.can_redo
+    :let_go => selection.on_cart is not none or loading.trial_slope != 0
+    :undo => steps.can_undo
+    :redo => steps.can_redo
     :start_over => not loading.so_far.settled.is_empty()
     :hint => hinting.is_offered
     :clear | :roll => not loading.stacked.cases.is_empty()
-    else => loading.selected is not none
+    else => selection.on_cart is not none
   }
 }
 
 fn run(command: Command) {
   match command {
-    :turn => if hand.is_holding { hand.turn() } else { loading.turn() }
-    :flip => if hand.is_holding { hand.flip() } else { loading.flip() }
-    :left => loading.nudge(:left)
-    :right => loading.nudge(:right)
-    :up => loading.nudge(:up)
-    :down => loading.nudge(:down)
-    :unload => loading.unload()
-    :pull_out => loading.pull_out()
+    :turn => if hand.is_holding { hand.turn() } else { tools.turn() }
+    :flip => if hand.is_holding { hand.flip() } else { tools.flip() }
+    :left => tools.nudge(:left)
+    :right => tools.nudge(:right)
+    :up => tools.nudge(:up)
+    :down => tools.nudge(:down)
+    :unload => tools.unload()
+    :pull_out => tools.pull_out()
     :let_go if rolling.is_out => rolling.come_back()
     :let_go if hand.is_holding => hand.let_go()
-    :let_go => loading.relax()
-    :undo => loading.step_back()
-    :redo => loading.step_forward()
-    :clear => loading.clear()
-    :start_over => loading.start_over()
+    :let_go => tools.relax()
+    :undo => steps.undo()
+    :redo => steps.redo()
+    :clear => tools.clear()
+    :start_over => steps.start_over()
     :hint => hinting.take_next()
     :roll => rolling.start()
   }

@@ -12,6 +12,9 @@ import ./loading
 import ./luggage { Case, Piece }
 import ./moves
 import ./pile { Pile }
+import ./selection
+import ./steps
+import ./tools
 import ./words
 
 // A case that's let go further than this from the middle of the cart goes back to the shelf.
@@ -65,7 +68,9 @@ pub live is_holding = @held is not none
 pub live is_pressed = @drag.is_pressed
 
 // All through a drag, the label and the tools are for the case in hand, and the cart is level.
-tested claim if @held is some(it) { loading.chosen == it.case.piece and loading.trial_slope == 0 }
+tested claim if @held is some(it) {
+  selection.anywhere == it.case.piece and loading.trial_slope == 0
+}
 
 // For as long as a press is a tap, letting go would take nothing off the cart.
 tested claim if @tap is not none { loading.stacked.cases.all(it => @shown.has(it.piece())) }
@@ -92,7 +97,7 @@ pub fn release(event: PointerEvent) {
   it = copy (@tap else return)
   if it.pointer_id != event.id or @is_holding { return }
   @tap = none
-  if it.is_on_tile and it.is_near(event.client_x, event.client_y) { loading.pick(it.on.case.piece) }
+  if it.is_on_tile and it.is_near(event.client_x, event.client_y) { tools.pick(it.on.case.piece) }
 }
 
 // The browser may also send a click when a tap or a drag ends, and a key can click a tile in the
@@ -119,7 +124,7 @@ fn lift(it: Held) {
   @held = Held { ..it, case: loading.stacked.find(it.case.piece)?.case else it.case }
   @picked_up = group_of(it.case.piece)
 
-  loading.select(it.case.piece)
+  selection.select(it.case.piece)
 }
 
 fn group_of(base: Piece) -> List<Piece> { loading.stacked.group_of(base).map(it => it.piece()) }
@@ -127,7 +132,7 @@ fn group_of(base: Piece) -> List<Piece> { loading.stacked.group_of(base).map(it 
 fn drop() {
   it = @held else return
   if @landing is some(next) {
-    loading.restack(next)
+    steps.restack(next)
   } else {
     toasts.show(words.no_room(it.case.piece))
   }
@@ -154,7 +159,7 @@ task give_way {
   let_go()
 }
 
-pub fn turn() { hold_as(loading.turn_to_fit((@held else return).case)) }
+pub fn turn() { hold_as(tools.turn_to_fit((@held else return).case)) }
 
 pub fn flip() { hold_as((@held else return).case.flipped()) }
 

@@ -4,6 +4,8 @@ import ./hint
 import ./loading
 import ./notices
 import ./rolling
+import ./selection
+import ./steps
 import ./words
 
 live open_pile = (loading.job_index, loading.stacked)
@@ -15,11 +17,11 @@ pub live is_offered = not hint.is_finished(loading.so_far)
 
 pub fn take_next() {
   given = hint.next(loading.so_far) else return @none_fits.say(words.none_fits, loading.so_far)
-  loading.restack(given.pile)
-  loading.select(given.piece)
+  steps.restack(given.pile)
+  selection.select(given.piece)
 
   // A hint that was refused for another tab's change left nothing to undo.
-  if given.shelved.is_empty() or not loading.can_undo {
+  if given.shelved.is_empty() or not steps.can_undo {
     @shelved.withdraw()
   } else {
     @shelved.say(words.shelved(given.shelved), (loading.job_index, given.pile))
@@ -30,5 +32,5 @@ pub fn take_next() {
 fn undo_hint() {
   hand.let_go()
   rolling.come_back()
-  loading.step_back()
+  steps.undo()
 }

@@ -6,11 +6,13 @@ import ./loading
 import ./progress
 import ./rolling
 import ./score { Stars }
+import ./tools
 
 pub fn open(index: Int) {
   if index == loading.job_index { return }
   hand.let_go()
   rolling.come_back()
+  tools.relax()
   loading.open(index)
 }
 

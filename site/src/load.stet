@@ -6,6 +6,7 @@ import ./floor { Point }
 import ./hand
 import ./loading
 import ./pile { Pile, Placed }
+import ./selection
 
 // `tipped` is how many degrees the watched group has gone over its corner.
 pub view Load(pile: Pile, slope: Int, watched: Footing?, tipped: F64) {
@@ -45,12 +46,12 @@ view Aboard(placed: Placed) {
     transform="translate({@middle.x} {@middle.y})"
     on.pointerdown={
       if hand.is_pressed { return }
-      loading.select(placed.piece())
+      selection.select(placed.piece())
       hand.press(event, placed.case, middle: if loading.trial_slope == 0 { @middle } else { none })
     }
   >
     <case_art.Marked case={placed.case}/>
-    if loading.chosen == placed.piece() { <Brackets placed={placed}/> }
+    if selection.anywhere == placed.piece() { <Brackets placed={placed}/> }
   </g>
 }
 

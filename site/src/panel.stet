@@ -11,6 +11,7 @@ import ./rolling
 import ./route
 import ./route_map
 import ./score
+import ./selection
 import ./words
 
 // The chart runs from this slope uphill to this slope downhill, and longer bars are cut off.
@@ -128,7 +129,7 @@ view Row(group: Group) {
     on.focus={focus.point_at(group.base)}
     on.blur={focus.point_at(none)}
     on.mousedown={event.prevent_default()}
-    class.chosen={loading.chosen == group.base}
+    class.chosen={selection.anywhere == group.base}
     class.short={score.spare(@own, loading.job) < 0}
   >
     <span class="name">

@@ -8,6 +8,8 @@ import ./progress
 import ./route
 import ./score
 import ./sound
+import ./steps
+import ./tools
 
 pub var current: Ride? = none
 
@@ -28,7 +30,7 @@ tested claim if @current is some(it) {
 pub fn start() {
   // A press that hasn't become a drag yet mustn't become one on the way.
   hand.let_go()
-  loading.relax()
+  tools.relax()
   @current = Ride(loading.stacked, route.slopes(loading.job.ramps))
   @began_with = loading.so_far
   sound.ring()
@@ -62,7 +64,7 @@ pub fn come_back() { @current = none }
 
 pub fn go_back_for_the_rest() {
   come_back()
-  loading.go_back()
+  steps.settle_trip()
 }
 
 // Another tab can change the job in the middle of a ride, or while its report is up.

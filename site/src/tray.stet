@@ -7,13 +7,15 @@ import ./hand
 import ./loading
 import ./luggage { Case, Piece }
 import ./rolling
+import ./selection
+import ./tools
 import ./words
 
 // A phone has room for this many tiles at their full size.
 const roomy_shelf = 10
 
 pub view Tray() {
-  live named = if hand.is_holding { loading.chosen } else { loading.selected?.case.piece }
+  live named = if hand.is_holding { selection.anywhere } else { selection.on_cart?.case.piece }
 
   <section class="tray dark" aria-label="Luggage" inert={rolling.is_out}>
     <div class="tools">
@@ -53,10 +55,10 @@ view Tile(piece: Piece) {
     class="plain tile"
     class.loaded={@is_aboard}
     aria-label="{if @is_aboard { "Select" } else { "Load" }} {piece.title}"
-    aria-pressed={loading.selected?.case.piece == piece}
+    aria-pressed={selection.on_cart?.case.piece == piece}
     on.pointerdown={hand.press(event, @case, is_on_tile: true)}
     on.touchend={forgo_click(event)}
-    on.click={if not hand.is_part_of_press(event) { loading.pick(piece) }}
+    on.click={if not hand.is_part_of_press(event) { tools.pick(piece) }}
   >
     <Portrait piece={piece}/>
     if @is_aboard { <Icon name={icons.check}/> }
