@@ -18,7 +18,7 @@ pub table Command | label: Str       | keys: shortcuts.Keys {
   down            | "Move down"      | "down"
   unload          | "Take off"       | "backspace"
   pull_out        | "Pull out"       | "p"
-  let_go          | "Let go"         | "escape"
+  cancel          | "Let go"         | "escape"
   undo            | "Undo"           | "mod+z"
   redo            | "Redo"           | "mod+shift+z"
   clear           | "Clear the cart" | ""
@@ -28,10 +28,10 @@ pub table Command | label: Str       | keys: shortcuts.Keys {
 }
 
 fn is_available(command: Command) -> Bool {
-  if rolling.is_out { return command == :let_go }
-  if hand.is_holding { return command is :turn | :flip | :let_go }
+  if rolling.is_out { return command == :cancel }
+  if hand.is_holding { return command is :turn | :flip | :cancel }
   match command {
-    :let_go => selection.on_cart is not none or loading.trial_slope != 0
+    :cancel => selection.on_cart is not none or loading.trial_slope != 0
     :undo => steps.can_undo
     :redo => steps.can_redo
     :start_over => not loading.so_far.settled.is_empty()
@@ -51,9 +51,9 @@ fn run(command: Command) {
     :down => tools.nudge(:down)
     :unload => tools.unload()
     :pull_out => tools.pull_out()
-    :let_go if rolling.is_out => rolling.come_back()
-    :let_go if hand.is_holding => hand.let_go()
-    :let_go => tools.relax()
+    :cancel if rolling.is_out => rolling.end_ride()
+    :cancel if hand.is_holding => hand.cancel()
+    :cancel => tools.relax()
     :undo => steps.undo()
     :redo => steps.redo()
     :clear => tools.clear()
@@ -84,7 +84,7 @@ pub view Button(command: Command, has_text: Bool = false, ...button) {
     :down => icons.chevron_down
     :unload => icons.package_minus
     :pull_out => icons.arrow_right_from_line
-    :let_go => icons.x
+    :cancel => icons.x
     :undo => icons.undo_2
     :redo => icons.redo_2
     :clear => icons.eraser

@@ -140,7 +140,7 @@ fn drop() {
   empty_hand()
 }
 
-pub fn let_go() {
+pub fn cancel() {
   @drag.stop()
   empty_hand()
 }
@@ -156,7 +156,7 @@ task give_way {
     and (not loading.so_far.is_to_go(it.case.piece)
       or (@is_holding and group_of(it.case.piece) != @picked_up))
 
-  let_go()
+  cancel()
 }
 
 pub fn turn() { hold_as(tools.turn_to_fit((@held else return).case)) }

@@ -30,7 +30,7 @@ pub fn take_next() {
 
 // The notice's button can be pressed in the middle of a drag or a ride.
 fn undo_hint() {
-  hand.let_go()
-  rolling.come_back()
+  hand.cancel()
+  rolling.end_ride()
   steps.undo()
 }

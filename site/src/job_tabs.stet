@@ -10,8 +10,8 @@ import ./tools
 
 pub fn open(index: Int) {
   if index == loading.job_index { return }
-  hand.let_go()
-  rolling.come_back()
+  hand.cancel()
+  rolling.end_ride()
   tools.relax()
   loading.open(index)
 }

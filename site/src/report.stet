@@ -18,7 +18,7 @@ pub view Report(trip: Trip) {
   live goes_on = loading.so_far.can_go_back() and trip.falls.is_empty()
   live tries_again = not @moves_on and not @goes_on
 
-  <dialog.Dialog class="report" aria-label="Delivery report" on.close={rolling.come_back()}>
+  <dialog.Dialog class="report" aria-label="Delivery report" on.close={rolling.end_ride()}>
     <job_tabs.StarRow stars={@stars}/>
     <h2>{headline(@tally, @whole)}</h2>
     <p class="sum">
@@ -59,7 +59,7 @@ pub view Report(trip: Trip) {
           "Go back for the rest"
         </button>
       }
-      <button class.primary={@tries_again} autofocus={@tries_again} on.click={rolling.come_back()}>
+      <button class.primary={@tries_again} autofocus={@tries_again} on.click={rolling.end_ride()}>
         "Restack"
       </button>
       if @has_next {

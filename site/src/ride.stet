@@ -67,7 +67,7 @@ pub fn Ride.is_spilling(self) -> Bool {
   @tipping is not none or @tumbles.any(it => @now < it.started + tumble.seconds)
 }
 
-// What's drawn on the cart. A group that's going over is still part of it, until it lets go.
+// What's drawn on the cart. A group that's going over is still part of it, until it's shed.
 pub fn Ride.pile(self) -> Pile {
   claim result == on_cart(@trip, @tipping)
 
@@ -108,7 +108,7 @@ pub fn Ride.advance(edit self, seconds: F64) {
   claim if @tumbles.any(it => @now < it.started + tumble.seconds) { @trip == old @trip }
 
   @now += seconds
-  if @tipping is some(it) and @now >= it.started + tipping_seconds { @let_go() }
+  if @tipping is some(it) and @now >= it.started + tipping_seconds { @shed_group() }
   if not @is_spilling() { @roll(@speed() * seconds) }
 }
 
@@ -119,7 +119,7 @@ pub fn Ride.finish(edit self) {
 }
 
 // The group that was going over leaves the cart.
-fn Ride.let_go(edit self) {
+fn Ride.shed_group(edit self) {
   claim @trip == old @trip
 
   fall = @tipping?.fall else return

@@ -29,7 +29,7 @@ tested claim if @current is some(it) {
 
 pub fn start() {
   // A press that hasn't become a drag yet mustn't become one on the way.
-  hand.let_go()
+  hand.cancel()
   tools.relax()
   @current = Ride(loading.stacked, route.slopes(loading.job.ramps))
   @began_with = loading.so_far
@@ -60,10 +60,10 @@ fn award_if_over() {
   }
 }
 
-pub fn come_back() { @current = none }
+pub fn end_ride() { @current = none }
 
 pub fn go_back_for_the_rest() {
-  come_back()
+  end_ride()
   steps.settle_trip()
 }
 
@@ -71,7 +71,7 @@ pub fn go_back_for_the_rest() {
 task give_way {
   run while @is_out and @began_with != loading.so_far
 
-  come_back()
+  end_ride()
 }
 
 task roll {

@@ -40,7 +40,7 @@ view RideControls(trip: Trip) {
 
   <div class="buttons">
     if rolling.is_rolling {
-      <button on.click={rolling.come_back()}>"Stop"</button>
+      <button on.click={rolling.end_ride()}>"Stop"</button>
       <button on.click={rolling.skip()}>"Skip"</button>
     }
   </div>
