@@ -13,7 +13,12 @@ import ./stage
 import ./tray
 
 view Page() {
-  <div class="hotel" on.keydown={commands.press(event)} on.pointerup={hand.release(event)}>
+  <div
+    class="hotel"
+    on.keydown={commands.press(event)}
+    on.pointerup={hand.release(event)}
+    on.pointercancel={hand.interrupt(event)}
+  >
     <header class="dark">
       <h1>"The Runaway Luggage Cart"</h1>
       <job_tabs.JobTabs/>

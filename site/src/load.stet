@@ -44,11 +44,7 @@ view Aboard(placed: Placed) {
     class="aboard"
     data-piece={placed.piece().name}
     transform="translate({@middle.x} {@middle.y})"
-    on.pointerdown={
-      if hand.is_pressed { return }
-      selection.select(placed.piece())
-      hand.press(event, placed.case, middle: if loading.trial_slope == 0 { @middle } else { none })
-    }
+    on.pointerdown={hand.press_on_cart(event, placed)}
   >
     <case_art.Marked case={placed.case}/>
     if selection.anywhere == placed.piece() { <Brackets placed={placed}/> }

@@ -233,8 +233,8 @@ fn carry(pile: Pile, piece: Piece, wanted: Spot) -> Pile? {
   if stacked.cases.all(it => pile.cases.has(it)) { pile } else { stacked }
 }
 
-// Lets go of a dragged case, which may have been turned or flipped on the way. `wanted` is none if
-// it's away from the cart.
+// Drops a dragged case, which may have been turned or flipped on the way. `wanted` is none if it's
+// away from the cart.
 pub fn drop(pile: Pile, case: Case, wanted: Spot?) -> Pile? {
   // Away from the cart, it leaves with all that it carried, and every other case stays as it was.
   claim if wanted is none {

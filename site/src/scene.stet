@@ -20,7 +20,7 @@ pub view Scene() {
     viewBox={frame.view_box}
     role="img"
     aria-label="The cart in the lobby"
-    on.touchmove={if hand.is_pressed { event.prevent_default() }}
+    on.touchmove={if hand.is_pointer_down { event.prevent_default() }}
   >
     if rolling.current is some(ride) { <Rolling ride={ride}/> } else { <Loading/> }
   </svg>

@@ -1,5 +1,4 @@
 // The job's luggage, and the tools for the case that's selected.
-import browser
 import icons { Icon }
 import ./case_art
 import ./commands { Button }
@@ -56,20 +55,13 @@ view Tile(piece: Piece) {
     class.loaded={@is_aboard}
     aria-label="{if @is_aboard { "Select" } else { "Load" }} {piece.title}"
     aria-pressed={selection.on_cart?.case.piece == piece}
-    on.pointerdown={hand.press(event, @case, is_on_tile: true)}
-    on.touchend={forgo_click(event)}
-    on.click={if not hand.is_part_of_press(event) { tools.pick(piece) }}
+    on.pointerdown={hand.press_tile(event, @case)}
+    on.touchend={hand.forgo_click(event)}
+    on.click={hand.click_tile(event, piece)}
   >
     <Portrait piece={piece}/>
     if @is_aboard { <Icon name={icons.check}/> }
   </button>
-}
-
-// A finger's click goes to whatever is under it after the tap, and a longer caption can have pushed
-// a tool there. The click would also have taken the keys away from the control that had the focus.
-fn forgo_click(lift: BasicEvent) {
-  lift.prevent_default()
-  document.active_element?.blur()
 }
 
 // A case that went on a settled trip.

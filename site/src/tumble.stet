@@ -29,7 +29,7 @@ pub spec fn lie_apart(tumbles: [Tumble]) -> Bool {
   }
 }
 
-// Lets go of a group that has tipped this many degrees. The higher a case was, the further it's
+// Scatters a group that has tipped this many degrees. The higher a case was, the further it's
 // thrown, and it clears any that are in its way from `earlier` falls.
 pub fn scatter(
   fall: Fall,
